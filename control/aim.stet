@@ -1,0 +1,148 @@
+// Where the satellite is believed to be, as seen from the deck.
+//
+// The deck's x axis points to the bow, y to starboard and z down. The aim has axes of its own: x
+// along the line of sight, y to its right and z below it. The gyros keep those fixed in the sky,
+// so a circle or a spiral that's drawn on them holds still however the ship moves.
+import ./angle { Angle, atan2, cos, hypot, one, radian, sin, turn }
+
+// A direction from the deck. Azimuth is clockwise from the bow, and elevation is above the deck.
+pub data Pose { azimuth: Angle, elevation: Angle }
+
+// How far the deck turned in one tick, in sixteenths of a count. The positive directions are
+// starboard down, bow up and bow to starboard.
+pub data Gyros { roll: i16 = 0, pitch: i16 = 0, yaw: i16 = 0 }
+
+// A place in the sky near the line of sight, in counts on the plane that touches the sky there.
+pub data Offset { right: Reach = 0, up: Reach = 0 }
+pub type Reach = Int where -2 * turn <= it <= 2 * turn
+
+// Where the dish is pointing, compared with the line of sight. `distance` is the whole angle
+// between them, and `offset` is accurate while that's a few degrees.
+pub data Miss { offset: Offset, distance: Int }
+
+// A quaternion, which has unit length apart from rounding.
+data Rotation { w: Part, x: Part, y: Part, z: Part }
+type Part = Int where -one - 1024 <= it <= one + 1024
+
+// A direction. It has a length of `one / 16`, which leaves room to add up products.
+data Vector { x: Component, y: Component, z: Component }
+type Component = Int where -one / 4 - 1024 <= it <= one / 4 + 1024
+
+// Small rotations are measured in 4096ths of a count, of which a turn has 2^32.
+const fine_per_count = 4096
+const fine_per_gyro_step = fine_per_count / 16
+const fixed_pi = 3_373_259_426
+
+// `to_deck` turns the aim's axes into the deck's.
+pub type Aim { to_deck: Rotation }
+
+pub fn Aim.new(pose: Pose) -> Aim { Aim { to_deck: facing(pose) } }
+
+// The same place in the sky, after the deck has turned under it.
+pub fn Aim.carried(self, gyros: Gyros) -> Aim {
+  undo = Rotation {
+    w: one,
+    x: half_angle(-Int(gyros.roll) * fine_per_gyro_step),
+    y: half_angle(-Int(gyros.pitch) * fine_per_gyro_step),
+    z: half_angle(-Int(gyros.yaw) * fine_per_gyro_step),
+  }
+
+  Aim { to_deck: product(undo, @to_deck) }
+}
+
+// The motor angles that point at a place near the line of sight.
+pub fn Aim.pose_at(self, offset: Offset) -> Pose {
+  sight = @to_deck.x_axis()
+  right = @to_deck.y_axis()
+  down = @to_deck.z_axis()
+  x = (sight.x * radian + right.x * offset.right - down.x * offset.up) >> 21
+  y = (sight.y * radian + right.y * offset.right - down.y * offset.up) >> 21
+  z = (sight.z * radian + right.z * offset.right - down.z * offset.up) >> 21
+  Pose { azimuth: atan2(y, x), elevation: atan2(-z, hypot(x, y)) }
+}
+
+pub fn Aim.miss_of(self, dish: Pose) -> Miss {
+  claim 0 <= result.distance <= turn / 2
+
+  level = cos(dish.elevation)
+  pointing = Vector {
+    x: (level * cos(dish.azimuth)) >> 34,
+    y: (level * sin(dish.azimuth)) >> 34,
+    z: -sin(dish.elevation) >> 4,
+  }
+
+  // These are cosines, in which 1 is 2^24.
+  ahead = dot(pointing, @to_deck.x_axis()) >> 28
+  right = dot(pointing, @to_deck.y_axis()) >> 28
+  up = -dot(pointing, @to_deck.z_axis()) >> 28
+  Miss {
+    offset: Offset { right: (right * radian) >> 24, up: (up * radian) >> 24 },
+    distance: atan2(hypot(right, up), ahead),
+  }
+}
+
+fn facing(pose: Pose) -> Rotation {
+  (sin_azimuth, cos_azimuth) = (sin(pose.azimuth / 2), cos(pose.azimuth / 2))
+  (sin_elevation, cos_elevation) = (sin(pose.elevation / 2), cos(pose.elevation / 2))
+  normalized(
+    (cos_azimuth * cos_elevation) >> 30,
+    (-sin_azimuth * sin_elevation) >> 30,
+    (cos_azimuth * sin_elevation) >> 30,
+    (sin_azimuth * cos_elevation) >> 30,
+  )
+}
+
+// A quaternion holds half of a small rotation, in radians.
+fn half_angle(fine: Int) -> Part {
+  require -one <= fine <= one
+
+  (fine * fixed_pi + (1 << 31)) >> 32
+}
+
+// The rotation b, followed by a.
+fn product(a: Rotation, b: Rotation) -> Rotation {
+  normalized(
+    (a.w * b.w - a.x * b.x - a.y * b.y - a.z * b.z) >> 30,
+    (a.w * b.x + a.x * b.w + a.y * b.z - a.z * b.y) >> 30,
+    (a.w * b.y - a.x * b.z + a.y * b.w + a.z * b.x) >> 30,
+    (a.w * b.z + a.x * b.y - a.y * b.x + a.z * b.w) >> 30,
+  )
+}
+
+// Brings a quaternion that's nearly of unit length back to it. One step of Newton's method is
+// enough, and takes neither a root nor a division.
+fn normalized(w: Int, x: Int, y: Int, z: Int) -> Rotation {
+  scale = (3 * one - ((w * w + x * x + y * y + z * z) >> 30)) >> 1
+  Rotation {
+    w: (w * scale) >> 30,
+    x: (x * scale) >> 30,
+    y: (y * scale) >> 30,
+    z: (z * scale) >> 30,
+  }
+}
+
+fn Rotation.x_axis(self) -> Vector {
+  Vector {
+    x: (@w * @w + @x * @x - @y * @y - @z * @z) >> 34,
+    y: (@x * @y + @w * @z) >> 33,
+    z: (@x * @z - @w * @y) >> 33,
+  }
+}
+
+fn Rotation.y_axis(self) -> Vector {
+  Vector {
+    x: (@x * @y - @w * @z) >> 33,
+    y: (@w * @w - @x * @x + @y * @y - @z * @z) >> 34,
+    z: (@y * @z + @w * @x) >> 33,
+  }
+}
+
+fn Rotation.z_axis(self) -> Vector {
+  Vector {
+    x: (@x * @z + @w * @y) >> 33,
+    y: (@y * @z - @w * @x) >> 33,
+    z: (@w * @w - @x * @x - @y * @y + @z * @z) >> 34,
+  }
+}
+
+fn dot(a: Vector, b: Vector) -> Int { a.x * b.x + a.y * b.y + a.z * b.z }
