@@ -1,0 +1,20 @@
+import dish/simulator { Conditions, Swing }
+import ./helpers { Voyage }
+
+test "the dish stays on the satellite through a 25 degree roll and a turn" {
+  var voyage = Voyage(Conditions {
+    satellite_bearing: each(0.0, 60.0, 180.0, 270.0),
+    satellite_elevation: each(10.0, 50.0),
+    roll: Swing { degrees: 25.0, seconds: 14.0 },
+    turn_rate: 0.5,
+    gyro_bias: [0.0; 3],
+  })
+
+  _ = voyage.sail(4)
+  expect voyage.sail(30).worst_error < 0.25
+}
+
+test "a ship that steams in circles never overwinds the cable" {
+  var voyage = Voyage(Conditions { turn_rate: each(-6.0, 6.0), gyro_bias: [0.0; 3] })
+  expect 265.0 < voyage.sail(150).most_wound <= 270.0
+}
