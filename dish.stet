@@ -7,6 +7,7 @@ import ./control/aim { Aim, Offset }
 import ./control/angle
 import ./control/cable { Cable }
 import ./control/motors
+import ./control/scan { Scan }
 
 pub const ticks_per_second = 100
 
@@ -18,6 +19,12 @@ pub type Pose = aim.Pose
 pub type Gyros = aim.Gyros
 pub type CableLimit = cable.CableLimit
 pub type Step = motors.Step
+pub type BeamWidth = scan.BeamWidth
+pub type Level = scan.Level
+
+// Until a fix says otherwise, the aim is assumed to wander this far in a tick, which is a tenth of
+// a degree a second.
+const drift_allowance = 3
 
 pub fn degrees(whole: i16) -> Angle { angle.degrees(whole) }
 
@@ -28,6 +35,12 @@ pub data Settings {
   cable_limit: CableLimit = degrees(270),
   // The most that a motor turns in one tick. The default is 90 degrees a second.
   max_step: Step = millidegrees(900),
+  // The angle across the beam, between the places where it has lost 3 dB.
+  beam_width: BeamWidth = degrees(2),
+  // Lock is lost below this. Set it about 8 dB under the clear signal, and above the side lobes.
+  lock_level: Level = 700,
+  // The transmitter is muted when the estimated pointing error is more than this.
+  error_limit: Angle = millidegrees(500),
 }
 
 // One tick's readings, all taken at the same moment.
@@ -35,17 +48,33 @@ pub data Sensors {
   gyros: Gyros,
   // The motors' counters. Azimuth counts the turns on the cable, and doesn't wrap.
   dish: Pose,
+  // In hundredths of a decibel, from the same reference as `lock_level`.
+  signal: Level,
 }
+
+pub type Link =
+  | searching  // Nothing is heard.
+  | acquiring  // The satellite is heard, and the scan is homing in on it.
+  | locked
+  | unwinding  // The dish is swinging a whole turn back.
 
 pub data Command {
   // Where the motors should be by the next tick.
   motors: Pose,
+  link: Link,
+  // How far the dish is estimated to be from the satellite. There's no estimate without a lock.
+  pointing_error: Int?,
+  may_transmit: Bool,
 }
 
 pub type Driver {
   pub readonly settings: Settings,
   aim: Aim,
   cable: Cable,
+  scan: Scan = Scan(),
+  pub readonly link: Link = :searching,
+  // How far the aim may be from the satellite: the last fix's error, and the drift since.
+  uncertainty: Size = 0,
   // Where the motors were last sent, or none before the first tick.
   pub readonly last_sent: Pose? = none,
 }
@@ -69,16 +98,71 @@ pub fn Driver.tick(edit self, sensors: Sensors) -> Command {
       and (result.motors.elevation - last.elevation).abs() <= @settings.max_step
   }
 
+  // The transmitter is on exactly when there's a lock, and its error is within the limit.
+  claim result.link == @link
+  claim (result.pointing_error is not none) == (@link is :locked)
+  claim result.may_transmit == (result.pointing_error is some(e) and e <= @settings.error_limit)
+
+  // A lock needs a signal, and its estimate is never less than the counters show.
+  claim if @link is :locked { sensors.signal >= @settings.lock_level }
+  claim if result.pointing_error is some(error) { error >= @aim.miss_of(sensors.dish).distance }
+
   claim never allocates
   claim terminates
 
   @aim = @aim.carried(sensors.gyros)
-  _ = @cable.follow(@aim.pose_at(Offset {}).azimuth)
-  Command { motors: @steer(sensors, Offset {}) }
+  @uncertainty = min(@uncertainty + drift_allowance, turn / 2)
+  if @cable.follow(@aim.pose_at(Offset {}).azimuth) { @link = :unwinding }
+  if @link is not :unwinding { @listen(sensors) }
+
+  is_scanning = @link is :acquiring | :locked
+  if not is_scanning { @scan = Scan() }
+  offset = if is_scanning { @scan.offset(@settings.beam_width) } else { Offset {} }
+  (next, has_arrived) = @steer(sensors, offset)
+  if @link is :unwinding and has_arrived { @link = :searching }
+
+  pointing_error = @pointing_error(sensors.dish)
+  may_transmit = pointing_error is some(error) and error <= @settings.error_limit
+  Command { motors: next, link: @link, pointing_error, may_transmit }
 }
 
-// Moves the motors toward a place near the line of sight.
-fn Driver.steer(edit self, sensors: Sensors, offset: Offset) -> Pose {
+fn Driver.listen(edit self, sensors: Sensors) {
+  // A gyro at full scale has missed some of the ship's motion, so the aim can't be trusted.
+  if sensors.signal < @settings.lock_level or sensors.gyros.is_saturated() {
+    @link = :searching
+    return
+  }
+
+  if @link is :searching { @link = :acquiring }
+  dish = @aim.miss_of(sensors.dish).offset
+  if @scan.add(sensors.signal, dish, @settings.beam_width) is some(fix) { @apply_fix(fix) }
+}
+
+fn Driver.apply_fix(edit self, fix: Offset) {
+  require fix.right.abs() <= @settings.beam_width, fix.up.abs() <= @settings.beam_width
+
+  @uncertainty = angle.hypot(fix.right, fix.up)
+  is_close = @uncertainty <= @settings.beam_width / 4
+  if @link is :acquiring {
+    @aim.nudge(fix)
+  } else if is_close {
+    // Taking half of each fix averages out the noise.
+    @aim.nudge(Offset { right: fix.right / 2, up: fix.up / 2 })
+    @aim.learn_bias(fix)
+  }
+
+  // A large error under lock is likelier to be a passing shadow than a real jump. So it costs the
+  // lock, and only moves the aim if the next fix finds it too.
+  @link = if is_close { :locked } else { :acquiring }
+}
+
+fn Driver.pointing_error(self, dish: Pose) -> Int? {
+  if @link is :locked { @aim.miss_of(dish).distance + @uncertainty } else { none }
+}
+
+// Moves the motors toward a place near the line of sight. Returns their command, and whether that
+// takes them as near as they can get.
+fn Driver.steer(edit self, sensors: Sensors, offset: Offset) -> (Pose, Bool) {
   // The motors arrive a tick from now, when the deck will have turned about as far again.
   ahead = @aim.carried(sensors.gyros).pose_at(offset)
   wanted = Pose { azimuth: @cable.azimuth_for(ahead.azimuth), elevation: ahead.elevation }
@@ -86,7 +170,7 @@ fn Driver.steer(edit self, sensors: Sensors, offset: Offset) -> Pose {
   from = @last_sent else motors.within_travel(sensors.dish, @settings.cable_limit)
   next = motors.step_toward(from, target, @settings.max_step)
   @last_sent = next
-  next
+  (next, next == target)
 }
 
 spec fn is_within_travel(pose: Pose, settings: Settings) -> Bool {

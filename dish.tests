@@ -2,15 +2,17 @@ fn pose(azimuth: i16, elevation: i16) -> Pose {
   Pose { azimuth: degrees(azimuth), elevation: degrees(elevation) }
 }
 
+fn still(dish: Pose, signal: Level) -> Sensors { Sensors { gyros: Gyros {}, dish, signal } }
+
 test "the motors set out from where they're parked, at full speed" {
   var driver = Driver(Settings { max_step: 1000 }, pose(90, 40))
-  command = driver.tick(Sensors { gyros: Gyros {}, dish: Pose { azimuth: -5000, elevation: 300 } })
+  command = driver.tick(still(Pose { azimuth: -5000, elevation: 300 }, 0))
   expect command.motors == Pose { azimuth: -4000, elevation: 1300 }
 }
 
 test "a dish that's found past its limit is brought back inside it" {
   var driver = Driver(Settings { max_step: 1000 }, pose(0, 0))
-  command = driver.tick(Sensors { gyros: Gyros {}, dish: pose(400, 0) })
+  command = driver.tick(still(pose(400, 0), 0))
   expect command.motors.azimuth == degrees(270) - 1000
 }
 
@@ -25,4 +27,47 @@ test "no settings or readings panic the driver, or pass the cable's limit" (
       expect driver.tick(sensors).motors.azimuth.abs() <= settings.cable_limit
     }
   }
+}
+
+// Ticks a driver on a still ship, whose motors go just where they're sent.
+fn Driver.hear(edit self, signal: Level, ticks: Int) -> Command {
+  var command = @tick(still(@last_sent else @aim.pose_at(Offset {}), signal))
+  for _ in 1..ticks { command = @tick(still(command.motors, signal)) }
+  command
+}
+
+fn locked_driver(settings: Settings = Settings {}) -> Driver {
+  var driver = Driver(settings, pose(30, 40))
+  expect driver.hear(1500, 100).may_transmit
+  driver
+}
+
+test "one weak reading mutes the transmitter, and it stays muted until the next fix" {
+  var driver = locked_driver()
+  command = driver.hear(699, 1)
+  expect command.link == :searching and not command.may_transmit
+  expect not driver.hear(1500, 63).may_transmit
+  expect driver.hear(1500, 20).may_transmit
+}
+
+test "a dish that's knocked off the satellite is muted at once, even under lock" {
+  var driver = locked_driver()
+  command = driver.tick(still(pose(30, 41), 1500))
+  expect command.link == :locked and not command.may_transmit
+}
+
+test "a gyro at full scale costs the lock" {
+  var driver = locked_driver()
+  gyros = Gyros { yaw: each(i16.min_value(), i16.max_value()) }
+  expect driver.tick(Sensors { gyros, dish: pose(30, 40), signal: 1500 }).link == :searching
+}
+
+test "a signal that's too unsteady for a fix mutes the transmitter within seconds" {
+  var driver = locked_driver()
+  for second in 0..5 {
+    for tick in 0..100 { _ = driver.hear(i16(3000 - 200 * second - 2 * tick), 1) }
+  }
+
+  command = driver.hear(2000, 1)
+  expect command.link == :locked and not command.may_transmit
 }

@@ -5,7 +5,7 @@ pub module
 
 import math { tau }
 import random
-import ./dish { Angle, Command, Gyros, Pose, Sensors, ticks_per_second, turn }
+import ./dish { Angle, Gyros, Pose, Sensors, ticks_per_second, turn }
 
 // Any of these may be changed during a voyage. Angles are in degrees, and rates are per second.
 pub data Conditions {
@@ -22,6 +22,11 @@ pub data Conditions {
   // The share of the way to its command that a motor covers in one tick, and its top speed.
   motor_response: F64 = 0.7,
   motor_speed: F64 = 100.0,
+  beam_width: F64 = 2.0,
+  // These are in decibels. The clear signal is measured from the receiver's own noise.
+  clear_signal: F64 = 15.0,
+  signal_noise: F64 = 0.1,
+  rain_fade: F64 = 0.0,
 }
 
 // A rocking motion, by how far it goes each way and how long it takes to come back.
@@ -59,11 +64,11 @@ pub fn Ship.read_sensors(edit self) -> Sensors {
     yaw: @read_gyro(2, turned * pitch.cos() * roll.cos() - pitched * roll.sin()),
   }
 
-  Sensors { gyros, dish: @dish.pose() }
+  Sensors { gyros, dish: @dish.pose(), signal: @read_signal() }
 }
 
-// Lets one tick pass, in which the ship moves and the motors follow the command.
-pub fn Ship.advance(edit self, command: Command) {
+// Lets one tick pass, in which the ship moves and the motors turn toward `motors`.
+pub fn Ship.advance(edit self, motors: Pose) {
   @ticks += 1
   @previous = @attitude
   @attitude = Attitude {
@@ -73,8 +78,8 @@ pub fn Ship.advance(edit self, command: Command) {
   }
 
   @dish = Direction {
-    azimuth: @run_motor(@dish.azimuth, command.motors.azimuth),
-    elevation: @run_motor(@dish.elevation, command.motors.elevation),
+    azimuth: @run_motor(@dish.azimuth, motors.azimuth),
+    elevation: @run_motor(@dish.elevation, motors.elevation),
   }
 }
 
@@ -127,6 +132,15 @@ fn Ship.read_gyro(edit self, axis: Int, degrees: F64) -> i16 {
 
   error = per_tick(@conditions.gyro_bias[axis] + @conditions.gyro_noise * @noise.normal())
   i16(((degrees + error) / 360.0 * F64(16 * turn)).round().to_int_clamped(-32_768, 32_767))
+}
+
+fn Ship.read_signal(edit self) -> i16 {
+  // The main lobe falls away to side lobes that are 20 dB down.
+  off_beam = min(12.0 * (@pointing_error() / @conditions.beam_width).powi(2), 20.0)
+  carrier = @conditions.clear_signal - off_beam - @conditions.rain_fade
+  with_floor = 10.0 * (F64(10).pow(carrier / 10.0) + 1.0).log10()
+  decibels = with_floor + @conditions.signal_noise * @noise.normal()
+  i16((100.0 * decibels).round().to_int_clamped(-32_768, 32_767))
 }
 
 fn Ship.run_motor(self, from: F64, command: Angle) -> F64 {

@@ -1,4 +1,4 @@
-const parked = Command { motors: Pose { azimuth: 0, elevation: 0 } }
+const parked = Pose { azimuth: 0, elevation: 0 }
 
 test "a roll to starboard lifts a satellite that's on that side" {
   var ship = Ship(Conditions { pitch: Swing { degrees: 0.0, seconds: 1.0 } })

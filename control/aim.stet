@@ -33,21 +33,56 @@ const fine_per_count = 4096
 const fine_per_gyro_step = fine_per_count / 16
 const fixed_pi = 3_373_259_426
 
-// `to_deck` turns the aim's axes into the deck's.
-pub type Aim { to_deck: Rotation }
+// What a gyro reads in one tick when the ship is still. A fault or a run of bad fixes can't teach
+// the driver more than about 2 degrees a second.
+type Bias = Int where -max_bias <= it <= max_bias
+const max_bias = 64 * fine_per_count
+data Biases { roll: Bias = 0, pitch: Bias = 0, yaw: Bias = 0 }
+
+// `to_deck` turns the aim's axes into the deck's. Between them, the two fields hold all of the
+// pointing correction.
+pub type Aim { to_deck: Rotation, bias: Biases = Biases {} }
 
 pub fn Aim.new(pose: Pose) -> Aim { Aim { to_deck: facing(pose) } }
+
+pub fn Gyros.is_saturated(self) -> Bool {
+  max(Int(@roll).abs(), max(Int(@pitch).abs(), Int(@yaw).abs())) >= i16.max_value()
+}
 
 // The same place in the sky, after the deck has turned under it.
 pub fn Aim.carried(self, gyros: Gyros) -> Aim {
   undo = Rotation {
     w: one,
-    x: half_angle(-Int(gyros.roll) * fine_per_gyro_step),
-    y: half_angle(-Int(gyros.pitch) * fine_per_gyro_step),
-    z: half_angle(-Int(gyros.yaw) * fine_per_gyro_step),
+    x: half_angle(@bias.roll - Int(gyros.roll) * fine_per_gyro_step),
+    y: half_angle(@bias.pitch - Int(gyros.pitch) * fine_per_gyro_step),
+    z: half_angle(@bias.yaw - Int(gyros.yaw) * fine_per_gyro_step),
   }
 
-  Aim { to_deck: product(undo, @to_deck) }
+  Aim { ..self, to_deck: product(undo, @to_deck) }
+}
+
+// Moves the line of sight to a place that's a few degrees away at most.
+pub fn Aim.nudge(edit self, to: Offset) {
+  require to.right.abs() <= turn / 16, to.up.abs() <= turn / 16
+
+  y = half_angle(to.up * fine_per_count)
+  z = half_angle(to.right * fine_per_count)
+  @to_deck = product(@to_deck, Rotation { w: one, x: 0, y, z })
+}
+
+// Blames the gyros for a share of an error, as if they had drifted that far in 4096 ticks.
+pub fn Aim.learn_bias(edit self, error: Offset) {
+  right = @to_deck.y_axis()
+  down = @to_deck.z_axis()
+  @bias = Biases {
+    roll: adjusted(@bias.roll, right.x * error.up + down.x * error.right),
+    pitch: adjusted(@bias.pitch, right.y * error.up + down.y * error.right),
+    yaw: adjusted(@bias.yaw, right.z * error.up + down.z * error.right),
+  }
+}
+
+fn adjusted(bias: Bias, along_axis: Int) -> Bias {
+  (bias + along_axis / (one / 16)).clamp(-max_bias, max_bias)
 }
 
 // The motor angles that point at a place near the line of sight.

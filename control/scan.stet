@@ -55,6 +55,8 @@ pub fn Scan.offset(self, beam: BeamWidth) -> Offset {
 // Adds a reading that was taken with the dish at `dish`. If that completes a fix, it returns where
 // the satellite is from the line of sight, up to a beam's width each way.
 pub fn Scan.add(edit self, signal: Level, dish: Offset, beam: BeamWidth) -> Offset? {
+  claim if result is some(fix) { fix.right.abs() <= beam and fix.up.abs() <= beam }
+
   // The motors are too far from the circle for the reading to be of use.
   if max(dish.right.abs(), dish.up.abs()) > beam / 4 {
     self = Scan()

@@ -1,24 +1,38 @@
-import dish { Command, Driver, Settings, ticks_per_second }
-import dish/simulator { Conditions, Ship }
+import dish { Driver, Link, Settings, millidegrees, ticks_per_second }
+import dish/simulator { Conditions, Direction, Ship }
 
 pub data Voyage { ship: Ship, driver: Driver }
 
-// The driver is told exactly where the satellite is.
-pub fn Voyage.new(conditions: Conditions, seed: Int = 0) -> Voyage {
+// The driver is told that the satellite is `too_high` degrees above where it is.
+pub fn Voyage.new(conditions: Conditions, too_high: F64 = 0.0, seed: Int = 0) -> Voyage {
   ship = Ship(conditions, seed)
-  Voyage { ship, driver: Driver(Settings {}, ship.satellite().pose()) }
+  guess = Direction { ..ship.satellite(), elevation: ship.satellite().elevation + too_high }
+  Voyage { ship, driver: Driver(Settings {}, guess.pose()) }
 }
 
 // What happened during part of a voyage. Angles are in degrees.
-pub data Leg { worst_error: F64 = 0.0, most_wound: F64 = 0.0 }
+pub data Leg {
+  worst_error: F64 = 0.0,
+  most_wound: F64 = 0.0,
+  muted_ticks: Int = 0,
+  // The states that the link went through, in order.
+  links: List<Link> = [],
+}
 
+// On every tick of every voyage, this checks against the truth that no harm is done.
 pub fn Voyage.sail(edit self, seconds: Int) -> Leg {
   var leg = Leg {}
   for _ in 0..seconds * ticks_per_second {
     command = @driver.tick(@ship.read_sensors())
-    leg.worst_error = max(leg.worst_error, @ship.pointing_error())
+    @ship.advance(command.motors)
+    error = @ship.pointing_error()
+    expect @ship.dish.azimuth.abs() <= 270.0
+    expect not command.may_transmit or error <= 0.5
+
+    leg.worst_error = max(leg.worst_error, error)
     leg.most_wound = max(leg.most_wound, @ship.dish.azimuth.abs())
-    @ship.advance(command)
+    leg.muted_ticks += Int(not command.may_transmit)
+    if leg.links.last() != command.link { leg.links.push(command.link) }
   }
 
   leg

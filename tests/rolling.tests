@@ -1,6 +1,9 @@
 import dish/simulator { Conditions, Swing }
 import ./helpers { Voyage }
 
+// The scan holds the dish this many degrees off the satellite on purpose.
+const scan_radius = 0.125
+
 test "the dish stays on the satellite through a 25 degree roll and a turn" {
   var voyage = Voyage(Conditions {
     satellite_bearing: each(0.0, 60.0, 180.0, 270.0),
@@ -10,8 +13,9 @@ test "the dish stays on the satellite through a 25 degree roll and a turn" {
     gyro_bias: [0.0; 3],
   })
 
-  _ = voyage.sail(4)
-  expect voyage.sail(30).worst_error < 0.25
+  _ = voyage.sail(5)
+  leg = voyage.sail(30)
+  expect leg.muted_ticks == 0 and leg.worst_error < 0.25 + scan_radius
 }
 
 test "a ship that steams in circles never overwinds the cable" {
