@@ -8,6 +8,7 @@ import ./control/angle
 import ./control/cable { Cable }
 import ./control/motors
 import ./control/scan { Scan }
+import ./control/search { Search }
 
 pub const ticks_per_second = 100
 
@@ -26,6 +27,11 @@ pub type Level = scan.Level
 // a degree a second.
 const drift_allowance = 3
 
+// A search ends when the signal has been this far over the lock level for this many ticks. The
+// margin lets the scan circle at the beam's edge, and the wait ignores a burst of noise.
+const capture_margin = 200
+const capture_ticks = 10
+
 pub fn degrees(whole: i16) -> Angle { angle.degrees(whole) }
 
 pub fn millidegrees(thousandths: i16) -> Angle { angle.millidegrees(thousandths) }
@@ -37,7 +43,8 @@ pub data Settings {
   max_step: Step = millidegrees(900),
   // The angle across the beam, between the places where it has lost 3 dB.
   beam_width: BeamWidth = degrees(2),
-  // Lock is lost below this. Set it about 8 dB under the clear signal, and above the side lobes.
+  // Lock is lost below this, and takes 2 dB more to regain. Set it about 8 dB under the clear
+  // signal, and above the side lobes.
   lock_level: Level = 700,
   // The transmitter is muted when the estimated pointing error is more than this.
   error_limit: Angle = millidegrees(500),
@@ -53,10 +60,12 @@ pub data Sensors {
 }
 
 pub type Link =
-  | searching  // Nothing is heard.
+  | searching  // Nothing is heard, so the dish waits and then spirals.
   | acquiring  // The satellite is heard, and the scan is homing in on it.
   | locked
   | unwinding  // The dish is swinging a whole turn back.
+
+fn Link.is_scanning(self) -> Bool { self is :acquiring | :locked }
 
 pub data Command {
   // Where the motors should be by the next tick.
@@ -72,6 +81,9 @@ pub type Driver {
   aim: Aim,
   cable: Cable,
   scan: Scan = Scan(),
+  search: Search = Search(),
+  // How long a search has been hearing the satellite.
+  heard_ticks: Size = 0,
   pub readonly link: Link = :searching,
   // How far the aim may be from the satellite: the last fix's error, and the drift since.
   uncertainty: Size = 0,
@@ -85,6 +97,16 @@ pub fn Driver.new(settings: Settings, satellite: Pose) -> Driver {
   claim result.settings == settings
 
   Driver { settings, aim: Aim(satellite), cable: Cable(settings.cable_limit) }
+}
+
+// Drops any lock, and searches round a new direction, such as one from the ship's compass.
+pub fn Driver.point_at(edit self, satellite: Pose) {
+  claim @settings == old @settings and @last_sent == old @last_sent
+  claim @link is not :locked
+
+  @aim.face(satellite)
+  @search = Search()
+  if @link is not :unwinding { @drop_lock(:searching) }
 }
 
 pub fn Driver.tick(edit self, sensors: Sensors) -> Command {
@@ -112,13 +134,15 @@ pub fn Driver.tick(edit self, sensors: Sensors) -> Command {
 
   @aim = @aim.carried(sensors.gyros)
   @uncertainty = min(@uncertainty + drift_allowance, turn / 2)
-  if @cable.follow(@aim.pose_at(Offset {}).azimuth) { @link = :unwinding }
+  if @cable.follow(@aim.pose_at(Offset {}).azimuth) { @drop_lock(:unwinding) }
   if @link is not :unwinding { @listen(sensors) }
 
-  is_scanning = @link is :acquiring | :locked
-  if not is_scanning { @scan = Scan() }
-  offset = if is_scanning { @scan.offset(@settings.beam_width) } else { Offset {} }
+  beam = @settings.beam_width
+  offset = if @link.is_scanning() { @scan.offset(beam) } else { @search.offset(beam) }
   (next, has_arrived) = @steer(sensors, offset)
+
+  // The spiral waits for the motors, and stands still while it hears something.
+  if @link is :searching and has_arrived and @heard_ticks == 0 { @search.advance(beam) }
   if @link is :unwinding and has_arrived { @link = :searching }
 
   pointing_error = @pointing_error(sensors.dish)
@@ -128,14 +152,34 @@ pub fn Driver.tick(edit self, sensors: Sensors) -> Command {
 
 fn Driver.listen(edit self, sensors: Sensors) {
   // A gyro at full scale has missed some of the ship's motion, so the aim can't be trusted.
-  if sensors.signal < @settings.lock_level or sensors.gyros.is_saturated() {
-    @link = :searching
-    return
+  if sensors.gyros.is_saturated() {
+    @drop_lock(:searching)
+  } else if not @link.is_scanning() {
+    @try_capture(sensors)
+  } else if sensors.signal < @settings.lock_level {
+    @drop_lock(:searching)
+  } else {
+    dish = @aim.miss_of(sensors.dish).offset
+    if @scan.add(sensors.signal, dish, @settings.beam_width) is some(fix) { @apply_fix(fix) }
   }
+}
 
-  if @link is :searching { @link = :acquiring }
-  dish = @aim.miss_of(sensors.dish).offset
-  if @scan.add(sensors.signal, dish, @settings.beam_width) is some(fix) { @apply_fix(fix) }
+fn Driver.drop_lock(edit self, link: Link) {
+  // A search that's under way carries on, or repeated unwinds could keep it from ever finishing.
+  if @link.is_scanning() { @search = Search() }
+  @link = link
+  @scan = Scan()
+  @heard_ticks = 0
+}
+
+fn Driver.try_capture(edit self, sensors: Sensors) {
+  is_heard = Int(sensors.signal) - capture_margin >= @settings.lock_level
+  @heard_ticks = if is_heard { min(@heard_ticks + 1, capture_ticks) } else { 0 }
+  if @heard_ticks < capture_ticks { return }
+
+  // If it was the spiral that found the satellite, the scan has to circle there.
+  if @aim.miss_of(sensors.dish).distance > @settings.beam_width / 8 { @aim.face(sensors.dish) }
+  @link = :acquiring
 }
 
 fn Driver.apply_fix(edit self, fix: Offset) {
@@ -160,12 +204,20 @@ fn Driver.pointing_error(self, dish: Pose) -> Int? {
   if @link is :locked { @aim.miss_of(dish).distance + @uncertainty } else { none }
 }
 
-// Moves the motors toward a place near the line of sight. Returns their command, and whether that
+// Moves the motors toward an offset from the line of sight. Returns their command, and whether that
 // takes them as near as they can get.
 fn Driver.steer(edit self, sensors: Sensors, offset: Offset) -> (Pose, Bool) {
   // The motors arrive a tick from now, when the deck will have turned about as far again.
   ahead = @aim.carried(sensors.gyros).pose_at(offset)
-  wanted = Pose { azimuth: @cable.azimuth_for(ahead.azimuth), elevation: ahead.elevation }
+
+  // A search has the whole sky to reach, but a scan would rather be cut short than swing round.
+  azimuth = if @link.is_scanning() {
+    @cable.azimuth_for(ahead.azimuth)
+  } else {
+    @cable.reachable_azimuth_for(ahead.azimuth)
+  }
+
+  wanted = Pose { azimuth, elevation: ahead.elevation }
   target = motors.within_travel(wanted, @settings.cable_limit)
   from = @last_sent else motors.within_travel(sensors.dish, @settings.cable_limit)
   next = motors.step_toward(from, target, @settings.max_step)

@@ -71,3 +71,12 @@ test "a signal that's too unsteady for a fix mutes the transmitter within second
   command = driver.hear(2000, 1)
   expect command.link == :locked and not command.may_transmit
 }
+
+test "a burst of noise during the spiral doesn't move the aim" {
+  var driver = locked_driver()
+  _ = driver.hear(0, 500)
+  var quiet = copy driver
+  expect driver.hear(1500, 9).link == :searching
+  _ = quiet.hear(0, 9)
+  expect driver.aim == quiet.aim
+}

@@ -12,12 +12,13 @@ pub data Pose { azimuth: Angle, elevation: Angle }
 // starboard down, bow up and bow to starboard.
 pub data Gyros { roll: i16 = 0, pitch: i16 = 0, yaw: i16 = 0 }
 
-// A place in the sky near the line of sight, in counts on the plane that touches the sky there.
-pub data Offset { right: Reach = 0, up: Reach = 0 }
+// A direction on the aim's axes. It's about a radian long, so near the line of sight, `right` and
+// `up` are angles in counts.
+pub data Offset { right: Reach = 0, up: Reach = 0, ahead: Reach = radian }
 pub type Reach = Int where -2 * turn <= it <= 2 * turn
 
-// Where the dish is pointing, compared with the line of sight. `distance` is the whole angle
-// between them, and `offset` is accurate while that's a few degrees.
+// Where the dish is pointing, compared with the line of sight. `distance` is the angle
+// between them.
 pub data Miss { offset: Offset, distance: Int }
 
 // A quaternion, which has unit length apart from rounding.
@@ -61,6 +62,9 @@ pub fn Aim.carried(self, gyros: Gyros) -> Aim {
   Aim { ..self, to_deck: product(undo, @to_deck) }
 }
 
+// Moves the line of sight anywhere, and keeps what's been learned about the gyros.
+pub fn Aim.face(edit self, pose: Pose) { @to_deck = facing(pose) }
+
 // Moves the line of sight to a place that's a few degrees away at most.
 pub fn Aim.nudge(edit self, to: Offset) {
   require to.right.abs() <= turn / 16, to.up.abs() <= turn / 16
@@ -85,14 +89,14 @@ fn adjusted(bias: Bias, along_axis: Int) -> Bias {
   (bias + along_axis / (one / 16)).clamp(-max_bias, max_bias)
 }
 
-// The motor angles that point at a place near the line of sight.
+// The motor angles that point in a direction.
 pub fn Aim.pose_at(self, offset: Offset) -> Pose {
   sight = @to_deck.x_axis()
   right = @to_deck.y_axis()
   down = @to_deck.z_axis()
-  x = (sight.x * radian + right.x * offset.right - down.x * offset.up) >> 21
-  y = (sight.y * radian + right.y * offset.right - down.y * offset.up) >> 21
-  z = (sight.z * radian + right.z * offset.right - down.z * offset.up) >> 21
+  x = (sight.x * offset.ahead + right.x * offset.right - down.x * offset.up) >> 22
+  y = (sight.y * offset.ahead + right.y * offset.right - down.y * offset.up) >> 22
+  z = (sight.z * offset.ahead + right.z * offset.right - down.z * offset.up) >> 22
   Pose { azimuth: atan2(y, x), elevation: atan2(-z, hypot(x, y)) }
 }
 
@@ -111,7 +115,11 @@ pub fn Aim.miss_of(self, dish: Pose) -> Miss {
   right = dot(pointing, @to_deck.y_axis()) >> 28
   up = -dot(pointing, @to_deck.z_axis()) >> 28
   Miss {
-    offset: Offset { right: (right * radian) >> 24, up: (up * radian) >> 24 },
+    offset: Offset {
+      right: (right * radian) >> 24,
+      up: (up * radian) >> 24,
+      ahead: (ahead * radian) >> 24,
+    },
     distance: atan2(hypot(right, up), ahead),
   }
 }

@@ -27,9 +27,21 @@ pub fn Cable.follow(edit self, bearing: Angle) -> Bool {
 
   wound = @azimuth_for(bearing)
   unwinds = wound.abs() > @limit - end_margin
-  @winding = if not unwinds { wound } else if wound > 0 { wound - turn } else { wound + turn }
+  @winding = if unwinds { unwound(wound) } else { wound }
   unwinds
 }
 
 // The azimuth that reaches a bearing without changing the number of turns on the cable.
 pub fn Cable.azimuth_for(self, bearing: Angle) -> Angle { @winding + shortest(bearing - @winding) }
+
+// Like `azimuth_for`, but it goes round the other way to a bearing that would be past the limit.
+pub fn Cable.reachable_azimuth_for(self, bearing: Angle) -> Angle {
+  claim result.abs() <= @limit and (result - bearing) % turn == 0
+
+  wound = @azimuth_for(bearing)
+  if wound.abs() <= @limit { wound } else { unwound(wound) }
+}
+
+fn unwound(azimuth: Angle) -> Angle {
+  if azimuth > 0 { azimuth - turn } else { azimuth + turn }
+}
