@@ -9,6 +9,7 @@ import ./control/cable { Cable }
 import ./control/motors
 import ./control/scan { Scan }
 import ./control/search { Search }
+import ./control/skyline
 
 pub const ticks_per_second = 100
 
@@ -22,6 +23,7 @@ pub type CableLimit = cable.CableLimit
 pub type Step = motors.Step
 pub type BeamWidth = scan.BeamWidth
 pub type Level = scan.Level
+pub type Skyline = skyline.Skyline
 
 // Until a fix says otherwise, the aim is assumed to wander this far in a tick, which is a tenth of
 // a degree a second.
@@ -31,6 +33,9 @@ const drift_allowance = 3
 // margin lets the scan circle at the beam's edge, and the wait ignores a burst of noise.
 const capture_margin = 200
 const capture_ticks = 10
+
+// For this long after a lock, the gyros alone are trusted to say which sector the satellite is in.
+const max_coast_ticks = 5 * 60 * ticks_per_second
 
 pub fn degrees(whole: i16) -> Angle { angle.degrees(whole) }
 
@@ -63,9 +68,12 @@ pub type Link =
   | searching  // Nothing is heard, so the dish waits and then spirals.
   | acquiring  // The satellite is heard, and the scan is homing in on it.
   | locked
+  | blocked    // The satellite is behind a known obstruction.
   | unwinding  // The dish is swinging a whole turn back.
 
 fn Link.is_scanning(self) -> Bool { self is :acquiring | :locked }
+
+fn Link.is_looking(self) -> Bool { self is :searching | :blocked }
 
 pub data Command {
   // Where the motors should be by the next tick.
@@ -82,6 +90,9 @@ pub type Driver {
   cable: Cable,
   scan: Scan = Scan(),
   search: Search = Search(),
+  pub readonly skyline: Skyline,
+  // The ticks since the last lock, up to `max_coast_ticks`. An aim that's a guess starts there.
+  coast_ticks: Size = max_coast_ticks,
   // How long a search has been hearing the satellite.
   heard_ticks: Size = 0,
   pub readonly link: Link = :searching,
@@ -92,11 +103,12 @@ pub type Driver {
 }
   claim if @last_sent is some(pose) { is_within_travel(pose, @settings) }
 
-// `satellite` is roughly where to look, from the deck as it lies now.
-pub fn Driver.new(settings: Settings, satellite: Pose) -> Driver {
+// `satellite` is roughly where to look, from the deck as it lies now. `known` has any
+// obstructions that are known already.
+pub fn Driver.new(settings: Settings, satellite: Pose, known: Skyline = Skyline()) -> Driver {
   claim result.settings == settings
 
-  Driver { settings, aim: Aim(satellite), cable: Cable(settings.cable_limit) }
+  Driver { settings, aim: Aim(satellite), cable: Cable(settings.cable_limit), skyline: known }
 }
 
 // Drops any lock, and searches round a new direction, such as one from the ship's compass.
@@ -105,6 +117,7 @@ pub fn Driver.point_at(edit self, satellite: Pose) {
   claim @link is not :locked
 
   @aim.face(satellite)
+  @coast_ticks = max_coast_ticks
   @search = Search()
   if @link is not :unwinding { @drop_lock(:searching) }
 }
@@ -129,20 +142,33 @@ pub fn Driver.tick(edit self, sensors: Sensors) -> Command {
   claim if @link is :locked { sensors.signal >= @settings.lock_level }
   claim if result.pointing_error is some(error) { error >= @aim.miss_of(sensors.dish).distance }
 
+  // In a blocked sector, only the gyros move the aim, no reading is kept for a later fix, and
+  // nothing is transmitted.
+  claim if (old @skyline).blocks(sensors.dish) {
+    @aim == (old @aim).carried(sensors.gyros) and @scan == Scan() and not result.may_transmit
+  }
+
   claim never allocates
   claim terminates
 
   @aim = @aim.carried(sensors.gyros)
   @uncertainty = min(@uncertainty + drift_allowance, turn / 2)
-  if @cable.follow(@aim.pose_at(Offset {}).azimuth) { @drop_lock(:unwinding) }
-  if @link is not :unwinding { @listen(sensors) }
+  sight = @aim.pose_at(Offset {})
+  if @cable.follow(sight.azimuth) or @link is :unwinding {
+    @drop_lock(:unwinding)
+  } else {
+    @listen(sensors)
+  }
+
+  @coast_ticks = if @link is :locked { 0 } else { min(@coast_ticks + 1, max_coast_ticks) }
+  if @link.is_looking() { @check_shadow(sight) }
 
   beam = @settings.beam_width
   offset = if @link.is_scanning() { @scan.offset(beam) } else { @search.offset(beam) }
   (next, has_arrived) = @steer(sensors, offset)
 
   // The spiral waits for the motors, and stands still while it hears something.
-  if @link is :searching and has_arrived and @heard_ticks == 0 { @search.advance(beam) }
+  if @link.is_looking() and has_arrived and not @is_strong(sensors.signal) { @search.advance(beam) }
   if @link is :unwinding and has_arrived { @link = :searching }
 
   pointing_error = @pointing_error(sensors.dish)
@@ -151,8 +177,12 @@ pub fn Driver.tick(edit self, sensors: Sensors) -> Command {
 }
 
 fn Driver.listen(edit self, sensors: Sensors) {
-  // A gyro at full scale has missed some of the ship's motion, so the aim can't be trusted.
-  if sensors.gyros.is_saturated() {
+  if @skyline.blocks(sensors.dish) {
+    @drop_lock(:blocked)
+    skyline.recheck(edit @skyline, sensors.dish, @is_strong(sensors.signal))
+  } else if sensors.gyros.is_saturated() {
+    // A gyro at full scale has missed some of the ship's motion, so the aim can't be trusted.
+    @coast_ticks = max_coast_ticks
     @drop_lock(:searching)
   } else if not @link.is_scanning() {
     @try_capture(sensors)
@@ -172,9 +202,18 @@ fn Driver.drop_lock(edit self, link: Link) {
   @heard_ticks = 0
 }
 
+// There's no use in searching behind an obstruction, until the gyros may have drifted.
+fn Driver.check_shadow(edit self, sight: Pose) {
+  @link = if @skyline.blocks(sight) { :blocked } else { :searching }
+  if @link is :blocked and @coast_ticks < max_coast_ticks { @search = Search() }
+}
+
+fn Driver.is_strong(self, signal: Level) -> Bool {
+  Int(signal) - capture_margin >= @settings.lock_level
+}
+
 fn Driver.try_capture(edit self, sensors: Sensors) {
-  is_heard = Int(sensors.signal) - capture_margin >= @settings.lock_level
-  @heard_ticks = if is_heard { min(@heard_ticks + 1, capture_ticks) } else { 0 }
+  @heard_ticks = if @is_strong(sensors.signal) { min(@heard_ticks + 1, capture_ticks) } else { 0 }
   if @heard_ticks < capture_ticks { return }
 
   // If it was the spiral that found the satellite, the scan has to circle there.
@@ -228,4 +267,9 @@ fn Driver.steer(edit self, sensors: Sensors, offset: Offset) -> (Pose, Bool) {
 spec fn is_within_travel(pose: Pose, settings: Settings) -> Bool {
   -settings.cable_limit <= pose.azimuth <= settings.cable_limit
     and motors.min_elevation <= pose.elevation <= motors.max_elevation
+}
+
+// The pointing correction is the aim, with its gyro biases, and the readings kept for the next fix.
+pub spec fn Driver.has_same_correction_as(self, other: Driver) -> Bool {
+  @aim == other.aim and @scan == other.scan
 }

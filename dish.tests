@@ -80,3 +80,31 @@ test "a burst of noise during the spiral doesn't move the aim" {
   _ = quiet.hear(0, 9)
   expect driver.aim == quiet.aim
 }
+
+fn all_blocked() -> Skyline {
+  var known = Skyline()
+  known.block(0, -1, degrees(90))
+  known
+}
+
+test "a reflection in a blocked sector doesn't pull the aim" {
+  var driver = locked_driver()
+  _ = driver.hear(1500, each(1..=64))
+  before = driver.aim.pose_at(Offset {})
+  driver.skyline = all_blocked()
+  for tick in 0..640 {
+    command = driver.hear(i16(1200 + angle.sin(tick * turn / 32) / (1 << 21)), 1)
+    expect command.link == :blocked and not command.may_transmit
+  }
+
+  expect driver.aim.miss_of(before).distance <= 2
+}
+
+test "the dish waits behind an obstruction, and searches once the gyros may have drifted" {
+  var driver = locked_driver()
+  driver.skyline = all_blocked()
+  waiting = driver.hear(0, 10).motors
+  expect (driver.hear(0, 29_000).motors.elevation - waiting.elevation).abs() <= 2
+  searching = driver.hear(0, 1500).motors
+  expect driver.aim.miss_of(searching).distance > degrees(2)
+}

@@ -27,7 +27,15 @@ pub data Conditions {
   clear_signal: F64 = 15.0,
   signal_noise: F64 = 0.1,
   rain_fade: F64 = 0.0,
+  obstructions: List<Obstruction> = [],
 }
+
+// Something on deck that hides the sky, such as a funnel. `bearing` is to its middle.
+pub data Obstruction { bearing: F64, width: F64, height: F64 }
+
+// A shadow deepens over this many degrees, as an obstruction's edge crosses the dish.
+const shadow_edge = 1.5
+const full_shadow = 30.0
 
 // A rocking motion, by how far it goes each way and how long it takes to come back.
 pub data Swing { degrees: F64, seconds: F64 }
@@ -115,6 +123,19 @@ pub fn Ship.pointing_error(self) -> F64 {
   2.0 * apart.atan2(together).to_degrees()
 }
 
+// How many decibels the obstructions take from the signal.
+pub fn Ship.shadow(self) -> F64 {
+  satellite = @satellite()
+  var depth = 0.0
+  for obstruction in @conditions.obstructions {
+    off_middle = ((satellite.azimuth - obstruction.bearing + 180.0).floor_mod(360.0) - 180.0).abs()
+    inside = min(obstruction.width / 2.0 - off_middle, obstruction.height - satellite.elevation)
+    depth = max(depth, (inside / shadow_edge + 0.5).clamp(0.0, 1.0))
+  }
+
+  full_shadow * depth * depth
+}
+
 pub fn Direction.pose(self) -> Pose {
   Pose { azimuth: to_counts(@azimuth), elevation: to_counts(@elevation) }
 }
@@ -137,7 +158,7 @@ fn Ship.read_gyro(edit self, axis: Int, degrees: F64) -> i16 {
 fn Ship.read_signal(edit self) -> i16 {
   // The main lobe falls away to side lobes that are 20 dB down.
   off_beam = min(12.0 * (@pointing_error() / @conditions.beam_width).powi(2), 20.0)
-  carrier = @conditions.clear_signal - off_beam - @conditions.rain_fade
+  carrier = @conditions.clear_signal - off_beam - @conditions.rain_fade - @shadow()
   with_floor = 10.0 * (F64(10).pow(carrier / 10.0) + 1.0).log10()
   decibels = with_floor + @conditions.signal_noise * @noise.normal()
   i16((100.0 * decibels).round().to_int_clamped(-32_768, 32_767))

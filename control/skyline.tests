@@ -1,0 +1,28 @@
+import ./angle { degrees }
+
+fn pose(azimuth: i16, elevation: i16) -> Pose {
+  Pose { azimuth: degrees(azimuth), elevation: degrees(elevation) }
+}
+
+test "a marked arc blocks its bearings on any turn of the cable, up to its height" {
+  var skyline = Skyline()
+  skyline.block(degrees(170), degrees(-170), degrees(50))
+  expect skyline.blocks(pose(each(170, 180, 190, -175, 535), each(-20, 49)))
+  expect not skyline.blocks(pose(each(168, 192, 0), 10)) and not skyline.blocks(pose(180, 50))
+}
+
+test "every bearing of a marked arc is blocked" (from: Angle, to: Angle, along: u16) {
+  var skyline = Skyline()
+  skyline.block(from, to, 1)
+  bearing = from.floor_mod(turn) + (to - from).floor_mod(turn) * along / u16.max_value()
+  expect skyline.blocks(Pose { azimuth: bearing, elevation: 0 })
+}
+
+test "a second of strong signal reopens a sector, and shorter glints don't" {
+  var skyline = Skyline()
+  skyline.block(degrees(10), degrees(20), degrees(50))
+  for tick in 1..=500 { recheck(edit skyline, pose(15, 30), tick % 100 != 0) }
+  expect skyline.blocks(pose(15, 30))
+  for _ in 0..100 { recheck(edit skyline, pose(15, 30), true) }
+  expect not skyline.blocks(pose(15, 30)) and skyline.blocks(pose(12, 30))
+}

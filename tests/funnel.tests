@@ -1,0 +1,36 @@
+import dish { Driver, Settings, Skyline, degrees }
+import dish/simulator { Conditions, Obstruction, Swing }
+import ./helpers { Voyage }
+
+const calm = Swing { degrees: 0.0, seconds: 1.0 }
+const funnel = Obstruction { bearing: 60.0, width: 20.0, height: 60.0 }
+
+fn with_known_sector(conditions: Conditions, too_high: i16 = 0) -> Voyage {
+  var voyage = Voyage(conditions), known = Skyline()
+  known.block(degrees(49), degrees(71), degrees(60))
+  guess = voyage.ship.satellite().pose()
+  voyage.driver = Driver(
+    Settings {},
+    dish.Pose { ..guess, elevation: guess.elevation + degrees(too_high) },
+    known,
+  )
+  voyage
+}
+
+test "the dish coasts through a known funnel, and locks as it comes out" {
+  var voyage = with_known_sector(Conditions { obstructions: [funnel], roll: calm, pitch: calm })
+  _ = voyage.sail(60)
+  voyage.ship.conditions.turn_rate = 0.5
+  leg = voyage.sail(100)
+  expect leg.links.has(:blocked) and leg.links.last() == :locked
+  expect leg.muted_ticks < 5000
+
+  // It never spirals, and the gyros keep it within half a beam.
+  expect leg.worst_error < 1.0
+}
+
+test "a sector that's no longer blocked doesn't cut the ship off, even if the aim starts out wrong" {
+  var voyage = with_known_sector(Conditions { satellite_bearing: 60.0 }, each(0, 4))
+  _ = voyage.sail(120)
+  expect voyage.sail(30).muted_ticks == 0
+}
