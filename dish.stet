@@ -100,6 +100,8 @@ pub type Driver {
   uncertainty: Size = 0,
   // Where the motors were last sent, or none before the first tick.
   pub readonly last_sent: Pose? = none,
+  // Whether that was as near to their target as they can get, and not just a step on the way.
+  is_keeping_up: Bool = false,
 }
   claim if @last_sent is some(pose) { is_within_travel(pose, @settings) }
 
@@ -160,16 +162,19 @@ pub fn Driver.tick(edit self, sensors: Sensors) -> Command {
     @listen(sensors)
   }
 
-  @coast_ticks = if @link is :locked { 0 } else { min(@coast_ticks + 1, max_coast_ticks) }
+  @update_skyline(sensors, sight)
   if @link.is_looking() { @check_shadow(sight) }
 
   beam = @settings.beam_width
   offset = if @link.is_scanning() { @scan.offset(beam) } else { @search.offset(beam) }
-  (next, has_arrived) = @steer(sensors, offset)
+  next = @steer(sensors, offset)
 
   // The spiral waits for the motors, and stands still while it hears something.
-  if @link.is_looking() and has_arrived and not @is_strong(sensors.signal) { @search.advance(beam) }
-  if @link is :unwinding and has_arrived { @link = :searching }
+  if @link.is_looking() and @is_keeping_up and not @is_strong(sensors.signal) {
+    @search.advance(beam)
+  }
+
+  if @link is :unwinding and @is_keeping_up { @link = :searching }
 
   pointing_error = @pointing_error(sensors.dish)
   may_transmit = pointing_error is some(error) and error <= @settings.error_limit
@@ -182,7 +187,6 @@ fn Driver.listen(edit self, sensors: Sensors) {
     skyline.recheck(edit @skyline, sensors.dish, @is_strong(sensors.signal))
   } else if sensors.gyros.is_saturated() {
     // A gyro at full scale has missed some of the ship's motion, so the aim can't be trusted.
-    @coast_ticks = max_coast_ticks
     @drop_lock(:searching)
   } else if not @link.is_scanning() {
     @try_capture(sensors)
@@ -200,6 +204,29 @@ fn Driver.drop_lock(edit self, link: Link) {
   @link = link
   @scan = Scan()
   @heard_ticks = 0
+}
+
+fn Driver.update_skyline(edit self, sensors: Sensors, sight: Pose) {
+  require sight.elevation.abs() <= turn / 4
+
+  if @link is :locked {
+    if @coast_ticks > 0 { skyline.end_outage(edit @skyline) }
+    skyline.note_lock(edit @skyline, sensors.dish)
+    @coast_ticks = 0
+    return
+  }
+
+  @coast_ticks = if sensors.gyros.is_saturated() {
+    max_coast_ticks
+  } else {
+    min(@coast_ticks + 1, max_coast_ticks)
+  }
+
+  // Silence only says something about the ship if the aim is good and the motors are keeping up.
+  is_telling = @link.is_looking() and @coast_ticks < max_coast_ticks and @is_keeping_up
+  if is_telling and sensors.signal < @settings.lock_level {
+    skyline.note_dark(edit @skyline, sight)
+  }
 }
 
 // There's no use in searching behind an obstruction, until the gyros may have drifted.
@@ -243,9 +270,8 @@ fn Driver.pointing_error(self, dish: Pose) -> Int? {
   if @link is :locked { @aim.miss_of(dish).distance + @uncertainty } else { none }
 }
 
-// Moves the motors toward an offset from the line of sight. Returns their command, and whether that
-// takes them as near as they can get.
-fn Driver.steer(edit self, sensors: Sensors, offset: Offset) -> (Pose, Bool) {
+// Moves the motors toward an offset from the line of sight, and returns their command.
+fn Driver.steer(edit self, sensors: Sensors, offset: Offset) -> Pose {
   // The motors arrive a tick from now, when the deck will have turned about as far again.
   ahead = @aim.carried(sensors.gyros).pose_at(offset)
 
@@ -261,7 +287,8 @@ fn Driver.steer(edit self, sensors: Sensors, offset: Offset) -> (Pose, Bool) {
   from = @last_sent else motors.within_travel(sensors.dish, @settings.cable_limit)
   next = motors.step_toward(from, target, @settings.max_step)
   @last_sent = next
-  (next, next == target)
+  @is_keeping_up = next == target
+  next
 }
 
 spec fn is_within_travel(pose: Pose, settings: Settings) -> Bool {

@@ -91,6 +91,8 @@ fn adjusted(bias: Bias, along_axis: Int) -> Bias {
 
 // The motor angles that point in a direction.
 pub fn Aim.pose_at(self, offset: Offset) -> Pose {
+  claim result.elevation.abs() <= turn / 4
+
   sight = @to_deck.x_axis()
   right = @to_deck.y_axis()
   down = @to_deck.z_axis()

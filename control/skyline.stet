@@ -1,7 +1,10 @@
 // The bearings that the ship's own funnel, masts and cargo block. These all stand on the deck, so
 // each sector of bearing just has a height, below which it's blocked.
+//
+// Rain looks just like a funnel while it lasts. So a sector only counts as blocked once it has been
+// dark in two separate outages, with no lock there in between.
 import ./aim { Pose }
-import ./angle { Angle, turn }
+import ./angle { Angle, degrees, quarter_turn, turn }
 
 pub const sector_count = 256
 pub const sector_width = turn / sector_count
@@ -12,7 +15,16 @@ const open = i32.min_value()
 // A sector reopens after this many strong readings in it, with no weak one between them.
 const ticks_to_reopen = 100
 
-data Sector { blocked_below: i32 = open, strong_ticks: u8 = 0 }
+// A dark reading counts for this much above it, or a rolling ship would learn a height bit by bit.
+const headroom = degrees(3)
+
+data Sector {
+  blocked_below: i32 = open,
+  // The heights below which it has been dark in this outage, and in earlier ones.
+  dark_below: i32 = open,
+  suspect_below: i32 = open,
+  strong_ticks: u8 = 0,
+}
 
 pub type Skyline { sectors: [Sector; sector_count] = [Sector {}; sector_count] }
 
@@ -38,6 +50,29 @@ pub fn Skyline.block(edit self, from: Angle, to: Angle, below: Angle) {
     edit sector = @sectors[(sector_of(from) + step) % sector_count]
     sector.blocked_below = max(sector.blocked_below, i32(below))
   }
+}
+
+// Notes that nothing is heard from a satellite that's in this direction.
+pub fn note_dark(edit skyline: Skyline, satellite: Pose) {
+  require satellite.elevation.abs() <= quarter_turn
+
+  edit sector = skyline.sectors[sector_of(satellite.azimuth)]
+  height = i32(satellite.elevation + headroom)
+  sector.dark_below = max(sector.dark_below, height)
+  if sector.suspect_below != open { sector.blocked_below = max(sector.blocked_below, height) }
+}
+
+pub fn end_outage(edit skyline: Skyline) {
+  for edit sector in skyline.sectors {
+    sector.suspect_below = max(sector.suspect_below, sector.dark_below)
+    sector.dark_below = open
+  }
+}
+
+// Notes a lock in this direction. One from above a dark place says nothing about that place.
+pub fn note_lock(edit skyline: Skyline, dish: Pose) {
+  edit sector = skyline.sectors[sector_of(dish.azimuth)]
+  if dish.elevation < sector.suspect_below { sector.suspect_below = open }
 }
 
 // Takes a reading from a blocked sector as evidence of whether it's still blocked.

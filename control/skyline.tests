@@ -26,3 +26,22 @@ test "a second of strong signal reopens a sector, and shorter glints don't" {
   for _ in 0..100 { recheck(edit skyline, pose(15, 30), true) }
   expect not skyline.blocks(pose(15, 30)) and skyline.blocks(pose(12, 30))
 }
+
+test "a sector is blocked once it has been dark in two outages" {
+  var skyline = Skyline()
+  for _ in 0..1000 { note_dark(edit skyline, pose(15, 30)) }
+  end_outage(edit skyline)
+  expect not skyline.blocks(pose(15, 30))
+  note_lock(edit skyline, pose(15, 40))
+  note_dark(edit skyline, pose(15, 30))
+  expect skyline.blocks(pose(15, 32)) and not skyline.blocks(pose(15, 34))
+}
+
+test "a lock between two outages clears the suspicion" {
+  var skyline = Skyline()
+  note_dark(edit skyline, pose(15, 30))
+  end_outage(edit skyline)
+  note_lock(edit skyline, pose(15, 30))
+  note_dark(edit skyline, pose(15, 30))
+  expect skyline.height_at(degrees(15)) is none
+}

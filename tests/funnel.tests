@@ -34,3 +34,35 @@ test "a sector that's no longer blocked doesn't cut the ship off, even if the ai
   _ = voyage.sail(120)
   expect voyage.sail(30).muted_ticks == 0
 }
+
+fn blocked_bearings(driver: Driver) -> List<Int> {
+  List
+    .filled_by(360, bearing => bearing)
+    .filter(bearing => driver.skyline.height_at(degrees(i16(bearing))) is not none)
+}
+
+test "the funnel's bearings are learned from passing it, and no others" {
+  var voyage = Voyage(Conditions { obstructions: [funnel] })
+  _ = voyage.sail(60)
+  for rate in [0.5, -0.5, 0.5, -0.5] {
+    voyage.ship.conditions.turn_rate = rate
+    _ = voyage.sail(130)
+  }
+
+  learned = blocked_bearings(voyage.driver)
+  expect learned.count(bearing => 52 <= bearing <= 68) == 17
+  expect learned.all(bearing => 48 <= bearing <= 72)
+}
+
+test "showers aren't taken for a funnel" {
+  var voyage = Voyage(Conditions { turn_rate: each(0.0, 0.2) })
+  for _ in 0..4 {
+    _ = voyage.sail(90)
+    voyage.ship.conditions.rain_fade = 20.0
+    _ = voyage.sail(40)
+    voyage.ship.conditions.rain_fade = 0.0
+  }
+
+  _ = voyage.sail(60)
+  expect blocked_bearings(voyage.driver) == []
+}
