@@ -5,7 +5,7 @@ pub module
 
 import ./control/aim { Aim, Offset }
 import ./control/angle
-import ./control/cable { Cable }
+import ./control/cable { Cable, Cost }
 import ./control/motors
 import ./control/scan { Scan }
 import ./control/search { Search }
@@ -37,6 +37,9 @@ const capture_ticks = 10
 // For this long after a lock, the gyros alone are trusted to say which sector the satellite is in.
 const max_coast_ticks = 5 * 60 * ticks_per_second
 
+// An outage that has lasted this long is likely to outlast an unwind.
+const long_outage_ticks = 2 * ticks_per_second
+
 pub fn degrees(whole: i16) -> Angle { angle.degrees(whole) }
 
 pub fn millidegrees(thousandths: i16) -> Angle { angle.millidegrees(thousandths) }
@@ -62,6 +65,8 @@ pub data Sensors {
   dish: Pose,
   // In hundredths of a decibel, from the same reference as `lock_level`.
   signal: Level,
+  // Pass false while the modem is idle, and the driver may take that chance to unwind the cable.
+  has_traffic: Bool = true,
 }
 
 pub type Link =
@@ -156,7 +161,7 @@ pub fn Driver.tick(edit self, sensors: Sensors) -> Command {
   @aim = @aim.carried(sensors.gyros)
   @uncertainty = min(@uncertainty + drift_allowance, turn / 2)
   sight = @aim.pose_at(Offset {})
-  if @cable.follow(sight.azimuth) or @link is :unwinding {
+  if @cable.follow(sight.azimuth, @unwinding_cost(sensors, sight)) or @link is :unwinding {
     @drop_lock(:unwinding)
   } else {
     @listen(sensors)
@@ -179,6 +184,19 @@ pub fn Driver.tick(edit self, sensors: Sensors) -> Command {
   pointing_error = @pointing_error(sensors.dish)
   may_transmit = pointing_error is some(error) and error <= @settings.error_limit
   Command { motors: next, link: @link, pointing_error, may_transmit }
+}
+
+fn Driver.unwinding_cost(self, sensors: Sensors, sight: Pose) -> Cost {
+  claim if @link is :locked { result is not :nothing }
+  claim if @link is :locked and sensors.has_traffic { result is :high }
+
+  if @link.is_looking() and @coast_ticks >= long_outage_ticks { return :nothing }
+  if sensors.has_traffic or @cable.winding.abs() <= cable.worth_unwinding { return :high }
+
+  // If there's an obstruction before the limit, it's cheaper still to wait and unwind behind that.
+  from = Pose { ..sight, azimuth: @cable.winding }
+  limit = @cable.limit * @cable.winding.sign()
+  if skyline.blocks_on_the_way(@skyline, from, limit) { :high } else { :low }
 }
 
 fn Driver.listen(edit self, sensors: Sensors) {

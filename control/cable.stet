@@ -10,24 +10,51 @@ const max_cable_limit = 8 * turn
 // The scan's circle needs this much room inside the limit.
 const end_margin = degrees(1)
 
+// Until the cable is wound this far, a turn back would leave about as much on it the other way.
+pub const worth_unwinding = degrees(200)
+
+// After an unwind, only the limit can start another for this many ticks. Otherwise a heavy roll
+// behind a funnel that's astern would swing the dish to and fro.
+const rest_ticks = 12_000
+
+// What the seconds without a link would cost, if the dish were to unwind now.
+pub type Cost = nothing | low | high
+
 // `winding` is the azimuth that the motor needs in order to face the satellite.
-pub type Cable { pub readonly limit: CableLimit, pub readonly winding: Angle = 0 }
+pub type Cable { pub readonly limit: CableLimit, pub readonly winding: Angle = 0, rest: Size = 0 }
   where -limit <= winding <= limit
 
 pub fn Cable.new(limit: CableLimit) -> Cable { Cable { limit } }
 
-// Follows the satellite to its new bearing. Returns true if that took a turn off the cable.
-pub fn Cable.follow(edit self, bearing: Angle) -> Bool {
+// The more an unwind costs, the longer it's put off, in case a cheaper moment comes or the ship
+// turns back.
+fn Cable.tolerated_winding(self, cost: Cost) -> Angle {
+  match cost {
+    :nothing => worth_unwinding
+    :low => (worth_unwinding + @limit) / 2
+    :high => @limit - end_margin
+  }
+}
+
+// Follows the satellite to its bearing at this tick. Returns true if that took a turn off the
+// cable.
+pub fn Cable.follow(edit self, bearing: Angle, cost: Cost) -> Bool {
+  spec followed = (old self).azimuth_for(bearing)
+
   claim @limit == old @limit
 
   // Wound or unwound, it's the same bearing, and unwinding always leaves less on the cable.
   claim (@winding - bearing) % turn == 0
-  claim if result { @winding.abs() < (old self).azimuth_for(bearing).abs() }
-  claim if not result { @winding == (old self).azimuth_for(bearing) }
+  claim if result { @winding.abs() < followed.abs() } else { @winding == followed }
+
+  // A costly unwind waits until a degree from the limit, and a free chance is taken.
+  claim if cost is :high { result == (followed.abs() > @limit - degrees(1)) }
+  claim if cost is :nothing and old @rest == 0 { result == (followed.abs() > degrees(200)) }
 
   wound = @azimuth_for(bearing)
-  unwinds = wound.abs() > @limit - end_margin
+  unwinds = wound.abs() > @tolerated_winding(if @rest > 0 { :high } else { cost })
   @winding = if unwinds { unwound(wound) } else { wound }
+  @rest = if unwinds { rest_ticks } else { max(@rest - 1, 0) }
   unwinds
 }
 

@@ -1,11 +1,22 @@
-test "the cable winds past astern, and unwinds just short of its limit" {
-  side = i16(each(-1, 1))
-  var cable = Cable(degrees(270))
-  for bearing in 0..=268 {
-    expect not cable.follow(shortest(degrees(side * i16(bearing))))
-  }
+// Winds a degree at a time from `start`, and returns the azimuth at which the cable unwinds.
+fn wind(edit cable: Cable, start: i16, step: i16, cost: Cost) -> i16 {
+  var azimuth = start
+  while not cable.follow(shortest(degrees(azimuth)), cost) { azimuth += step }
+  azimuth
+}
 
-  expect cable.winding == degrees(side * 268)
-  expect cable.follow(degrees(side * -90))
-  expect cable.winding == degrees(side * -90)
+test "the cheaper an unwind is, the sooner it's made" {
+  side = i16(each(-1, 1))
+  (cost, expected) = each((Cost.nothing, 201), (Cost.low, 236), (Cost.high, 270))
+  var cable = Cable(degrees(270) + 10)
+  expect wind(edit cable, 0, side, cost) == side * i16(expected)
+  expect cable.winding == degrees(side * i16(expected - 360))
+}
+
+test "soon after an unwind, only the limit starts another" {
+  var cable = Cable(degrees(270) - 10)
+  expect wind(edit cable, 0, 1, :nothing) == 201
+  expect wind(edit cable, -159, -1, :nothing) == -269
+  for _ in 0..rest_ticks { expect not cable.follow(degrees(91), :nothing) }
+  expect wind(edit cable, 91, 1, :nothing) == 201
 }

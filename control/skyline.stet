@@ -42,6 +42,15 @@ pub fn Skyline.height_at(self, bearing: Angle) -> Angle? {
   if height == open { none } else { Int(height) }
 }
 
+// Whether a dish would meet an obstruction in turning from a pose to another azimuth.
+pub fn blocks_on_the_way(skyline: Skyline, from: Pose, to_azimuth: Angle) -> Bool {
+  first = min(from.azimuth, to_azimuth).floor_div(sector_width)
+  last = max(from.azimuth, to_azimuth).floor_div(sector_width)
+  min(last - first + 1, sector_count).any_below(step => {
+    from.elevation < skyline.sectors[(first + step).floor_mod(sector_count)].blocked_below
+  })
+}
+
 // Marks every sector that the arc touches, going clockwise from one bearing to the other.
 pub fn Skyline.block(edit self, from: Angle, to: Angle, below: Angle) {
   arc = (to - from).floor_mod(turn)

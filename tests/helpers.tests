@@ -1,7 +1,7 @@
-import dish { Driver, Link, Settings, millidegrees, ticks_per_second }
+import dish { Driver, Link, Sensors, Settings, millidegrees, ticks_per_second }
 import dish/simulator { Conditions, Direction, Ship }
 
-pub data Voyage { ship: Ship, driver: Driver }
+pub data Voyage { ship: Ship, driver: Driver, has_traffic: Bool = true }
 
 // The driver is told that the satellite is `too_high` degrees above where it is.
 pub fn Voyage.new(conditions: Conditions, too_high: F64 = 0.0, seed: Int = 0) -> Voyage {
@@ -15,6 +15,8 @@ pub data Leg {
   worst_error: F64 = 0.0,
   most_wound: F64 = 0.0,
   muted_ticks: Int = 0,
+  // The ticks of unwinding in which the satellite was in view.
+  wasted_ticks: Int = 0,
   // The states that the link went through, in order.
   links: List<Link> = [],
 }
@@ -23,7 +25,7 @@ pub data Leg {
 pub fn Voyage.sail(edit self, seconds: Int) -> Leg {
   var leg = Leg {}
   for _ in 0..seconds * ticks_per_second {
-    command = @driver.tick(@ship.read_sensors())
+    command = @driver.tick(Sensors { ..@ship.read_sensors(), has_traffic: @has_traffic })
     @ship.advance(command.motors)
     error = @ship.pointing_error()
     expect @ship.dish.azimuth.abs() <= 270.0
@@ -32,6 +34,7 @@ pub fn Voyage.sail(edit self, seconds: Int) -> Leg {
     leg.worst_error = max(leg.worst_error, error)
     leg.most_wound = max(leg.most_wound, @ship.dish.azimuth.abs())
     leg.muted_ticks += Int(not command.may_transmit)
+    leg.wasted_ticks += Int(command.link is :unwinding and @ship.shadow() < 8.0)
     if leg.links.last() != command.link { leg.links.push(command.link) }
   }
 

@@ -1,0 +1,62 @@
+import dish { Driver, Settings, Skyline, degrees }
+import dish/simulator { Conditions, Obstruction, Swing }
+import ./helpers { Voyage }
+
+const gentle = Swing { degrees: 2.0, seconds: 14.0 }
+
+// The satellite starts astern, and the turn winds the cable by half a degree a second.
+fn winding_up(obstructions: [Obstruction], known: Skyline = Skyline()) -> Voyage {
+  var voyage = Voyage(Conditions {
+    satellite_bearing: 170.0,
+    turn_rate: -0.5,
+    roll: gentle,
+    pitch: gentle,
+    obstructions: copy obstructions,
+  })
+
+  voyage.driver = Driver(Settings {}, voyage.ship.satellite().pose(), known)
+  _ = voyage.sail(10)
+  voyage
+}
+
+test "a busy link isn't cut until the cable is at its limit" {
+  var voyage = winding_up([])
+  expect voyage.sail(180).muted_ticks == 0
+  leg = voyage.sail(40)
+  expect leg.links.has(:unwinding) and leg.most_wound > 268.0
+}
+
+test "an idle link is cut halfway there" {
+  var voyage = winding_up([])
+  voyage.has_traffic = false
+  leg = voyage.sail(220)
+  expect leg.links.has(:unwinding) and 234.0 < leg.most_wound < 236.0
+}
+
+test "the cable is unwound for free behind a funnel, known or not" {
+  var voyage = winding_up([Obstruction { bearing: 220.0, width: 16.0, height: 60.0 }])
+  voyage.has_traffic = each(true, false)
+  leg = voyage.sail(220)
+  expect leg.links.has(:unwinding) and leg.wasted_ticks == 0 and leg.links.last() == :locked
+}
+
+test "an idle link waits for a known funnel that's still ahead" {
+  var known = Skyline()
+  known.block(degrees(247), degrees(263), degrees(60))
+  var voyage = winding_up([Obstruction { bearing: 255.0, width: 16.0, height: 60.0 }], known)
+  voyage.has_traffic = false
+  leg = voyage.sail(220)
+  expect leg.links.has(:unwinding) and leg.wasted_ticks == 0
+}
+
+test "a heavy roll behind a funnel astern doesn't swing the dish to and fro" {
+  var voyage = Voyage(Conditions {
+    satellite_bearing: 180.0,
+    satellite_elevation: 55.0,
+    roll: Swing { degrees: 22.0, seconds: 14.0 },
+  })
+
+  _ = voyage.sail(30)
+  voyage.ship.conditions.obstructions = [Obstruction { bearing: 180.0, width: 70.0, height: 80.0 }]
+  expect voyage.sail(110).links.count(link => link is :unwinding) == 1
+}
