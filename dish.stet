@@ -181,7 +181,7 @@ pub fn Driver.tick(edit self, sensors: Sensors) -> Command {
 
   if @link is :unwinding and @is_keeping_up { @link = :searching }
 
-  pointing_error = @pointing_error(sensors.dish)
+  pointing_error = @pointing_error(sensors, next)
   may_transmit = pointing_error is some(error) and error <= @settings.error_limit
   Command { motors: next, link: @link, pointing_error, may_transmit }
 }
@@ -284,8 +284,12 @@ fn Driver.apply_fix(edit self, fix: Offset) {
   @link = if is_close { :locked } else { :acquiring }
 }
 
-fn Driver.pointing_error(self, dish: Pose) -> Int? {
-  if @link is :locked { @aim.miss_of(dish).distance + @uncertainty } else { none }
+fn Driver.pointing_error(self, sensors: Sensors, next: Pose) -> Int? {
+  if @link is not :locked { return none }
+
+  // A command lasts for a tick, in which motors that can't keep up will fall further behind.
+  shortfall = if @is_keeping_up { 0 } else { @aim.carried(sensors.gyros).miss_of(next).distance }
+  @aim.miss_of(sensors.dish).distance + @uncertainty + shortfall
 }
 
 // Moves the motors toward an offset from the line of sight, and returns their command.

@@ -1,4 +1,5 @@
-import dish/simulator { Conditions }
+import random
+import dish/simulator { Conditions, Obstruction, Swing }
 import ./helpers { Voyage }
 
 test "the scan homes in on a satellite that's half a beam away" {
@@ -25,4 +26,45 @@ test "light rain that comes on steadily doesn't cost the link" {
     voyage.ship.conditions.rain_fade += 0.2
     expect voyage.sail(1).muted_ticks == 0
   }
+}
+
+// Near the zenith, a roll swings the bearing faster than the motor can turn. `sail` checks the
+// harm.
+test "a dish that's falling behind overhead is muted before it's really off the satellite" {
+  var voyage = Voyage(Conditions {
+    satellite_bearing: each(60.0, 80.0, 100.0),
+    satellite_elevation: each(74.0, 80.0),
+    roll: Swing { degrees: 20.0, seconds: 12.0 },
+  })
+
+  // Each pass over the zenith costs half a turn and a new lock, which is up to half of the time.
+  expect voyage.sail(300).muted_ticks < 20_000
+}
+
+test "rough voyages do no harm, and end with a link" {
+  seed = each(0..24)
+  var rng = random.new(seed)
+  conditions = Conditions {
+    satellite_bearing: 360.0 * rng.float(),
+    satellite_elevation: 10.0 + 50.0 * rng.float(),
+    roll: Swing { degrees: 25.0 * rng.float(), seconds: 10.0 + 15.0 * rng.float() },
+    gyro_bias: [0.04 * rng.normal(), 0.04 * rng.normal(), 0.04 * rng.normal()],
+    signal_noise: 0.2 * rng.float(),
+  }
+
+  var voyage = Voyage(conditions, too_high: 3.0, seed: seed)
+  _ = voyage.sail(60)
+  voyage.ship.conditions.obstructions = [
+    Obstruction { bearing: 180.0, width: 24.0, height: 55.0 },
+    Obstruction { bearing: 360.0 * rng.float(), width: 3.0, height: 70.0 },
+  ]
+
+  for _ in 0..10 {
+    voyage.ship.conditions.turn_rate = 3.0 * rng.float() - 1.0
+    voyage.ship.conditions.rain_fade = if rng.chance(0.2) { 15.0 * rng.float() } else { 0.0 }
+    _ = voyage.sail(30)
+  }
+
+  voyage.ship.conditions = conditions
+  expect voyage.sail(60).links.last() == :locked
 }
