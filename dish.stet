@@ -17,6 +17,7 @@ pub const ticks_per_second = 100
 pub const turn = angle.turn
 
 pub type Angle = angle.Angle
+pub type Millidegrees = angle.Millidegrees
 pub type Pose = aim.Pose
 pub type Gyros = aim.Gyros
 pub type CableLimit = cable.CableLimit
@@ -42,7 +43,7 @@ const long_outage_ticks = 2 * ticks_per_second
 
 pub fn degrees(whole: i16) -> Angle { angle.degrees(whole) }
 
-pub fn millidegrees(thousandths: i16) -> Angle { angle.millidegrees(thousandths) }
+pub fn millidegrees(thousandths: Millidegrees) -> Angle { angle.millidegrees(thousandths) }
 
 pub data Settings {
   // How far the dish may turn each way from azimuth 0, where it faces the bow on a slack cable.
@@ -155,6 +156,7 @@ pub fn Driver.tick(edit self, sensors: Sensors) -> Command {
     @aim == (old @aim).carried(sensors.gyros) and @scan == Scan() and not result.may_transmit
   }
 
+  claim never panics except [aim.normalized]
   claim never allocates
   claim terminates
 

@@ -136,6 +136,7 @@ pub fn Ship.shadow(self) -> F64 {
   full_shadow * depth * depth
 }
 
+// Panics on an angle that isn't a number, or is over 2048 turns.
 pub fn Direction.pose(self) -> Pose {
   Pose { azimuth: to_counts(@azimuth), elevation: to_counts(@elevation) }
 }

@@ -155,7 +155,8 @@ fn product(a: Rotation, b: Rotation) -> Rotation {
 }
 
 // Brings a quaternion that's nearly of unit length back to it. One step of Newton's method is
-// enough, and takes neither a root nor a division.
+// enough, and takes neither a root nor a division. That the result stays in range is checked on
+// each call, and it's the only check left in a tick.
 fn normalized(w: Int, x: Int, y: Int, z: Int) -> Rotation {
   scale = (3 * one - ((w * w + x * x + y * y + z * z) >> 30)) >> 1
   Rotation {

@@ -37,12 +37,13 @@ const arctangents: [Octant; slope_steps + 2] = arrays.filled_by(step => {
 })
 
 // Converts degrees to counts, to the nearest count.
-pub fn degrees(whole: i16) -> Angle { millidegrees(i32(whole) * 1000) }
+pub fn degrees(whole: i16) -> Angle { millidegrees(Int(whole) * 1000) }
 
-pub fn millidegrees(thousandths: i32) -> Angle {
-  require -700_000_000 <= thousandths <= 700_000_000
+// This is about as many as an Angle can hold.
+pub type Millidegrees = Int where -700_000_000 <= it <= 700_000_000
 
-  (Int(thousandths) * turn + 180_000).floor_div(360_000)
+pub fn millidegrees(thousandths: Millidegrees) -> Angle {
+  (thousandths * turn + 180_000).floor_div(360_000)
 }
 
 // The same direction, within half a turn of zero.

@@ -64,7 +64,7 @@ pub fn Scan.add(edit self, signal: Level, dish: Offset, beam: BeamWidth) -> Offs
   }
 
   // Adding back the loss from the dish's own offset keeps the motors' lag out of the fix.
-  level = signal + loss_at_one_width * (dish.right * dish.right + dish.up * dish.up) / (beam * beam)
+  level = signal + loss_at(dish.right, beam) + loss_at(dish.up, beam)
   weighted = level * min(@step, fix_ticks - @step)
   point = circle[@step % circle_ticks]
   right = @right + weighted * point.right
@@ -78,6 +78,13 @@ pub fn Scan.add(edit self, signal: Level, dish: Offset, beam: BeamWidth) -> Offs
   self = Scan()
   if level_change.abs() > max_level_change * circle_ticks { return none }
   Offset { right: error_from(right, beam), up: error_from(up, beam) }
+}
+
+fn loss_at(offset: Int, beam: BeamWidth) -> Int {
+  require offset.abs() <= beam
+  claim 0 <= result <= loss_at_one_width
+
+  loss_at_one_width * offset * offset / (beam * beam)
 }
 
 // An error of one beam width would give this sum. The beam is no parabola beyond that.
