@@ -1,5 +1,6 @@
+import dish { Driver, Settings, millidegrees }
 import random
-import dish/simulator { Conditions, Obstruction, Swing }
+import dish/simulator { Conditions, Direction, Obstruction, Ship, Swing }
 import ./helpers { Voyage }
 
 test "the scan homes in on a satellite that's half a beam away" {
@@ -67,4 +68,19 @@ test "rough voyages do no harm, and end with a link" {
 
   voyage.ship.conditions = conditions
   expect voyage.sail(60).links.last() == :locked
+}
+
+test "other beams are found and tracked, within a quarter of their width" {
+  width = each(800, 6000)
+  var ship = Ship(Conditions { beam_width: F64(width) / 1000.0 })
+  settings = Settings { beam_width: millidegrees(width), error_limit: millidegrees(width) / 2 }
+  guess = Direction { ..ship.satellite(), azimuth: 90.0 + 2.0 * ship.conditions.beam_width }
+  var driver = Driver(settings, guess.pose())
+  while ship.seconds() < 60.0 {
+    command = driver.tick(ship.read_sensors())
+    ship.advance(command.motors)
+    if ship.seconds() > 20.0 {
+      expect command.may_transmit and ship.pointing_error() < ship.conditions.beam_width / 4.0
+    }
+  }
 }
