@@ -12,3 +12,13 @@
 4. The ship never transmits into a known obstruction, or while the dish is swinging round to unwind.
 5. Every tick gives one motor command, in bounded time, and never asks for more speed than the motors have.
 6. Rolling doesn't cost the ship its link, and a link that's lost comes back once the satellite is in view.
+
+## Other rules
+- The cable's limit is from 210° to eight turns each way, and the beam from 0.25° to 15°. The dish tilts from -25° to 90°.
+- The scan's circle has a radius of a sixteenth of the beam, which counts toward the pointing error. A fix takes 0.64 s, and is thrown away if the signal's level changes by over 0.4 dB between its two circles.
+- The estimated error is the dish's distance from the aim, plus the last fix's error, 0.1° for each second since, and any distance that the motors can't make up in this tick.
+- Lock is lost on one reading below the lock level, a blocked sector, an unwind, a gyro at full scale (70° a second), or a fix that's over a quarter of a beam out. Regaining it takes 0.1 s at 2 dB above the level, and then a close fix.
+- After a loss the dish waits 3 s before it spirals. Behind a known obstruction it waits until 5 minutes after the last lock.
+- A sector is 1.4° wide. It's blocked, up to 3° above where the satellite was, once it has been dark in two outages with no lock there in between. Only the first 5 minutes after a lock count.
+- A blocked sector reopens after a second's worth of strong readings in it, with no weak one between.
+- The cable unwinds past 200° if the link has been down for 2 s, halfway from there to the limit if the modem is idle, and 1° from the limit otherwise. An idle link waits if a known obstruction comes before the limit. For 2 minutes after an unwind, only the limit starts another.
