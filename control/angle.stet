@@ -1,6 +1,5 @@
 // Angles and trigonometry in integers. The tables are filled in when the package is built, so the
 // driver does no floating-point arithmetic.
-import arrays
 import math { tau }
 
 // Angles are in motor counts. A turn is a power of two, so that a table's index is just a shift.
@@ -23,18 +22,34 @@ pub type Side = Int where -(1 << 31) < it < 1 << 31
 const sine_steps = 1024
 const sine_step = turn / sine_steps
 
-const sines: [Fraction; sine_steps + 1] = arrays.filled_by(step => {
-  ((tau * F64(step) / F64(sine_steps)).sin() * F64(one)).round().to_int_clamped(-one, one)
-})
+const sines = sine_table()
+
+fn sine_table() -> [Fraction; sine_steps + 1] {
+  var entries: [Fraction; sine_steps + 1] = [0; sine_steps + 1]
+  for step, edit entry in entries {
+    sine = (tau * F64(step) / F64(sine_steps)).sin()
+    entry = (sine * F64(one)).round().to_int_clamped(-one, one)
+  }
+
+  entries
+}
 
 // These cover slopes from 0 to 1. The extra entry lets a slope of exactly 1 be interpolated too.
 const slope_steps = 256
 const slope_step = 4096
 type Octant = Int where 0 <= it <= turn / 8
 
-const arctangents: [Octant; slope_steps + 2] = arrays.filled_by(step => {
-  ((F64(step) / F64(slope_steps)).atan() / tau * F64(turn)).round().to_int_clamped(0, turn / 8)
-})
+const arctangents = arctangent_table()
+
+fn arctangent_table() -> [Octant; slope_steps + 2] {
+  var entries: [Octant; slope_steps + 2] = [0; slope_steps + 2]
+  for step, edit entry in entries {
+    radians = (F64(step) / F64(slope_steps)).atan()
+    entry = (radians / tau * F64(turn)).round().to_int_clamped(0, turn / 8)
+  }
+
+  entries
+}
 
 // Converts degrees to counts, to the nearest count.
 pub fn degrees(whole: i16) -> Angle { millidegrees(Int(whole) * 1000) }

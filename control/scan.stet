@@ -3,7 +3,6 @@
 //
 // Near its middle, a beam loses 12 dB × (error / width)². So the signal swings once per circle, by
 // an amount that's proportional to the error, whatever the satellite's power.
-import arrays
 import ./aim { Offset }
 import ./angle { cos, degrees, millidegrees, sin, turn }
 
@@ -29,10 +28,17 @@ const unit = 1 << 14
 data Point { right: Coordinate, up: Coordinate }
 type Coordinate = Int where -unit <= it <= unit
 
-const circle: [Point; circle_ticks] = arrays.filled_by(step => {
-  phase = step * (turn / circle_ticks)
-  Point { right: cos(phase) / (1 << 16), up: sin(phase) / (1 << 16) }
-})
+const circle = circle_table()
+
+fn circle_table() -> [Point; circle_ticks] {
+  var points = [Point { right: 0, up: 0 }; circle_ticks]
+  for step, edit point in points {
+    phase = step * (turn / circle_ticks)
+    point = Point { right: cos(phase) / (1 << 16), up: sin(phase) / (1 << 16) }
+  }
+
+  points
+}
 
 // A fix in progress. It has `step` readings, and the dish was last sent to that step's point.
 pub type Scan { step: Int = 0, right: Int = 0, up: Int = 0, level_change: Int = 0 }
