@@ -1,10 +1,5 @@
 # Notes
 
-## Open questions
-- **May a blocked sector ever be forgotten?** The spec says that readings from one never alter the pointing correction, but not whether they may show that it has cleared. Containers are moved, and rain can be mistaken for a funnel, so a sector that was never forgotten could cut the ship off for days. Here a steady signal reopens a sector. The readings that reopened it are still thrown away, and only later ones steer.
-- **What does unwinding cost?** The spec doesn't say. Here it's the contact that's lost: none if the link is down anyway, little if it's idle, and most if it's carrying traffic.
-- **What's the hardware?** The spec gives no numbers. This assumes an azimuth and elevation mount, three rate gyros on the deck, one satellite in reach, and a host whose timer calls the driver 100 times a second.
-
 ## Rules that must always hold
 1. The dish is never told to turn past its cable's winding limit.
 2. A signal reading from a sector that's known to be blocked never alters the pointing correction.
@@ -14,11 +9,13 @@
 6. Rolling doesn't cost the ship its link, and a link that's lost comes back once the satellite is in view.
 
 ## Other rules
+- The hardware is an azimuth and elevation mount, with three rate gyros on the deck, one satellite in reach, and a host whose timer calls the driver 100 times a second.
 - The cable's limit is from 210° to eight turns each way, and the beam from 0.25° to 15°. The dish tilts from -25° to 90°.
 - The scan's circle has a radius of a sixteenth of the beam, which counts toward the pointing error. A fix takes 0.64 s, and is thrown away if the signal's level changes by over 0.4 dB between its two circles.
 - The estimated error is the dish's distance from the aim, plus the last fix's error, 0.1° for each second since, and any distance that the motors can't make up in this tick.
 - Lock is lost on one reading below the lock level, a blocked sector, an unwind, a gyro at full scale (70° a second), or a fix that's over a quarter of a beam out. Regaining it takes 0.1 s at 2 dB above the level, and then a close fix.
 - After a loss the dish waits 3 s before it spirals. Behind a known obstruction it waits until 5 minutes after the last lock.
 - A sector is 1.4° wide. It's blocked, up to 3° above where the satellite was, once it has been dark in two outages with no lock there in between. Only the first 5 minutes after a lock count.
-- A blocked sector reopens after a second's worth of strong readings in it, with no weak one between.
+- A blocked sector reopens after a second's worth of strong readings in it, with no weak one between. The readings that reopened it never steer, and only later ones do.
+- An unwind costs the contact that it loses: none if the link is down anyway, little if it's idle, and most if it's carrying traffic.
 - The cable unwinds past 200° if the link has been down for 2 s, halfway from there to the limit if the modem is idle, and 1° from the limit otherwise. An idle link waits if a known obstruction comes before the limit. For 2 minutes after an unwind, only the limit starts another.

@@ -34,6 +34,8 @@ For a longer voyage, with a funnel, a squall and an unwind, build the demo with 
 | `driver.skyline` | What's known to be blocked. Read it with `height_at(bearing)`. To start from a survey or a saved copy, fill a `Skyline` with `block(from, to, below)` and pass it to `Driver.new`. |
 | `driver.point_at(pose)` | Starts the search again from a new direction. |
 
+**A steady signal reopens a blocked sector, even one from a survey.** After a second of strong readings there, the driver forgets the obstruction, and may lock and transmit in that direction. So don't rely on a `Skyline` to keep the transmitter off a place.
+
 The driver has no compass. The spiral covers 15° in under a minute, but the whole sky takes about an hour, and gyros whose bias hasn't been learned yet can drift faster than that. So if you have a compass, call `point_at` every half minute once the link has been down for five. Like any two-axis mount, this one also drops the link when a roll carries the satellite over the zenith.
 
 ## What's proved
