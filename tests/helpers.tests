@@ -40,3 +40,16 @@ pub fn Voyage.sail(edit self, seconds: Int) -> Leg {
 
   leg
 }
+
+// Sails until transmitting is allowed, for three hours at most. The time is rounded up.
+pub fn Voyage.seconds_to_transmit(edit self) -> Int {
+  var seconds = 1
+  while @sail(1).muted_ticks == ticks_per_second and seconds < 3 * 3600 { seconds += 1 }
+  seconds
+}
+
+pub fn Voyage.sail_through_rain(edit self, seconds: Int) {
+  @ship.conditions.rain_fade = 20.0
+  _ = @sail(seconds)
+  @ship.conditions.rain_fade = 0.0
+}
