@@ -1,3 +1,5 @@
+import math { tau }
+import random
 import dish/simulator { Conditions, Obstruction, Swing }
 import ./helpers { Voyage }
 
@@ -44,4 +46,97 @@ test "a satellite that's 160 degrees round in bearing is found within two hours"
   var voyage = Voyage(Conditions { gyro_bias: no_bias })
   voyage.ship.conditions.satellite_bearing += 160.0
   expect voyage.seconds_to_transmit() <= 7200
+}
+
+// A ship that starts out in the rain. Its gyros have no bias and the driver can learn none, so the
+// driver goes on expecting the satellite just where it is.
+fn any_voyage(edit rng: random.Rng) -> Voyage {
+  Voyage(Conditions {
+    satellite_bearing: 360.0 * rng.float(),
+    satellite_elevation: 5.0 + 75.0 * rng.float(),
+    roll: Swing { degrees: 25.0 * rng.float(), seconds: 10.0 + 15.0 * rng.float() },
+    turn_rate: if rng.chance(0.3) { rng.float() - 0.5 } else { 0.0 },
+    gyro_bias: no_bias,
+  })
+}
+
+// The satellite is moved this many degrees, in any direction that leaves it within the dish's reach
+// on every roll.
+fn Voyage.with_satellite_moved(self, degrees: F64, edit rng: random.Rng) -> Voyage {
+  from = @ship.conditions.satellite_elevation.to_radians()
+  distance = degrees.to_radians()
+  loop {
+    toward = tau * rng.float()
+    ahead = from.cos() * distance.cos() - from.sin() * distance.sin() * toward.cos()
+    right = distance.sin() * toward.sin()
+    up = from.sin() * distance.cos() + from.cos() * distance.sin() * toward.cos()
+    elevation = up.atan2(ahead.hypot(right)).to_degrees()
+    if elevation < @lowest_in_reach() { continue }
+
+    var moved = copy self
+    moved.ship.conditions.satellite_bearing += right.atan2(ahead).to_degrees()
+    moved.ship.conditions.satellite_elevation = elevation
+    return moved
+  }
+}
+
+fn Voyage.lowest_in_reach(self) -> F64 {
+  @ship.conditions.roll.degrees + @ship.conditions.pitch.degrees - 25.0
+}
+
+// The sky clears at moments from the first seconds of one outage to its third hour, and a copy of
+// the voyage sails on from each.
+test "whenever the sky clears, a satellite within 15 or 30 degrees is back in 5 or 15 minutes" {
+  set_time_limit(120s)
+  var rng = random.new(each(0..12))
+  var voyage = any_voyage(edit rng)
+  for moment in 1..=25 {
+    voyage.sail_through_rain(rng.below(50 * moment))
+    for (degrees, limit) in [
+      (15.0 * rng.float(), 300),
+      (15.0, 300),
+      (30.0 * rng.float(), 900),
+      (30.0, 900),
+    ] {
+      var cleared = voyage.with_satellite_moved(degrees, edit rng)
+      expect cleared.seconds_to_transmit() <= limit
+    }
+  }
+}
+
+test "whenever the sky clears, a satellite anywhere in reach is back in two hours" {
+  set_time_limit(120s)
+  var rng = random.new(each(0..8))
+  var voyage = any_voyage(edit rng)
+  farthest = 179.0 - voyage.ship.conditions.satellite_elevation - voyage.lowest_in_reach().abs()
+  for degrees in [31.0, 60.0, 30.0 + (farthest - 30.0) * rng.float(), farthest] {
+    voyage.sail_through_rain(rng.below(4000))
+    var cleared = voyage.with_satellite_moved(degrees, edit rng)
+    expect cleared.seconds_to_transmit() <= 7200
+  }
+}
+
+test "gyros that go on drifting don't carry a near satellite away from the search" {
+  set_time_limit(120s)
+  (degrees, limit) = each((15.0, 300), (30.0, 900))
+  var rng = random.new(0), voyage = Voyage(Conditions { gyro_bias: no_bias })
+  for _ in 0..60 {
+    voyage.sail_through_rain(rng.below(60))
+    var cleared = voyage.with_satellite_moved(degrees, edit rng)
+    cleared.ship.conditions.gyro_bias = Conditions {}.gyro_bias
+    expect cleared.seconds_to_transmit() <= limit
+  }
+}
+
+test "whenever the sky clears, a satellite that's where it's expected is back in seconds" {
+  var voyage = Voyage(Conditions { satellite_elevation: each(35.0, 70.0), gyro_bias: no_bias })
+  var waits = List<Int>()
+  for _ in 0..300 {
+    voyage.sail_through_rain(13)
+    var cleared = copy voyage
+    waits.push(cleared.seconds_to_transmit())
+  }
+
+  expect F64(waits.sum()) / F64(waits.size) <= 7.5
+  expect waits.all(wait => wait <= 23)
 }
