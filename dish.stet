@@ -177,8 +177,8 @@ pub fn Driver.tick(edit self, sensors: Sensors) -> Command {
   next = @steer(sensors, offset)
 
   // The spiral waits for the motors, and stands still while it hears something.
-  if @link.is_looking() and @is_keeping_up and not @is_strong(sensors.signal) {
-    @search.advance(beam)
+  if @link.is_looking() and not @is_strong(sensors.signal) {
+    if @is_keeping_up { @search.advance(beam) } else { @search.wait_for_motors() }
   }
 
   if @link is :unwinding and @is_keeping_up { @link = :searching }

@@ -1,33 +1,59 @@
 // The search after a loss: a wait on the line of sight, and then a spiral round it.
 //
-// The satellite is nearly always close to where the gyros say, and only hidden for a while. One
-// wide spiral would take minutes to come back and look there again. So the middle of the spiral is
-// swept over and over, and between those sweeps the outer part gets the same time to carry on.
-// In the end it covers the whole sky, since gyros that drift for hours could be wrong by anything.
+// The satellite may come into view at any moment, so no place can be crossed off, and the likelier
+// a place is, the more often it's tried again. The satellite is nearly always where the gyros say,
+// so the dish goes back to a small inner spiral every few seconds. In between, an outer spiral
+// carries on with a longer sweep.
 import ./aim { Offset }
-import ./angle { cos, half_turn, one, radian, sin, turn }
+import ./angle { Angle, cos, degrees, half_turn, one, radian, sin, turn }
 import ./scan { BeamWidth }
 
-// Most losses are brief shadows, and a dish that stays put sees the end of one soonest.
-const wait_ticks = 300
-const outer_ticks = 400
+type Stage = waiting | inner | outer
 
-// The middle of the spiral reaches three beam widths.
+// The first sweep is made once. Most losses are over by its end, so it can go slowly, and stop for
+// a fainter signal. Then the others take turns. The wide and narrow ones start from the middle. The
+// far one carries on from where it stopped, until it has covered the sky, since gyros that drift
+// for hours could be wrong by anything.
+//
+// A sweep ends once it has had its time and reached its distance, so motors that are held up make
+// it longer and not smaller. Spare time takes it further out, which allows for the gyros' drift.
+table Sweep | ticks_per_beam: Size | min_ticks: Size | min_distance: Angle {
+  first     | 10                   | 6000            | 0
+  wide      | 4                    | 24_000          | wide_distance
+  narrow    | 4                    | 6000            | narrow_distance
+  far       | 4                    | 16_000          | 0
+}
+
+// Most losses are brief shadows, and a dish that stays put sees the end of one soonest. After that
+// wait, the inner spiral starts about every eight seconds, at either speed.
+table max_stage_ticks(stage: Stage, sweep: Sweep) -> Size {
+  :waiting | _      => 300
+  _        | :first => 400
+  :inner   | _      => 230
+  :outer   | _      => 550
+}
+
+const narrow_distance = degrees(15)
+const wide_distance = degrees(30)
+
+// The inner spiral reaches three beam widths.
 const inner_end = 4 * turn
-const ticks_per_beam = 10
 
 // A place on the spiral, as the angle that it has turned through. The narrowest beam takes 960
 // turns to cover the sky.
 type Phase = Int where 0 <= it <= 1024 * turn
 
-type Stage = waiting | inner | outer
-
 pub type Search {
   stage: Stage = :waiting,
-  ticks: Int = 0,
+  // These are counted from when the dish gets to the stage's start.
+  stage_ticks: Size = 0,
+  sweep: Sweep = :first,
+  sweep_ticks: Size = 0,
   inner: Phase = 0,
   outer: Phase = inner_end,
-} where 0 <= ticks < outer_ticks
+  // Where the last far sweep stopped.
+  far: Phase = 0,
+}
 
 pub fn Search.new() -> Search { Search {} }
 
@@ -42,25 +68,65 @@ pub fn Search.offset(self, beam: BeamWidth) -> Offset {
   }
 }
 
+// Takes a step along the spiral.
 pub fn Search.advance(edit self, beam: BeamWidth) {
+  @count_sweep_tick()
   match @stage {
-    :waiting => if @ticks + 1 < wait_ticks { @ticks += 1 } else { @begin(:inner) }
+    :waiting => {}
     :inner => {
-      next = after(@inner, beam)
-      @inner = if next < inner_end { next } else { 0 }
-      if next >= inner_end { @begin(:outer) }
+      next = after(@inner, beam, @sweep)
+      if next >= inner_end { return @end_stage() }
+      @inner = next
     }
-    :outer => {
-      next = after(@outer, beam)
-      @outer = if distance_at(next, beam) <= half_turn { next } else { inner_end }
-      if @ticks + 1 < outer_ticks { @ticks += 1 } else { @begin(:inner) }
-    }
+    :outer => @advance_outer(beam)
   }
+
+  @count_stage_tick()
 }
 
-fn Search.begin(edit self, stage: Stage) {
-  @stage = stage
-  @ticks = 0
+// Lets a tick pass while the motors catch up. The fast sweeps often outrun them, so there the time
+// counts toward the stage, or the dish would be late back to the middle.
+pub fn Search.wait_for_motors(edit self) {
+  @count_sweep_tick()
+  if @stage_ticks > 0 and @sweep is not :first { @count_stage_tick() }
+}
+
+fn Search.count_sweep_tick(edit self) {
+  if @sweep_ticks < @sweep.min_ticks { @sweep_ticks += 1 }
+}
+
+fn Search.count_stage_tick(edit self) {
+  if @stage_ticks + 1 < max_stage_ticks(@stage, @sweep) { @stage_ticks += 1 } else { @end_stage() }
+}
+
+fn Search.end_stage(edit self) {
+  @stage = if @stage is :inner { :outer } else { :inner }
+  @stage_ticks = 0
+  @inner = 0
+}
+
+fn Search.advance_outer(edit self, beam: BeamWidth) {
+  next = after(@outer, beam, @sweep)
+  distance = distance_at(next, beam)
+  @outer = if distance <= half_turn { next } else { start_of(@sweep, beam) }
+
+  // This much past a distance, the spiral has been within half a beam of it on every side.
+  if @sweep_ticks < @sweep.min_ticks or distance < @sweep.min_distance + beam / 4 { return }
+
+  if @sweep is :far { @far = @outer }
+  @sweep = next_sweep(@sweep)
+  @sweep_ticks = 0
+  @outer = if @sweep is :far { max(@far, start_of(:far, beam)) } else { 0 }
+}
+
+table next_sweep(sweep: Sweep) -> Sweep {
+  :wide          => :narrow
+  :narrow        => :far
+  :first or :far => :wide
+}
+
+fn start_of(sweep: Sweep, beam: BeamWidth) -> Phase {
+  if sweep is :far { wide_distance * 4 * turn / (3 * beam) } else { 0 }
 }
 
 // The angle from the line of sight. Loops are three quarters of a beam apart, so that they overlap.
@@ -71,7 +137,7 @@ fn distance_at(phase: Int, beam: BeamWidth) -> Int {
 }
 
 // The dish keeps one speed along the spiral, so it turns through less as the radius grows.
-fn after(phase: Phase, beam: BeamWidth) -> Int {
+fn after(phase: Phase, beam: BeamWidth, sweep: Sweep) -> Int {
   radius = radian * sin(distance_at(phase, beam)) / one
-  phase + beam * radian / (ticks_per_beam * max(radius, beam / 2))
+  phase + beam * radian / (sweep.ticks_per_beam * max(radius, beam / 2))
 }
