@@ -140,3 +140,11 @@ test "whenever the sky clears, a satellite that's where it's expected is back in
   expect F64(waits.sum()) / F64(waits.size) <= 7.5
   expect waits.all(wait => wait <= 23)
 }
+
+// At this moment the spiral is behind the zenith, and the roll keeps changing which way round is
+// shorter from the line of sight.
+test "the roll doesn't keep the dish swinging to and fro on its way to the spiral" {
+  var voyage = Voyage(Conditions { satellite_elevation: 70.0, gyro_bias: no_bias })
+  voyage.sail_through_rain(5107)
+  expect voyage.seconds_to_transmit() <= 23
+}
