@@ -1,6 +1,7 @@
+import dish { Driver, Settings }
 import math { tau }
 import random
-import dish/simulator { Conditions, Obstruction, Swing }
+import dish/simulator { Conditions, Obstruction, Ship, Swing }
 import ./helpers { Voyage }
 
 const no_bias = [0.0; 3]
@@ -147,4 +148,22 @@ test "the roll doesn't keep the dish swinging to and fro on its way to the spira
   var voyage = Voyage(Conditions { satellite_elevation: 70.0, gyro_bias: no_bias })
   voyage.sail_through_rain(5107)
   expect voyage.seconds_to_transmit() <= 23
+}
+
+test "no sea keeps the dish away from the middle of its search for long" {
+  set_time_limit(120s)
+  var ship = Ship(Conditions {
+    satellite_bearing: each(0.0, 90.0, 180.0),
+    satellite_elevation: each(35.0, 70.0, 82.0),
+    roll: each(Swing { degrees: 0.0, seconds: 14.0 }, Swing { degrees: 20.0, seconds: 8.0 }),
+    gyro_bias: no_bias,
+    rain_fade: 20.0,
+  })
+
+  var driver = Driver(Settings {}, ship.satellite().pose()), last_visit = 0.0
+  while ship.seconds() < 7200.0 {
+    ship.advance(driver.tick(ship.read_sensors()).motors)
+    if ship.pointing_error() < 1.0 { last_visit = ship.seconds() }
+    expect ship.seconds() - last_visit <= 23.0
+  }
 }
