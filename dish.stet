@@ -109,6 +109,7 @@ pub type Driver {
   // Whether that was as near to their target as they can get, and not just a step on the way.
   is_keeping_up: Bool = false,
 }
+  claim @cable.limit == @settings.cable_limit
   claim if @last_sent is some(pose) { is_within_travel(pose, @settings) }
 
 // `satellite` is roughly where to look, from the deck as it lies now. `known` has any
@@ -298,17 +299,21 @@ fn Driver.pointing_error(self, sensors: Sensors, next: Pose) -> Int? {
 fn Driver.steer(edit self, sensors: Sensors, offset: Offset) -> Pose {
   // The motors arrive a tick from now, when the deck will have turned about as far again.
   ahead = @aim.carried(sensors.gyros).pose_at(offset)
+  from = @last_sent else motors.within_travel(sensors.dish, @settings.cable_limit)
 
   // A search has the whole sky to reach, but a scan would rather be cut short than swing round.
   azimuth = if @link.is_scanning() {
     @cable.azimuth_for(ahead.azimuth)
+  } else if @link is :unwinding or offset == Offset {} {
+    @cable.reachable_azimuth_for(ahead.azimuth, @cable.winding)
   } else {
-    @cable.reachable_azimuth_for(ahead.azimuth)
+    // Away from the line of sight, the dish goes whichever way is shorter from where it is. If the
+    // place alone decided, each roll could turn the dish back before it got there.
+    @cable.reachable_azimuth_for(ahead.azimuth, from.azimuth)
   }
 
   wanted = Pose { azimuth, elevation: ahead.elevation }
   target = motors.within_travel(wanted, @settings.cable_limit)
-  from = @last_sent else motors.within_travel(sensors.dish, @settings.cable_limit)
   next = motors.step_toward(from, target, @settings.max_step)
   @last_sent = next
   @is_keeping_up = next == target

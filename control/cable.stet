@@ -61,11 +61,13 @@ pub fn Cable.follow(edit self, bearing: Angle, cost: Cost) -> Bool {
 // The azimuth that reaches a bearing without changing the number of turns on the cable.
 pub fn Cable.azimuth_for(self, bearing: Angle) -> Angle { @winding + shortest(bearing - @winding) }
 
-// Like `azimuth_for`, but it goes round the other way to a bearing that would be past the limit.
-pub fn Cable.reachable_azimuth_for(self, bearing: Angle) -> Angle {
+// The azimuth that reaches a bearing the short way from another, or the long way if the limit is in
+// between.
+pub fn Cable.reachable_azimuth_for(self, bearing: Angle, from: Angle) -> Angle {
+  require from.abs() <= @limit
   claim result.abs() <= @limit and (result - bearing) % turn == 0
 
-  wound = @azimuth_for(bearing)
+  wound = from + shortest(bearing - from)
   if wound.abs() <= @limit { wound } else { unwound(wound) }
 }
 
