@@ -1,4 +1,4 @@
-import dish { Driver, Settings }
+import dish { Driver, Settings, Skyline, millidegrees }
 import math { tau }
 import random
 import dish/simulator { Conditions, Obstruction, Ship, Swing }
@@ -165,5 +165,67 @@ test "no sea keeps the dish away from the middle of its search for long" {
     ship.advance(driver.tick(ship.read_sensors()).motors)
     if ship.pointing_error() < 1.0 { last_visit = ship.seconds() }
     expect ship.seconds() - last_visit <= 23.0
+  }
+}
+
+// Overhead, every loop of the spiral takes a turn of the azimuth motor and a swing back. Within
+// 5 degrees of the zenith, that stretches the 5 minutes to 6, which is open in NOTES.md.
+test "a satellite that's expected overhead is back in time, or at the zenith up to a minute late" {
+  set_time_limit(120s)
+  (elevation, near_limit) = each((85.0, 300), (90.0, 360))
+  (degrees, limit, moments) = each((15.0, near_limit, 40), (30.0, 900, 20), (110.0, 7200, 2))
+  var rng = random.new(0)
+  var voyage = Voyage(Conditions {
+    satellite_elevation: elevation,
+    roll: Swing { degrees: each(0.0, 1.0), seconds: 14.0 },
+    gyro_bias: no_bias,
+  })
+
+  for _ in 0..moments {
+    voyage.sail_through_rain(rng.below(8000 / moments))
+    var cleared = voyage.with_satellite_moved(degrees, edit rng)
+    expect cleared.seconds_to_transmit() <= limit
+  }
+}
+
+test "a satellite that's wrongly expected behind a known funnel is found soon after the wait" {
+  var known = Skyline()
+  known.block(dish.degrees(172), dish.degrees(188), dish.degrees(60))
+  var voyage = Voyage(Conditions {
+    satellite_bearing: 165.0,
+    roll: Swing { degrees: 1.0, seconds: 18.0 },
+    gyro_bias: no_bias,
+    obstructions: [Obstruction { bearing: 180.0, width: 16.0, height: 60.0 }],
+  })
+
+  voyage.driver = Driver(Settings {}, voyage.ship.satellite().pose(), known)
+  _ = voyage.sail(60)
+  voyage.ship.conditions.turn_rate = -3.0
+  expect voyage.sail(5).links.last() == :blocked
+  voyage.ship.conditions.turn_rate = 0.0
+  _ = voyage.sail(60)
+
+  // At this elevation, that's 14.7 degrees across the sky.
+  voyage.ship.conditions.satellite_bearing += each(-18.0, 18.0)
+  expect voyage.seconds_to_transmit() <= 300
+}
+
+test "other beams and slower motors also look again for a satellite that was hidden" {
+  set_time_limit(120s)
+  (width, step, limit) =
+    each((800, 900, 900), (6000, 900, 300), (15_000, 900, 300), (2000, 100, 1800))
+  var ship = Ship(Conditions { beam_width: F64(width) / 1000.0, gyro_bias: no_bias })
+  settings = Settings {
+    beam_width: millidegrees(width),
+    max_step: millidegrees(step),
+    error_limit: millidegrees(width) / 2,
+  }
+
+  var driver = Driver(settings, ship.satellite().pose())
+  ship.conditions.satellite_elevation -= 25.0
+  while driver.link is not :locked {
+    ship.conditions.rain_fade = if ship.seconds() < 3600.0 { 20.0 } else { 0.0 }
+    ship.advance(driver.tick(ship.read_sensors()).motors)
+    expect ship.seconds() <= F64(3600 + limit)
   }
 }
