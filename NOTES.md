@@ -1,12 +1,18 @@
 # Notes
 
+## Open questions
+These are the three places where rule 6's times can be missed.
+- **Do the times hold for a satellite that drift carries out of their range?** Here the search goes past 15° and 30° as far as time allows. That's enough for about 0.03° a second with the satellite up to 55° high. Higher up, the azimuth motor leaves less time, and at about 75° none. A satellite that gets past the search can then take the next longer time, or more.
+- **Is 6 minutes good enough overhead?** If the satellite is expected within 5° of the zenith, the azimuth motor slows the spiral, and the 5 minutes can be missed by up to a minute.
+- **Should the wait behind a known obstruction be shorter?** The dish waits there for 5 minutes, so a satellite that's really in view elsewhere within a minute of the loss can be about a minute late. The wait is kept, since a shorter one would delay a satellite that comes out just where it's expected.
+
 ## Rules that must always hold
 1. The dish is never told to turn past its cable's winding limit.
 2. A signal reading from a sector that's known to be blocked never alters the pointing correction.
 3. The transmitter is muted whenever lock is lost, or the estimated pointing error is over its limit.
 4. The ship never transmits into a known obstruction, or while the dish is swinging round to unwind.
 5. Every tick gives one motor command, in bounded time, and never asks for more speed than the motors have.
-6. Rolling doesn't cost the ship its link, and a link that's lost comes back once the satellite is in view.
+6. Rolling doesn't cost the ship its link, and a link that's lost comes back within the times in README.md, however long it was down.
 
 ## Other rules
 - The hardware is an azimuth and elevation mount, with three rate gyros on the deck, one satellite in reach, and a host whose timer calls the driver 100 times a second.
@@ -15,6 +21,7 @@
 - The estimated error is the dish's distance from the aim, plus the last fix's error, 0.1° for each second since, and any distance that the motors can't make up in this tick.
 - Lock is lost on one reading below the lock level, a blocked sector, an unwind, a gyro at full scale (70° a second), or a fix that's over a quarter of a beam out. Regaining it takes 0.1 s at 2 dB above the level, and then a close fix.
 - After a loss the dish waits 3 s before it spirals. Behind a known obstruction it waits until 5 minutes after the last lock.
+- The search goes back to its middle three beams about every 8 s. After its first minute it goes 2.5 times as fast, and needs up to 1 dB more signal to stop for a satellite that's between two loops. It then repeats three sweeps: 4 minutes out to at least 30°, 1 minute out to at least 15°, and 160 s more of the rest of the sky.
 - A sector is 1.4° wide. It's blocked, up to 3° above where the satellite was, once it has been dark in two outages with no lock there in between. Only the first 5 minutes after a lock count.
 - A blocked sector reopens after a second's worth of strong readings in it, with no weak one between. The readings that reopened it never steer, and only later ones do.
 - An unwind costs the contact that it loses: none if the link is down anyway, little if it's idle, and most if it's carrying traffic.

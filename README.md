@@ -36,7 +36,19 @@ For a longer voyage, with a funnel, a squall and an unwind, build the demo with 
 
 **A steady signal reopens a blocked sector, even one from a survey.** After a second of strong readings there, the driver forgets the obstruction, and may lock and transmit in that direction. So don't rely on a `Skyline` to keep the transmitter off a place.
 
-The driver has no compass. The spiral covers 15° in under a minute, but the whole sky takes about an hour, and gyros whose bias hasn't been learned yet can drift faster than that. So if you have a compass, call `point_at` every half minute once the link has been down for five. Like any two-axis mount, this one also drops the link when a roll carries the satellite over the zenith.
+## How soon a lost link comes back
+These limits are for the default settings, with no help from the host, however long the outage has lasted. They run from when the satellite comes into clear view and stays there, to when transmitting is allowed. A narrower beam or slower motors take longer.
+
+| The satellite is | It's back within |
+|-|-|
+| Where the driver expects it | Usually 10 seconds |
+| Within 15° of there | 5 minutes |
+| Within 30° | 15 minutes |
+| Anywhere else that the dish can point, if the gyros aren't drifting | 2 hours |
+
+The 5 minutes can stretch to about 6 if the satellite is expected within 5° of the zenith, or is wrongly expected behind a known obstruction in the first minute of an outage. Like any two-axis mount, this one also drops the link when a roll carries the satellite over the zenith.
+
+The driver has no compass, so drifting gyros go on moving its aim while it searches. The 15° and 30° limits allow for about 0.03° a second with the satellite up to 55° high. Higher up, or with more drift, count on them only while the satellite stays within that angle. So if you have a compass, call `point_at` every half minute once the link has been down for five.
 
 ## What's proved
 For any settings and any readings:
@@ -49,4 +61,4 @@ For any settings and any readings:
 - That the link is gained, held and regained, and that the estimated error is honest. On every tick of the simulated voyages in tests/, the real error is checked to be within the limit while transmitting. Nothing has run on real hardware.
 - The tables and the gyro arithmetic, against floats, and that the rotation keeps its length.
 - Which sector a bearing is in, and learning and reopening sectors.
-- The spiral's coverage, and the choice of when to unwind.
+- The spiral's coverage, the times in which a lost link comes back, and the choice of when to unwind.
