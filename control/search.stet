@@ -30,8 +30,10 @@ table max_stage_ticks(stage: Stage, sweep: Sweep) -> Size {
   :waiting | _      => 300
   _        | :first => 400
   :inner   | _      => 230
-  :outer   | _      => 550
+  :outer   | _      => outer_ticks
 }
+
+const outer_ticks = 550
 
 const narrow_distance = degrees(15)
 const wide_distance = degrees(30)
@@ -53,7 +55,7 @@ pub type Search {
   outer: Phase = inner_end,
   // Where the last far sweep stopped.
   far: Phase = 0,
-}
+} where stage_ticks < outer_ticks
 
 pub fn Search.new() -> Search { Search {} }
 
