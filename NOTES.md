@@ -20,6 +20,7 @@ These are the three places where rule 6's times can be missed.
 - The scan's circle has a radius of a sixteenth of the beam, which counts toward the pointing error. A fix takes 0.64 s, and is thrown away if the signal's level changes by over 0.4 dB between its two circles.
 - The estimated error is the dish's distance from the aim, plus the last fix's error, 0.1° for each second since, and any distance that the motors can't make up in this tick.
 - Lock is lost on one reading below the lock level, a blocked sector, an unwind, a gyro at full scale (70° a second), or a fix that's over a quarter of a beam out. Regaining it takes 0.1 s at 2 dB above the level, and then a close fix.
+- A dish that's being sent into or across a known obstruction is muted, but keeps its lock until its counters are in one.
 - After a loss the dish waits 3 s before it spirals. Behind a known obstruction it waits until 5 minutes after the last lock.
 - The search goes back to its middle three beams about every 8 s. After its first minute it goes 2.5 times as fast, and needs up to 1 dB more signal to stop for a satellite that's between two loops. It then repeats three sweeps: 4 minutes out to at least 30°, 1 minute out to at least 15°, and 160 s more of the rest of the sky.
 - A sector is 1.4° wide. It's blocked, up to 3° above where the satellite was, once it has been dark in two outages with no lock there in between. Only the first 5 minutes after a lock count.

@@ -142,10 +142,17 @@ pub fn Driver.tick(edit self, sensors: Sensors) -> Command {
       and (result.motors.elevation - last.elevation).abs() <= @settings.max_step
   }
 
-  // The transmitter is on exactly when there's a lock, and its error is within the limit.
+  // The transmitter is on exactly when there's a lock, its error is within the limit, and no known
+  // obstruction is on the dish's way to this command.
   claim result.link == @link
   claim (result.pointing_error is not none) == (@link is :locked)
-  claim result.may_transmit == (result.pointing_error is some(e) and e <= @settings.error_limit)
+  claim result.may_transmit
+    == (result.pointing_error is some(e)
+      and e <= @settings.error_limit
+      and skyline.is_open_between(@skyline, sensors.dish, result.motors))
+  claim if @skyline.blocks(sensors.dish) or @skyline.blocks(result.motors) {
+    not result.may_transmit
+  }
 
   // A lock needs a signal, and its estimate is never less than the counters show.
   claim if @link is :locked { sensors.signal >= @settings.lock_level }
@@ -185,7 +192,9 @@ pub fn Driver.tick(edit self, sensors: Sensors) -> Command {
   if @link is :unwinding and @is_keeping_up { @link = :searching }
 
   pointing_error = @pointing_error(sensors, next)
-  may_transmit = pointing_error is some(error) and error <= @settings.error_limit
+  may_transmit = pointing_error is some(error)
+    and error <= @settings.error_limit
+    and not skyline.blocks_on_the_way(@skyline, sensors.dish, next)
   Command { motors: next, link: @link, pointing_error, may_transmit }
 }
 
@@ -198,7 +207,7 @@ fn Driver.unwinding_cost(self, sensors: Sensors, sight: Pose) -> Cost {
 
   // If there's an obstruction before the limit, it's cheaper still to wait and unwind behind that.
   from = Pose { ..sight, azimuth: @cable.winding }
-  limit = @cable.limit * @cable.winding.sign()
+  limit = Pose { ..sight, azimuth: @cable.limit * @cable.winding.sign() }
   if skyline.blocks_on_the_way(@skyline, from, limit) { :high } else { :low }
 }
 

@@ -100,6 +100,24 @@ test "a reflection in a blocked sector doesn't pull the aim" {
   expect driver.aim.miss_of(before).distance <= 2
 }
 
+// A locked driver's counters are suddenly 3 degrees out. The error limit is too wide to mute it.
+test "the transmitter is muted if the dish has to cross an obstruction to reach its command" {
+  var driver = locked_driver(Settings { error_limit: degrees(10) })
+  (from, mast, height, is_in_the_way) = each(
+    (pose(33, 40), 31_500, 41, true),
+    (pose(27, 40), 28_500, 41, true),
+    (pose(33, 38), 31_500, 39, true),
+    (pose(33, 42), 31_500, 41, true),
+    (pose(33, 40), 31_500, 39, false),
+    (pose(33, 40), 28_500, 41, false),
+  )
+
+  driver.skyline.block(millidegrees(mast), millidegrees(mast), degrees(i16(height)))
+  command = driver.tick(still(from, 1500))
+  expect not driver.skyline.blocks(from) and not driver.skyline.blocks(command.motors)
+  expect command.link == :locked and command.may_transmit == not is_in_the_way
+}
+
 test "the dish waits behind an obstruction, and searches once the gyros may have drifted" {
   var driver = locked_driver()
   driver.skyline = all_blocked()

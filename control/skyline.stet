@@ -42,13 +42,38 @@ pub fn Skyline.height_at(self, bearing: Angle) -> Angle? {
   if height == open { none } else { Int(height) }
 }
 
-// Whether a dish would meet an obstruction in turning from a pose to another azimuth.
-pub fn blocks_on_the_way(skyline: Skyline, from: Pose, to_azimuth: Angle) -> Bool {
-  first = min(from.azimuth, to_azimuth).floor_div(sector_width)
-  last = max(from.azimuth, to_azimuth).floor_div(sector_width)
-  min(last - first + 1, sector_count).any_below(step => {
-    from.elevation < skyline.sectors[(first + step).floor_mod(sector_count)].blocked_below
-  })
+// Whether a dish could meet an obstruction in moving from one pose to another. Either motor may
+// get there first, so it could pass any of the bearings at the lower elevation.
+pub fn blocks_on_the_way(skyline: Skyline, from: Pose, to: Pose) -> Bool {
+  claim result == not is_open_between(skyline, from, to)
+
+  first = min(from.azimuth, to.azimuth).floor_div(sector_width)
+  last = max(from.azimuth, to.azimuth).floor_div(sector_width)
+  lowest = min(from.elevation, to.elevation)
+  for step in 0..min(last - first + 1, sector_count) {
+    invariant every azimuth in min(from.azimuth, to.azimuth)..=max(from.azimuth, to.azimuth) {
+      if (azimuth.floor_div(sector_width) - first).floor_mod(sector_count) < step {
+        lowest >= skyline.sectors[sector_of(azimuth)].blocked_below
+      }
+    }
+
+    if lowest < skyline.sectors[(first + step).floor_mod(sector_count)].blocked_below {
+      spec met = max((first + step) * sector_width, min(from.azimuth, to.azimuth))
+      prove sector_of(met) == (first + step).floor_mod(sector_count)
+      prove skyline.blocks(Pose { azimuth: met, elevation: from.elevation })
+        or skyline.blocks(Pose { azimuth: met, elevation: to.elevation })
+      return true
+    }
+  }
+
+  false
+}
+
+pub spec fn is_open_between(skyline: Skyline, from: Pose, to: Pose) -> Bool {
+  every azimuth in min(from.azimuth, to.azimuth)..=max(from.azimuth, to.azimuth) {
+    not skyline.blocks(Pose { azimuth, elevation: from.elevation })
+      and not skyline.blocks(Pose { azimuth, elevation: to.elevation })
+  }
 }
 
 // Marks every sector that the arc touches, going clockwise from one bearing to the other.

@@ -29,6 +29,15 @@ test "the dish coasts through a known funnel, and locks as it comes out" {
   expect leg.worst_error < 1.0
 }
 
+// The roll takes the satellite in and out at each edge of the sector. `sail` checks the harm.
+test "a rolling ship doesn't transmit on the tick that sends the dish into a known funnel" {
+  (bearing, turn_rate) = each((90.0, 0.3), (30.0, -0.3))
+  var voyage =
+    with_known_sector(Conditions { satellite_bearing: bearing, turn_rate, obstructions: [funnel] })
+  leg = voyage.sail(240)
+  expect leg.links.count(link => link is :locked) > 2 and leg.links.last() == :locked
+}
+
 test "a sector that's no longer blocked doesn't cut the ship off, even if the aim starts out wrong" {
   var voyage = with_known_sector(Conditions { satellite_bearing: 60.0 }, each(0, 4))
   _ = voyage.sail(120)

@@ -29,7 +29,11 @@ pub fn Voyage.sail(edit self, seconds: Int) -> Leg {
     @ship.advance(command.motors)
     error = @ship.pointing_error()
     expect @ship.dish.azimuth.abs() <= 270.0
-    expect not command.may_transmit or error <= 0.5
+    if command.may_transmit {
+      expect error <= 0.5
+      expect not @driver.skyline.blocks(command.motors)
+      expect not @driver.skyline.blocks(@ship.dish.pose())
+    }
 
     leg.worst_error = max(leg.worst_error, error)
     leg.most_wound = max(leg.most_wound, @ship.dish.azimuth.abs())
