@@ -182,7 +182,9 @@ pub fn Driver.tick(edit self, sensors: Sensors) -> Command {
 
   beam = @settings.beam_width
   offset = if @link.is_scanning() { @scan.offset(beam) } else { @search.offset(beam) }
-  next = @steer(sensors, offset)
+  from = @last_sent else motors.within_travel(sensors.dish, @settings.cable_limit)
+  wanted = @wanted_pose(sensors.gyros, offset, from)
+  next = @steer(from, wanted)
 
   // The spiral waits for the motors, and stands still while it hears something.
   if @link.is_looking() and not @is_strong(sensors.signal) {
@@ -191,7 +193,7 @@ pub fn Driver.tick(edit self, sensors: Sensors) -> Command {
 
   if @link is :unwinding and @is_keeping_up { @link = :searching }
 
-  pointing_error = @pointing_error(sensors, next)
+  pointing_error = @pointing_error(sensors, next, wanted)
   may_transmit = pointing_error is some(error)
     and error <= @settings.error_limit
     and not skyline.blocks_on_the_way(@skyline, sensors.dish, next)
@@ -296,19 +298,21 @@ fn Driver.apply_fix(edit self, fix: Offset) {
   @link = if is_close { :locked } else { :acquiring }
 }
 
-fn Driver.pointing_error(self, sensors: Sensors, next: Pose) -> Int? {
+fn Driver.pointing_error(self, sensors: Sensors, next: Pose, wanted: Pose) -> Int? {
   if @link is not :locked { return none }
 
-  // A command lasts for a tick, in which motors that can't keep up will fall further behind.
-  shortfall = if @is_keeping_up { 0 } else { @aim.carried(sensors.gyros).miss_of(next).distance }
+  // A command lasts for a tick, in which motors that can't keep up, or are held at a stop, will
+  // fall further behind.
+  shortfall = if next == wanted { 0 } else { @aim.carried(sensors.gyros).miss_of(next).distance }
   @aim.miss_of(sensors.dish).distance + @uncertainty + shortfall
 }
 
-// Moves the motors toward an offset from the line of sight, and returns their command.
-fn Driver.steer(edit self, sensors: Sensors, offset: Offset) -> Pose {
+// The motor angles that point at an offset from the line of sight. They may be out of reach.
+fn Driver.wanted_pose(self, gyros: Gyros, offset: Offset, from: Pose) -> Pose {
+  require from.azimuth.abs() <= @cable.limit
+
   // The motors arrive a tick from now, when the deck will have turned about as far again.
-  ahead = @aim.carried(sensors.gyros).pose_at(offset)
-  from = @last_sent else motors.within_travel(sensors.dish, @settings.cable_limit)
+  ahead = @aim.carried(gyros).pose_at(offset)
 
   // A search has the whole sky to reach, but a scan would rather be cut short than swing round.
   azimuth = if @link.is_scanning() {
@@ -321,7 +325,13 @@ fn Driver.steer(edit self, sensors: Sensors, offset: Offset) -> Pose {
     @cable.reachable_azimuth_for(ahead.azimuth, from.azimuth)
   }
 
-  wanted = Pose { azimuth, elevation: ahead.elevation }
+  Pose { azimuth, elevation: ahead.elevation }
+}
+
+// Moves the motors as far toward a pose as their speed and travel allow, and returns their command.
+fn Driver.steer(edit self, from: Pose, wanted: Pose) -> Pose {
+  proved require is_within_travel(from, @settings)
+
   target = motors.within_travel(wanted, @settings.cable_limit)
   next = motors.step_toward(from, target, @settings.max_step)
   @last_sent = next

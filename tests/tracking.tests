@@ -42,6 +42,17 @@ test "a dish that's falling behind overhead is muted before it's really off the 
   expect voyage.sail(300).muted_ticks < 20_000
 }
 
+// On each roll the satellite sinks further below the deck than the dish can tilt. `sail` checks the
+// harm.
+test "a dish that's held at its elevation stop is muted before it's really off the satellite" {
+  var voyage = Voyage(Conditions {
+    satellite_elevation: each(0.0, 2.0, 4.0),
+    roll: Swing { degrees: 32.0, seconds: each(8.0, 14.0) },
+  })
+
+  expect voyage.sail(600).muted_ticks < 20_000
+}
+
 test "rough voyages do no harm, and end with a link" {
   seed = each(0..24)
   var rng = random.new(seed)
