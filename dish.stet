@@ -123,7 +123,8 @@ pub fn Driver.new(settings: Settings, satellite: Pose, known: Skyline = Skyline(
 // Drops any lock, and searches round a new direction, such as one from the ship's compass.
 pub fn Driver.point_at(edit self, satellite: Pose) {
   claim @settings == old @settings and @last_sent == old @last_sent
-  claim @link is not :locked
+  claim @cable == old @cable
+  claim @link == if old @link is :unwinding { :unwinding } else { :searching }
 
   @aim.face(satellite)
   @coast_ticks = max_coast_ticks
@@ -158,6 +159,15 @@ pub fn Driver.tick(edit self, sensors: Sensors) -> Command {
   claim if @link is :locked { sensors.signal >= @settings.lock_level }
   claim if result.pointing_error is some(error) { error >= @aim.miss_of(sensors.dish).distance }
 
+  // From the tick that takes a turn off the cable until the swing is over, the link is `unwinding`
+  // and muted. It's never `unwinding` otherwise.
+  claim if old @link is :unwinding or @cable.has_lost_a_turn_since(old @cable) {
+    not result.may_transmit
+      and (@link is :unwinding or (@link is :searching and @has_come_round(sensors, result.motors)))
+  } else {
+    @link is not :unwinding
+  }
+
   // In a blocked sector, only the gyros move the aim, no reading is kept for a later fix, and
   // nothing is transmitted.
   claim if (old @skyline).blocks(sensors.dish) {
@@ -191,7 +201,12 @@ pub fn Driver.tick(edit self, sensors: Sensors) -> Command {
     if @is_keeping_up { @search.advance(beam) } else { @search.wait_for_motors() }
   }
 
-  if @link is :unwinding and @is_keeping_up { @link = :searching }
+  // A motor that's slow or jammed can still have far to go when its command has come round.
+  if @link is :unwinding
+      and @is_keeping_up
+      and (sensors.dish.azimuth - next.azimuth).abs() <= beam {
+    @link = :searching
+  }
 
   pointing_error = @pointing_error(sensors, next, wanted)
   may_transmit = pointing_error is some(error)
@@ -342,6 +357,16 @@ fn Driver.steer(edit self, from: Pose, wanted: Pose) -> Pose {
 spec fn is_within_travel(pose: Pose, settings: Settings) -> Bool {
   -settings.cable_limit <= pose.azimuth <= settings.cable_limit
     and motors.min_elevation <= pose.elevation <= motors.max_elevation
+}
+
+// The command has reached the bearing that the search will start from, and the counters are within
+// a beam of it. It's on the cable's new turn, unless the limit puts that out of reach.
+spec fn Driver.has_come_round(self, sensors: Sensors, command: Pose) -> Bool {
+  goal = @aim.carried(sensors.gyros).pose_at(@search.offset(@settings.beam_width))
+  on_new_turn = @cable.azimuth_for(goal.azimuth)
+  (command.azimuth - goal.azimuth) % turn == 0
+    and (command.azimuth == on_new_turn or on_new_turn.abs() > @settings.cable_limit)
+    and (sensors.dish.azimuth - command.azimuth).abs() <= @settings.beam_width
 }
 
 // The pointing correction is the aim, with its gyro biases, and the readings kept for the next fix.

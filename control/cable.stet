@@ -46,6 +46,7 @@ pub fn Cable.follow(edit self, bearing: Angle, cost: Cost) -> Bool {
   // Wound or unwound, it's the same bearing, and unwinding always leaves less on the cable.
   claim (@winding - bearing) % turn == 0
   claim if result { @winding.abs() < followed.abs() } else { @winding == followed }
+  claim result == @has_lost_a_turn_since(old self)
 
   // A costly unwind waits until a degree from the limit, and a free chance is taken.
   claim if cost is :high { result == (followed.abs() > @limit - degrees(1)) }
@@ -56,6 +57,11 @@ pub fn Cable.follow(edit self, bearing: Angle, cost: Cost) -> Bool {
   @winding = if unwinds { unwound(wound) } else { wound }
   @rest = if unwinds { rest_ticks } else { max(@rest - 1, 0) }
   unwinds
+}
+
+// Whether the winding has gone the long way round from an earlier one.
+pub spec fn Cable.has_lost_a_turn_since(self, before: Cable) -> Bool {
+  not (-half_turn < @winding - before.winding <= half_turn)
 }
 
 // The azimuth that reaches a bearing without changing the number of turns on the cable.

@@ -60,3 +60,43 @@ test "a heavy roll behind a funnel astern doesn't swing the dish to and fro" {
   voyage.ship.conditions.obstructions = [Obstruction { bearing: 180.0, width: 70.0, height: 80.0 }]
   expect voyage.sail(110).links.count(link => link is :unwinding) == 1
 }
+
+// Sails until the tick on which an unwind starts.
+fn starting_to_unwind() -> Voyage {
+  var voyage =
+    Voyage(Conditions { satellite_bearing: 170.0, turn_rate: -3.0, roll: gentle, pitch: gentle })
+
+  while voyage.driver.link is not :unwinding {
+    expect voyage.ship.seconds() < 40.0
+    voyage.ship.advance(voyage.driver.tick(voyage.ship.read_sensors()).motors)
+  }
+
+  voyage.ship.conditions.turn_rate = 0.0
+  voyage
+}
+
+test "an unwind lasts until the dish has really come round, even if its motor falls behind" {
+  var voyage = starting_to_unwind()
+  (speed, seconds) = each((100.0, 3), (60.0, 5), (20.0, 17))
+  voyage.ship.conditions.motor_speed = speed
+  expect voyage.sail(seconds).links == [:unwinding]
+  expect voyage.sail(3).links == [:unwinding, :searching, :acquiring, :locked]
+  expect voyage.ship.dish.azimuth.is_near(-91.0, 3.0)
+}
+
+// The dish still faces the satellite, but it's a whole turn from its command.
+test "a dish that jams as an unwind starts stays muted until it's freed and has come round" {
+  var voyage = starting_to_unwind()
+  voyage.ship.conditions.motor_speed = 0.0
+  expect voyage.sail(30).links == [:unwinding]
+  voyage.ship.conditions.motor_speed = 100.0
+  expect voyage.sail(6).links == [:unwinding, :searching, :acquiring, :locked]
+}
+
+test "pointing the driver somewhere doesn't cut an unwind short" {
+  var voyage = starting_to_unwind()
+  _ = voyage.sail(1)
+  voyage.driver.point_at(voyage.ship.satellite().pose())
+  expect voyage.sail(2).links == [:unwinding]
+  expect voyage.sail(3).links == [:unwinding, :searching, :acquiring, :locked]
+}
