@@ -155,6 +155,18 @@ pub fn Driver.tick(edit self, sensors: Sensors) -> Command {
     not result.may_transmit
   }
 
+  // Only a close fix gives a lock. It's kept until there's an unwind, a reading that can't be
+  // trusted, or a fix that's over a quarter of a beam out.
+  spec fix = (old self).fix_from(sensors)
+  claim (@link is :locked)
+    == ((old self).can_scan(sensors)
+      and not @cable.has_lost_a_turn_since(old @cable)
+      and if fix is some(off) {
+        4 * angle.hypot(off.right, off.up) <= @settings.beam_width
+      } else {
+        old @link is :locked
+      })
+
   // A lock needs a signal, and its estimate is never less than the counters show.
   claim if @link is :locked { sensors.signal >= @settings.lock_level }
   claim if result.pointing_error is some(error) { error >= @aim.miss_of(sensors.dish).distance }
@@ -357,6 +369,27 @@ fn Driver.steer(edit self, from: Pose, wanted: Pose) -> Pose {
 spec fn is_within_travel(pose: Pose, settings: Settings) -> Bool {
   -settings.cable_limit <= pose.azimuth <= settings.cable_limit
     and motors.min_elevation <= pose.elevation <= motors.max_elevation
+}
+
+// The scan is running, and this tick's readings can be trusted.
+spec fn Driver.can_scan(self, sensors: Sensors) -> Bool {
+  Gyros { roll, pitch, yaw } = sensors.gyros
+  @link is :acquiring | :locked
+    and sensors.signal >= @settings.lock_level
+    and not @skyline.blocks(sensors.dish)
+    and -32_767 < roll < 32_767
+    and -32_767 < pitch < 32_767
+    and -32_767 < yaw < 32_767
+}
+
+// The fix that this tick's readings would complete, if any.
+spec fn Driver.fix_from(self, sensors: Sensors) -> Offset? {
+  var rest = copy @scan
+  rest.add(
+    sensors.signal,
+    @aim.carried(sensors.gyros).miss_of(sensors.dish).offset,
+    @settings.beam_width,
+  )
 }
 
 // The command has reached the bearing that the search will start from, and the counters are within

@@ -56,10 +56,61 @@ test "a dish that's knocked off the satellite is muted at once, even under lock"
   expect command.link == :locked and not command.may_transmit
 }
 
-test "a gyro at full scale costs the lock" {
+test "a gyro at full scale costs the lock, and one that's just under it doesn't" {
   var driver = locked_driver()
-  gyros = Gyros { yaw: each(i16.min_value(), i16.max_value()) }
-  expect driver.tick(Sensors { gyros, dish: pose(30, 40), signal: 1500 }).link == :searching
+  (rate, link) = each(
+    (-32_768, Link.searching),
+    (32_767, Link.searching),
+    (-32_766, Link.locked),
+    (32_766, Link.locked),
+  )
+  gyros = each(Gyros { roll: i16(rate) }, Gyros { pitch: i16(rate) }, Gyros { yaw: i16(rate) })
+  expect driver.tick(Sensors { gyros, dish: pose(30, 40), signal: 1500 }).link == link
+}
+
+// Ticks to the end of the next fix, with a perfect beam and a satellite that's above the aim.
+fn Driver.scan_for(edit self, above: Angle) -> Command {
+  sight = @aim.pose_at(Offset {})
+  satellite = Aim(Pose { ..sight, elevation: sight.elevation + above })
+  beam = @settings.beam_width
+  loop {
+    dish = @last_sent else sight
+    off = satellite.miss_of(dish).distance
+    was_running = @scan != Scan()
+    command = @tick(still(dish, i16(3000 - 1200 * off * off / (beam * beam))))
+    if was_running and @scan == Scan() { return command }
+  }
+}
+
+// A driver that has just finished a fix, and found the satellite right on its aim.
+fn centered_driver(settings: Settings = Settings {}) -> Driver {
+  var driver = locked_driver(settings)
+  _ = driver.scan_for(0)
+  expect driver.scan_for(0).may_transmit
+  driver
+}
+
+test "a fix that's over a quarter of a beam out costs the lock, and leaves the aim alone" {
+  var driver = centered_driver(Settings { error_limit: degrees(5) })
+  before = driver.aim.pose_at(Offset {})
+  above = millidegrees(each(-520, 520, 1000, 1900))
+  command = driver.scan_for(above)
+  expect command.link == :acquiring and not command.may_transmit
+  expect driver.aim.miss_of(before).distance <= 4
+
+  // The next fix finds it too and moves the aim, but only the one after that is close.
+  expect driver.scan_for(above).link == :acquiring
+  expect (driver.aim.miss_of(before).distance - above.abs()).abs() <= millidegrees(20)
+  expect driver.scan_for(0).link == :locked
+}
+
+test "a fix that's just within a quarter of a beam keeps the lock, and moves the aim halfway" {
+  var driver = centered_driver()
+  before = driver.aim.pose_at(Offset {})
+  above = millidegrees(each(-480, 480))
+  expect driver.scan_for(above).link == :locked
+  moved = driver.aim.pose_at(Offset {}).elevation - before.elevation
+  expect (moved - above / 2).abs() <= millidegrees(10)
 }
 
 test "a signal that's too unsteady for a fix mutes the transmitter within seconds" {

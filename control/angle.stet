@@ -103,6 +103,7 @@ fn arctangent(rise: Side, run: Side) -> Octant {
 
 pub fn hypot(x: Side, y: Side) -> Int {
   claim 0 <= result <= x.abs() + y.abs()
+  claim result * result <= x * x + y * y < (result + 1) * (result + 1)
 
   (x * x + y * y).isqrt()
 }
