@@ -167,9 +167,21 @@ pub fn Driver.tick(edit self, sensors: Sensors) -> Command {
         old @link is :locked
       })
 
-  // A lock needs a signal, and its estimate is never less than the counters show.
   claim if @link is :locked { sensors.signal >= @settings.lock_level }
+
+  // The uncertainty is the last fix's error, and just over 0.1 degrees for each second since.
+  claim @uncertainty
+    == if (old self).can_scan(sensors) and @link is :acquiring | :locked and fix is some(off) {
+      angle.hypot(off.right, off.up)
+    } else {
+      min(old @uncertainty + millidegrees(100).ceil_div(ticks_per_second), turn / 2)
+    }
+
+  // The estimate adds that to what the counters show, and to how far the command falls short.
   claim if result.pointing_error is some(error) { error >= @aim.miss_of(sensors.dish).distance }
+  claim if result.pointing_error is some(error) {
+    error == @estimated_error(sensors, result.motors)
+  }
 
   // From the tick that takes a turn off the cable until the swing is over, the link is `unwinding`
   // and muted. It's never `unwinding` otherwise.
@@ -390,6 +402,16 @@ spec fn Driver.fix_from(self, sensors: Sensors) -> Offset? {
     @aim.carried(sensors.gyros).miss_of(sensors.dish).offset,
     @settings.beam_width,
   )
+}
+
+// A command falls short unless it's just where the scan needs the dish a tick from now.
+spec fn Driver.estimated_error(self, sensors: Sensors, command: Pose) -> Int {
+  later = @aim.carried(sensors.gyros)
+  goal = later.pose_at(@scan.offset(@settings.beam_width))
+  is_short = command != Pose { ..goal, azimuth: @cable.azimuth_for(goal.azimuth) }
+  @aim.miss_of(sensors.dish).distance
+    + @uncertainty
+    + if is_short { later.miss_of(command).distance } else { 0 }
 }
 
 // The command has reached the bearing that the search will start from, and the counters are within

@@ -113,6 +113,27 @@ test "a fix that's just within a quarter of a beam keeps the lock, and moves the
   expect (moved - above / 2).abs() <= millidegrees(10)
 }
 
+// Half of the fix is taken, so the satellite is still off the aim, and the counters can't show
+// that.
+test "the last fix's error counts toward the estimate, and can mute a locked link" {
+  var driver = centered_driver()
+  (above, may_transmit) = each((100, true), (200, true), (400, false))
+  _ = driver.scan_for(millidegrees(above))
+  command = driver.hear(3000, 2)
+  expect command.link == :locked and command.may_transmit == may_transmit
+
+  // The rest is the scan's radius.
+  error = command.pointing_error else panic("no estimate")
+  expect (error - millidegrees(above + 125)).abs() <= millidegrees(10)
+}
+
+test "the estimate grows by a tenth of a degree a second between fixes" {
+  var driver = centered_driver()
+  first = driver.hear(3000, 2).pointing_error else panic("no estimate")
+  later = driver.hear(3000, 50).pointing_error else panic("no estimate")
+  expect (later - first - millidegrees(50)).abs() <= millidegrees(4)
+}
+
 test "a signal that's too unsteady for a fix mutes the transmitter within seconds" {
   var driver = locked_driver()
   for second in 0..5 {
