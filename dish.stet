@@ -192,10 +192,29 @@ pub fn Driver.tick(edit self, sensors: Sensors) -> Command {
     @link is not :unwinding
   }
 
-  // In a blocked sector, only the gyros move the aim, no reading is kept for a later fix, and
-  // nothing is transmitted.
+  // A search ends on the tenth strong reading in a row, and never sooner.
+  spec is_heard = (old self).hears_satellite(sensors)
+  claim if not @link.is_scanning() {
+    @heard_ticks
+      == if is_heard and not @cable.has_lost_a_turn_since(old @cable) {
+        old @heard_ticks + 1
+      } else {
+        0
+      }
+  }
+
+  claim if not (old @link).is_scanning() {
+    (@link is :acquiring)
+      == (is_heard and old @heard_ticks >= 9 and not @cable.has_lost_a_turn_since(old @cable))
+  }
+
+  // In a blocked sector, only the gyros move the aim, no reading is kept for a later fix or counts
+  // toward ending a search, and nothing is transmitted.
   claim if (old @skyline).blocks(sensors.dish) {
-    @aim == (old @aim).carried(sensors.gyros) and @scan == Scan() and not result.may_transmit
+    @aim == (old @aim).carried(sensors.gyros)
+      and @scan == Scan()
+      and @heard_ticks == 0
+      and not result.may_transmit
   }
 
   claim never panics except [aim.normalized]
@@ -383,15 +402,24 @@ spec fn is_within_travel(pose: Pose, settings: Settings) -> Bool {
     and motors.min_elevation <= pose.elevation <= motors.max_elevation
 }
 
-// The scan is running, and this tick's readings can be trusted.
-spec fn Driver.can_scan(self, sensors: Sensors) -> Bool {
+// The reading isn't from a blocked sector, and no gyro is at full scale.
+spec fn Driver.can_trust(self, sensors: Sensors) -> Bool {
   Gyros { roll, pitch, yaw } = sensors.gyros
-  @link is :acquiring | :locked
-    and sensors.signal >= @settings.lock_level
-    and not @skyline.blocks(sensors.dish)
+  not @skyline.blocks(sensors.dish)
     and -32_767 < roll < 32_767
     and -32_767 < pitch < 32_767
     and -32_767 < yaw < 32_767
+}
+
+spec fn Driver.can_scan(self, sensors: Sensors) -> Bool {
+  @link is :acquiring | :locked and @can_trust(sensors) and sensors.signal >= @settings.lock_level
+}
+
+// A search needs 2 dB more than a scan does.
+spec fn Driver.hears_satellite(self, sensors: Sensors) -> Bool {
+  @link is :searching | :blocked
+    and @can_trust(sensors)
+    and sensors.signal >= Int(@settings.lock_level) + 200
 }
 
 // The fix that this tick's readings would complete, if any.
@@ -424,7 +452,11 @@ spec fn Driver.has_come_round(self, sensors: Sensors, command: Pose) -> Bool {
     and (sensors.dish.azimuth - command.azimuth).abs() <= @settings.beam_width
 }
 
-// The pointing correction is the aim, with its gyro biases, and the readings kept for the next fix.
+// The pointing correction is the aim, with its gyro biases, its uncertainty, and the readings that
+// are kept toward the next fix or toward ending a search.
 pub spec fn Driver.has_same_correction_as(self, other: Driver) -> Bool {
-  @aim == other.aim and @scan == other.scan
+  @aim == other.aim
+    and @uncertainty == other.uncertainty
+    and @scan == other.scan
+    and @heard_ticks == other.heard_ticks
 }

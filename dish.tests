@@ -172,6 +172,32 @@ test "a reflection in a blocked sector doesn't pull the aim" {
   expect driver.aim.miss_of(before).distance <= 2
 }
 
+// The dish hears the satellite 5 degrees from the aim, so ending the search there moves the aim.
+fn Driver.ticks_to_move_aim(edit self) -> Int {
+  before = @aim.pose_at(Offset {})
+  var ticks = 0
+  while @aim.miss_of(before).distance < degrees(1) and ticks < 1000 {
+    _ = @tick(still(pose(35, 40), 1500))
+    ticks += 1
+  }
+
+  ticks
+}
+
+test "strong readings from a blocked sector don't bring forward the end of a search" {
+  var driver = Driver(Settings {}, pose(30, 40))
+  driver.skyline.block(degrees(38), degrees(42), degrees(60))
+  for _ in 0..each(0, 9) { _ = driver.tick(still(pose(35, 40), 1500)) }
+  for _ in 0..each(1, 9, 50) { _ = driver.tick(still(pose(40, 40), 1500)) }
+  expect driver.ticks_to_move_aim() == 10
+}
+
+test "the readings that reopen a sector don't count toward ending a search" {
+  var driver = Driver(Settings {}, pose(30, 40))
+  driver.skyline.block(degrees(35), degrees(35), degrees(60))
+  expect driver.ticks_to_move_aim() == 100 + 10
+}
+
 // A locked driver's counters are suddenly 3 degrees out. The error limit is too wide to mute it.
 test "the transmitter is muted if the dish has to cross an obstruction to reach its command" {
   var driver = locked_driver(Settings { error_limit: degrees(10) })
