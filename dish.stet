@@ -115,7 +115,8 @@ pub type Driver {
 // `satellite` is roughly where to look, from the deck as it lies now. `known` has any
 // obstructions that are known already.
 pub fn Driver.new(settings: Settings, satellite: Pose, known: Skyline = Skyline()) -> Driver {
-  claim result.settings == settings
+  claim result.settings == settings and result.skyline == known
+  claim result.link is :searching and result.coast_ticks == max_coast_ticks
 
   Driver { settings, aim: Aim(satellite), cable: Cable(settings.cable_limit), skyline: known }
 }
@@ -123,7 +124,8 @@ pub fn Driver.new(settings: Settings, satellite: Pose, known: Skyline = Skyline(
 // Drops any lock, and searches round a new direction, such as one from the ship's compass.
 pub fn Driver.point_at(edit self, satellite: Pose) {
   claim @settings == old @settings and @last_sent == old @last_sent
-  claim @cable == old @cable
+  claim @cable == old @cable and @skyline == old @skyline
+  claim @coast_ticks == max_coast_ticks
   claim @link == if old @link is :unwinding { :unwinding } else { :searching }
 
   @aim.face(satellite)
@@ -215,6 +217,31 @@ pub fn Driver.tick(edit self, sensors: Sensors) -> Command {
       and @scan == Scan()
       and @heard_ticks == 0
       and not result.may_transmit
+  }
+
+  // Only silence in the first 5 minutes after a lock teaches the skyline anything, and a gyro at
+  // full scale ends those early.
+  spec five_minutes = 5 * 60 * ticks_per_second
+  claim @coast_ticks
+    == if @link is :locked {
+      0
+    } else if is_at_full_scale(sensors.gyros) {
+      five_minutes
+    } else {
+      min(old @coast_ticks + 1, five_minutes)
+    }
+
+  claim if @coast_ticks >= five_minutes or sensors.signal >= @settings.lock_level {
+    skyline.has_learned_nothing(@skyline, old @skyline)
+  }
+
+  // An obstruction is only forgotten on a strong reading from behind it.
+  claim every pose: Pose {
+    if (old @skyline).blocks(pose) and not @skyline.blocks(pose) {
+      (old @skyline).blocks(sensors.dish)
+        and skyline.is_same_sector(pose, sensors.dish)
+        and sensors.signal >= Int(@settings.lock_level) + 200
+    }
   }
 
   claim never panics except [aim.normalized]
@@ -402,13 +429,14 @@ spec fn is_within_travel(pose: Pose, settings: Settings) -> Bool {
     and motors.min_elevation <= pose.elevation <= motors.max_elevation
 }
 
-// The reading isn't from a blocked sector, and no gyro is at full scale.
+spec fn is_at_full_scale(gyros: Gyros) -> Bool {
+  not (-32_767 < gyros.roll < 32_767
+    and -32_767 < gyros.pitch < 32_767
+    and -32_767 < gyros.yaw < 32_767)
+}
+
 spec fn Driver.can_trust(self, sensors: Sensors) -> Bool {
-  Gyros { roll, pitch, yaw } = sensors.gyros
-  not @skyline.blocks(sensors.dish)
-    and -32_767 < roll < 32_767
-    and -32_767 < pitch < 32_767
-    and -32_767 < yaw < 32_767
+  not @skyline.blocks(sensors.dish) and not is_at_full_scale(sensors.gyros)
 }
 
 spec fn Driver.can_scan(self, sensors: Sensors) -> Bool {

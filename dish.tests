@@ -224,3 +224,39 @@ test "the dish waits behind an obstruction, and searches once the gyros may have
   searching = driver.hear(0, 1500).motors
   expect driver.aim.miss_of(searching).distance > degrees(2)
 }
+
+// Makes the sector at 60 degrees a suspect, so one more dark reading there would block it.
+fn driver_with_suspect() -> Driver {
+  var driver = locked_driver()
+  skyline.note_dark(edit driver.skyline, pose(60, 40))
+  skyline.end_outage(edit driver.skyline)
+  driver
+}
+
+// Turns the ship at 10 degrees a second, so that the aim goes from 30 to 70 degrees in silence.
+fn Driver.learns_the_suspect(edit self) -> Bool {
+  for _ in 0..400 {
+    dish = @last_sent else panic("never ticked")
+    _ = @tick(Sensors { gyros: Gyros { yaw: -4660 }, dish, signal: 0 })
+  }
+
+  @skyline.blocks(pose(60, 40))
+}
+
+test "a dark sector is only learned in the first five minutes after a lock" {
+  var driver = driver_with_suspect()
+  (seconds, is_learned) = each((1, true), (290, true), (298, false), (900, false))
+  _ = driver.hear(0, seconds * ticks_per_second)
+  expect driver.learns_the_suspect() == is_learned
+}
+
+test "nothing is learned from an aim that's a guess, or that a gyro at full scale has spoiled" {
+  var driver = driver_with_suspect()
+  if each(true, false) {
+    driver.point_at(pose(30, 40))
+  } else {
+    _ = driver.tick(Sensors { ..still(pose(30, 40), 0), gyros: Gyros { roll: 32_767 } })
+  }
+
+  expect not driver.learns_the_suspect()
+}

@@ -90,6 +90,17 @@ pub fn Skyline.block(edit self, from: Angle, to: Angle, below: Angle) {
 pub fn note_dark(edit skyline: Skyline, satellite: Pose) {
   require satellite.elevation.abs() <= quarter_turn
 
+  // It only blocks the satellite's sector, if an earlier outage was dark there too, and then up to
+  // 3 degrees above it.
+  spec was_suspect = (old skyline).sectors[sector_of(satellite.azimuth)].suspect_below != open
+  claim every pose: Pose {
+    skyline.blocks(pose)
+      == ((old skyline).blocks(pose)
+        or (was_suspect
+          and is_same_sector(pose, satellite)
+          and pose.elevation < satellite.elevation + degrees(3)))
+  }
+
   edit sector = skyline.sectors[sector_of(satellite.azimuth)]
   height = i32(satellite.elevation + headroom)
   sector.dark_below = max(sector.dark_below, height)
@@ -97,6 +108,11 @@ pub fn note_dark(edit skyline: Skyline, satellite: Pose) {
 }
 
 pub fn end_outage(edit skyline: Skyline) {
+  claim has_learned_nothing(skyline, old skyline)
+  claim every at in 0..sector_count {
+    skyline.sectors[at].blocked_below == (old skyline).sectors[at].blocked_below
+  }
+
   for edit sector in skyline.sectors {
     sector.suspect_below = max(sector.suspect_below, sector.dark_below)
     sector.dark_below = open
@@ -111,6 +127,16 @@ pub fn note_lock(edit skyline: Skyline, dish: Pose) {
 
 // Takes a reading from a blocked sector as evidence of whether it's still blocked.
 pub fn recheck(edit skyline: Skyline, dish: Pose, is_strong: Bool) {
+  // The hundredth strong reading in a row reopens the sector, and nothing else is changed.
+  spec run = (old skyline).sectors[sector_of(dish.azimuth)].strong_ticks
+  spec reopens = is_strong and run >= 99
+  claim skyline.sectors[sector_of(dish.azimuth)].strong_ticks
+    == if is_strong and not reopens { run + 1 } else { 0 }
+  claim every pose: Pose {
+    skyline.blocks(pose)
+      == ((old skyline).blocks(pose) and not (reopens and is_same_sector(pose, dish)))
+  }
+
   edit sector = skyline.sectors[sector_of(dish.azimuth)]
   if not is_strong {
     sector.strong_ticks = 0
@@ -122,3 +148,17 @@ pub fn recheck(edit skyline: Skyline, dish: Pose, is_strong: Bool) {
 }
 
 fn sector_of(bearing: Angle) -> Int { bearing.floor_mod(turn) / sector_width }
+
+pub spec fn is_same_sector(a: Pose, b: Pose) -> Bool {
+  (a.azimuth.floor_div(sector_width) - b.azimuth.floor_div(sector_width)) % sector_count == 0
+}
+
+// No sector is blocked any higher than it was, or has been found dark any higher.
+pub spec fn has_learned_nothing(now: Skyline, before: Skyline) -> Bool {
+  every at in 0..sector_count {
+    now.sectors[at].blocked_below <= before.sectors[at].blocked_below
+      and now.sectors[at].dark_below <= before.sectors[at].dark_below
+      and now.sectors[at].suspect_below
+        <= max(before.sectors[at].suspect_below, before.sectors[at].dark_below)
+  }
+}
