@@ -31,7 +31,7 @@ For a longer voyage, with a funnel, a squall and an unwind, build the demo with 
 | `Command` | Where to send the motors, the link's state, the estimated pointing error, and `may_transmit`. |
 | `Link` | `searching`, `acquiring`, `locked`, `blocked` or `unwinding`. |
 | `Settings` | The cable's limit, the motors' speed, the beam's width, the lock level and the error limit. |
-| `driver.skyline` | What's known to be blocked. Read it with `height_at(bearing)`. To start from a survey or a saved copy, fill a `Skyline` with `block(from, to, below)` and pass it to `Driver.new`. |
+| `driver.skyline` | What's known to be blocked. Read it with `height_at(bearing)`. To start from a survey or a saved copy, fill a `Skyline` with `block(from, to, below)`, which goes clockwise, and pass it to `Driver.new`. |
 | `driver.point_at(pose)` | Starts the search again from a new direction. |
 
 **A steady signal reopens a blocked sector, even one from a survey.** After a second of strong readings there, the driver forgets the obstruction, and may lock and transmit in that direction. So don't rely on a `Skyline` to keep the transmitter off a place.

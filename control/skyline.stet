@@ -76,13 +76,34 @@ pub spec fn is_open_between(skyline: Skyline, from: Pose, to: Pose) -> Bool {
   }
 }
 
-// Marks every sector that the arc touches, going clockwise from one bearing to the other.
+// Marks every sector that the arc touches, going clockwise from one bearing to the other. An arc
+// that ends just a turn after it starts goes all the way round.
 pub fn Skyline.block(edit self, from: Angle, to: Angle, below: Angle) {
-  arc = (to - from).floor_mod(turn)
-  last = (from.floor_mod(sector_width) + arc) / sector_width
-  for step in 0..=last {
+  // Every bearing on the arc is blocked, on any turn of the cable, and nothing is reopened.
+  spec length = if 0 <= to - from <= turn { to - from } else { (to - from).floor_mod(turn) }
+  claim every pose: Pose {
+    if (old self).blocks(pose)
+        or ((pose.azimuth - from).floor_mod(turn) <= length and pose.elevation < below) {
+      @blocks(pose)
+    }
+  }
+
+  arc = if to - from == turn { turn } else { (to - from).floor_mod(turn) }
+  touched = (from.floor_mod(sector_width) + arc) / sector_width + 1
+  for step in 0..touched {
+    invariant every at in 0..sector_count {
+      @sectors[at].blocked_below >= (old self).sectors[at].blocked_below
+        and ((at - sector_of(from)).floor_mod(sector_count) >= step
+          or @sectors[at].blocked_below >= below)
+    }
+
     edit sector = @sectors[(sector_of(from) + step) % sector_count]
     sector.blocked_below = max(sector.blocked_below, i32(below))
+  }
+
+  prove every bearing: Angle {
+    (sector_of(bearing) - sector_of(from)).floor_mod(sector_count)
+      <= (from.floor_mod(sector_width) + (bearing - from).floor_mod(turn)) / sector_width
   }
 }
 

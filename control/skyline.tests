@@ -18,6 +18,15 @@ test "every bearing of a marked arc is blocked" (from: Angle, to: Angle, along: 
   expect skyline.blocks(Pose { azimuth: bearing, elevation: 0 })
 }
 
+test "an arc of a whole turn blocks every bearing, and one of no length blocks just its sector" {
+  var skyline = Skyline()
+  from = degrees(each(0, -180, 77))
+  skyline.block(from, from, degrees(5))
+  expect skyline.sectors.count(sector => sector.blocked_below != open) == 1
+  skyline.block(from, from + turn, degrees(5))
+  expect sector_count.all_below(at => skyline.height_at(at * sector_width) == degrees(5))
+}
+
 test "a second of strong signal reopens a sector, and shorter glints don't" {
   var skyline = Skyline()
   skyline.block(degrees(10), degrees(20), degrees(50))
