@@ -55,7 +55,7 @@ For any settings and any readings:
 - No command passes the cable's limit or the elevation stops, or is more than one step from the last.
 - While the counters put the dish in a known blocked sector, the signal makes no difference to the pointing correction. Only the gyros move the aim, no reading is kept for a later fix, and the transmitter is muted.
 - The transmitter is allowed on exactly when the link is `locked`, the estimated error is within its limit, and no known obstruction lies between the counters and this tick's command, or at either. The link is never `locked` on a reading below the lock level.
-- A tick ends, and doesn't allocate. It can't panic, except in one run-time check that the aim's rotation has kept its length.
+- A tick ends, doesn't allocate, and can't panic.
 
 ## What's only tested
 - That the link is gained, held and regained, and that the estimated error is honest. On every tick of the simulated voyages in tests/, the real error is checked to be within the limit while transmitting. Nothing has run on real hardware.

@@ -244,7 +244,7 @@ pub fn Driver.tick(edit self, sensors: Sensors) -> Command {
     }
   }
 
-  claim never panics except [aim.normalized]
+  claim never panics
   claim never allocates
   claim terminates
 

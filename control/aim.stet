@@ -3,6 +3,8 @@
 // The deck's x axis points to the bow, y to starboard and z down. The aim has axes of its own: x
 // along the line of sight, y to its right and z below it. The gyros keep those fixed in the sky,
 // so a circle or a spiral that's drawn on them holds still however the ship moves.
+part proofs/aim
+
 import ./angle { Angle, atan2, cos, hypot, one, radian, sin, turn }
 
 // A direction from the deck. Azimuth is clockwise from the bow, and elevation is above the deck.
@@ -22,8 +24,15 @@ pub type Reach = Int where -2 * turn <= it <= 2 * turn
 pub data Miss { offset: Offset, distance: Int }
 
 // A quaternion, which has unit length apart from rounding.
-data Rotation { w: Part, x: Part, y: Part, z: Part }
+type Rotation { w: Part, x: Part, y: Part, z: Part }
+  claim squared_length(@w, @x, @y, @z) <= max_squared_length
+
 type Part = Int where -one - 1024 <= it <= one + 1024
+
+// This leaves room for the small rotations, which are used without being brought to unit length.
+const max_squared_length = one * one / 4 * 5
+
+spec fn squared_length(w: Int, x: Int, y: Int, z: Int) -> Int { w * w + x * x + y * y + z * z }
 
 // A direction. It has a length of `one / 16`, which leaves room to add up products.
 data Vector { x: Component, y: Component, z: Component }
@@ -146,6 +155,7 @@ fn half_angle(fine: Int) -> Part {
 
 // The rotation b, followed by a.
 fn product(a: Rotation, b: Rotation) -> Rotation {
+  proof product_is_short(a, b)
   normalized(
     (a.w * b.w - a.x * b.x - a.y * b.y - a.z * b.z) >> 30,
     (a.w * b.x + a.x * b.w + a.y * b.z - a.z * b.y) >> 30,
@@ -155,10 +165,17 @@ fn product(a: Rotation, b: Rotation) -> Rotation {
 }
 
 // Brings a quaternion that's nearly of unit length back to it. One step of Newton's method is
-// enough, and takes neither a root nor a division. That the result stays in range is checked on
-// each call, and it's the only check left in a tick.
+// enough, and takes neither a root nor a division.
 fn normalized(w: Int, x: Int, y: Int, z: Int) -> Rotation {
+  proved require squared_length(w, x, y, z) <= 4 * one * one
+  claim never panics
+
   scale = (3 * one - ((w * w + x * x + y * y + z * z) >> 30)) >> 1
+  proof scaled_is_short(w, x, y, z, scale)
+  proof root_is_within((w * scale) >> 30, one + 1024)
+  proof root_is_within((x * scale) >> 30, one + 1024)
+  proof root_is_within((y * scale) >> 30, one + 1024)
+  proof root_is_within((z * scale) >> 30, one + 1024)
   Rotation {
     w: (w * scale) >> 30,
     x: (x * scale) >> 30,
