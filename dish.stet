@@ -117,6 +117,8 @@ pub type Driver {
 pub fn Driver.new(settings: Settings, satellite: Pose, known: Skyline = Skyline()) -> Driver {
   claim result.settings == settings and result.skyline == known
   claim result.link is :searching and result.coast_ticks == max_coast_ticks
+  claim result.last_sent is none
+  claim never panics
 
   Driver { settings, aim: Aim(satellite), cable: Cable(settings.cable_limit), skyline: known }
 }
@@ -126,6 +128,7 @@ pub fn Driver.point_at(edit self, satellite: Pose) {
   claim @settings == old @settings and @last_sent == old @last_sent
   claim @cable == old @cable and @skyline == old @skyline
   claim @coast_ticks == max_coast_ticks
+  claim never panics
   claim @link == if old @link is :unwinding { :unwinding } else { :searching }
 
   @aim.face(satellite)
@@ -140,9 +143,9 @@ pub fn Driver.tick(edit self, sensors: Sensors) -> Command {
   // The cable's limit holds whatever the sensors say, and so does the motors' speed.
   claim is_within_travel(result.motors, @settings)
   claim @last_sent == result.motors
-  claim if old @last_sent is some(last) {
-    (result.motors.azimuth - last.azimuth).abs() <= @settings.max_step
-      and (result.motors.elevation - last.elevation).abs() <= @settings.max_step
+  claim if old @last_sent is some(last) { is_within_a_step(last, result.motors, @settings) }
+  claim if old @last_sent is none and is_within_travel(sensors.dish, @settings) {
+    is_within_a_step(sensors.dish, result.motors, @settings)
   }
 
   // The transmitter is on exactly when there's a lock, its error is within the limit, and no known
@@ -427,6 +430,11 @@ fn Driver.steer(edit self, from: Pose, wanted: Pose) -> Pose {
 spec fn is_within_travel(pose: Pose, settings: Settings) -> Bool {
   -settings.cable_limit <= pose.azimuth <= settings.cable_limit
     and motors.min_elevation <= pose.elevation <= motors.max_elevation
+}
+
+spec fn is_within_a_step(from: Pose, to: Pose, settings: Settings) -> Bool {
+  -settings.max_step <= to.azimuth - from.azimuth <= settings.max_step
+    and -settings.max_step <= to.elevation - from.elevation <= settings.max_step
 }
 
 spec fn is_at_full_scale(gyros: Gyros) -> Bool {

@@ -3,6 +3,7 @@
 //
 // Rain looks just like a funnel while it lasts. So a sector only counts as blocked once it has been
 // dark in two separate outages, with no lock there in between.
+import cost
 import ./aim { Pose }
 import ./angle { Angle, degrees, quarter_turn, turn }
 
@@ -46,6 +47,9 @@ pub fn Skyline.height_at(self, bearing: Angle) -> Angle? {
 // get there first, so it could pass any of the bearings at the lower elevation.
 pub fn blocks_on_the_way(skyline: Skyline, from: Pose, to: Pose) -> Bool {
   claim result == not is_open_between(skyline, from, to)
+
+  // A faulty counter can be thousands of turns out, and that mustn't make a tick late.
+  claim cost.steps() <= sector_count
 
   first = min(from.azimuth, to.azimuth).floor_div(sector_width)
   last = max(from.azimuth, to.azimuth).floor_div(sector_width)
