@@ -128,8 +128,8 @@ pub fn Driver.point_at(edit self, satellite: Pose) {
   claim @settings == old @settings and @last_sent == old @last_sent
   claim @cable == old @cable and @skyline == old @skyline
   claim @coast_ticks == max_coast_ticks
-  claim never panics
   claim @link == if old @link is :unwinding { :unwinding } else { :searching }
+  claim never panics
 
   @aim.face(satellite)
   @coast_ticks = max_coast_ticks
@@ -302,6 +302,8 @@ fn Driver.unwinding_cost(self, sensors: Sensors, sight: Pose) -> Cost {
 }
 
 fn Driver.listen(edit self, sensors: Sensors) {
+  claim skyline.has_learned_nothing(@skyline, old @skyline)
+
   if @skyline.blocks(sensors.dish) {
     @drop_lock(:blocked)
     skyline.recheck(edit @skyline, sensors.dish, @is_strong(sensors.signal))
@@ -328,6 +330,14 @@ fn Driver.drop_lock(edit self, link: Link) {
 
 fn Driver.update_skyline(edit self, sensors: Sensors, sight: Pose) {
   require sight.elevation.abs() <= turn / 4
+
+  // Silence says nothing about the ship while the dish is on its way somewhere.
+  claim if @coast_ticks >= max_coast_ticks
+      or sensors.signal >= @settings.lock_level
+      or not @is_keeping_up
+      or @link is :unwinding {
+    skyline.has_learned_nothing(@skyline, old @skyline)
+  }
 
   if @link is :locked {
     if @coast_ticks > 0 { skyline.end_outage(edit @skyline) }
@@ -370,6 +380,8 @@ fn Driver.try_capture(edit self, sensors: Sensors) {
 
 fn Driver.apply_fix(edit self, fix: Offset) {
   require fix.right.abs() <= @settings.beam_width, fix.up.abs() <= @settings.beam_width
+  claim @uncertainty == angle.hypot(fix.right, fix.up)
+  claim @link == if 4 * @uncertainty <= @settings.beam_width { :locked } else { :acquiring }
 
   @uncertainty = angle.hypot(fix.right, fix.up)
   is_close = @uncertainty <= @settings.beam_width / 4

@@ -65,7 +65,11 @@ pub spec fn Cable.has_lost_a_turn_since(self, before: Cable) -> Bool {
 }
 
 // The azimuth that reaches a bearing without changing the number of turns on the cable.
-pub fn Cable.azimuth_for(self, bearing: Angle) -> Angle { @winding + shortest(bearing - @winding) }
+pub fn Cable.azimuth_for(self, bearing: Angle) -> Angle {
+  claim (result - bearing) % turn == 0 and -half_turn < result - @winding <= half_turn
+
+  @winding + shortest(bearing - @winding)
+}
 
 // The azimuth that reaches a bearing the short way from another, or the long way if the limit is in
 // between.

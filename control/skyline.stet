@@ -146,6 +146,8 @@ pub fn end_outage(edit skyline: Skyline) {
 
 // Notes a lock in this direction. One from above a dark place says nothing about that place.
 pub fn note_lock(edit skyline: Skyline, dish: Pose) {
+  claim has_learned_nothing(skyline, old skyline)
+
   edit sector = skyline.sectors[sector_of(dish.azimuth)]
   if dish.elevation < sector.suspect_below { sector.suspect_below = open }
 }
@@ -162,6 +164,8 @@ pub fn recheck(edit skyline: Skyline, dish: Pose, is_strong: Bool) {
       == ((old skyline).blocks(pose) and not (reopens and is_same_sector(pose, dish)))
   }
 
+  claim has_learned_nothing(skyline, old skyline)
+
   edit sector = skyline.sectors[sector_of(dish.azimuth)]
   if not is_strong {
     sector.strong_ticks = 0
@@ -172,7 +176,12 @@ pub fn recheck(edit skyline: Skyline, dish: Pose, is_strong: Bool) {
   }
 }
 
-fn sector_of(bearing: Angle) -> Int { bearing.floor_mod(turn) / sector_width }
+fn sector_of(bearing: Angle) -> Int {
+  claim 0 <= result < sector_count
+  claim (bearing - result * sector_width).floor_mod(turn) < sector_width
+
+  bearing.floor_mod(turn) / sector_width
+}
 
 pub spec fn is_same_sector(a: Pose, b: Pose) -> Bool {
   (a.azimuth.floor_div(sector_width) - b.azimuth.floor_div(sector_width)) % sector_count == 0
