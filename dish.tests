@@ -260,3 +260,28 @@ test "nothing is learned from an aim that's a guess, or that a gyro at full scal
 
   expect not driver.learns_the_suspect()
 }
+
+test "a satellite that's heard for a moment, but never locked on, doesn't split an outage in two" {
+  var driver = locked_driver()
+  _ = driver.hear(0, 100)
+  (ticks, link) = each((20, Link.acquiring), (100, Link.locked))
+
+  // A lock that's higher up ends the outage, and doesn't clear the dark place.
+  driver.aim.face(pose(30, 50))
+  _ = driver.hear(800, 20)
+  expect driver.hear(1500, ticks).link == link
+  _ = driver.hear(0, 100)
+  expect driver.skyline.blocks(pose(30, 40)) == (link is :locked)
+}
+
+test "silence is blamed on the satellite's sector, and only while the motors keep up" {
+  var driver = driver_with_suspect()
+
+  // The dish passes through the suspect, but the satellite doesn't.
+  for _ in 0..10 { _ = driver.tick(still(pose(60, 40), 0)) }
+  expect not driver.skyline.blocks(pose(60, 40))
+
+  var slow = copy driver
+  slow.settings.max_step = millidegrees(10)
+  expect driver.learns_the_suspect() and not slow.learns_the_suspect()
+}

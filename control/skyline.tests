@@ -46,6 +46,17 @@ test "a sector is blocked once it has been dark in two outages" {
   expect skyline.blocks(pose(15, 32)) and not skyline.blocks(pose(15, 34))
 }
 
+test "a dark place that a lock has cleared stays clear through later outages elsewhere" {
+  var skyline = Skyline()
+  note_dark(edit skyline, pose(15, 30))
+  end_outage(edit skyline)
+  note_lock(edit skyline, pose(15, 30))
+  note_dark(edit skyline, pose(90, 30))
+  end_outage(edit skyline)
+  note_dark(edit skyline, pose(15, 30))
+  expect skyline.height_at(degrees(15)) is none
+}
+
 test "a lock between two outages clears the suspicion" {
   var skyline = Skyline()
   note_dark(edit skyline, pose(15, 30))
