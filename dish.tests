@@ -16,6 +16,11 @@ test "a dish that's found past its limit is brought back inside it" {
   expect command.motors.azimuth == degrees(270) - 1000
 }
 
+test "the dish tilts no lower than 25 degrees below the deck" {
+  var driver = Driver(Settings {}, pose(0, -60))
+  expect driver.hear(0, 100).motors.elevation == degrees(-25)
+}
+
 test "no settings or readings panic the driver, or pass the cable's limit" (
   settings: Settings,
   satellite: Pose,
@@ -34,6 +39,14 @@ fn Driver.hear(edit self, signal: Level, ticks: Int) -> Command {
   var command = @tick(still(@last_sent else @aim.pose_at(Offset {}), signal))
   for _ in 1..ticks { command = @tick(still(command.motors, signal)) }
   command
+}
+
+// The ship turns at 10 degrees a second.
+fn Driver.turn_to_port(edit self, whole_degrees: Int, signal: Level) {
+  for _ in 0..10 * whole_degrees {
+    dish = @last_sent else panic("never ticked")
+    _ = @tick(Sensors { gyros: Gyros { yaw: -4660 }, dish, signal })
+  }
 }
 
 fn locked_driver(settings: Settings = Settings {}) -> Driver {
@@ -153,6 +166,30 @@ test "a burst of noise during the spiral doesn't move the aim" {
   expect driver.aim == quiet.aim
 }
 
+test "a search that ends on the line of sight leaves the aim there, and one further out moves it" {
+  var driver = Driver(Settings {}, pose(30, 40))
+  (above, moved) = each((200, 0), (300, 300))
+  dish = Pose { ..pose(30, 40), elevation: millidegrees(40_000 + above) }
+  for _ in 0..10 { _ = driver.tick(still(dish, 1500)) }
+  expect driver.link == :acquiring
+  expect (driver.aim.miss_of(pose(30, 40)).distance - millidegrees(moved)).abs() <= 4
+}
+
+test "pointing the driver somewhere starts its search again from there" {
+  var driver = Driver(Settings {}, pose(30, 40))
+  _ = driver.hear(0, 900)
+  driver.point_at(pose(50, 20))
+  expect Aim(pose(50, 20)).miss_of(driver.hear(0, 200).motors).distance <= 4
+}
+
+test "a wound cable is unwound once the link has been down for two seconds" {
+  var driver = locked_driver()
+  driver.turn_to_port(180, 1500)
+  expect driver.link == :locked and driver.cable.winding > degrees(205)
+  expect driver.hear(0, 200).link == :searching
+  expect driver.hear(0, 1).link == :unwinding
+}
+
 fn all_blocked() -> Skyline {
   var known = Skyline()
   known.block(0, -1, degrees(90))
@@ -225,6 +262,18 @@ test "the dish waits behind an obstruction, and searches once the gyros may have
   expect driver.aim.miss_of(searching).distance > degrees(2)
 }
 
+test "the spiral starts behind an obstruction 5 minutes and 3 seconds after the last lock" {
+  var driver = locked_driver()
+  driver.skyline = all_blocked()
+  _ = driver.hear(0, 10)
+  sight = Aim(pose(30, 40))
+  for _ in 10..303 * ticks_per_second - 10 {
+    expect sight.miss_of(driver.hear(0, 1).motors).distance <= millidegrees(50)
+  }
+
+  expect sight.miss_of(driver.hear(0, 40).motors).distance > millidegrees(500)
+}
+
 // Makes the sector at 60 degrees a suspect, so one more dark reading there would block it.
 fn driver_with_suspect() -> Driver {
   var driver = locked_driver()
@@ -233,13 +282,9 @@ fn driver_with_suspect() -> Driver {
   driver
 }
 
-// Turns the ship at 10 degrees a second, so that the aim goes from 30 to 70 degrees in silence.
+// The aim goes from 30 to 70 degrees in silence.
 fn Driver.learns_the_suspect(edit self) -> Bool {
-  for _ in 0..400 {
-    dish = @last_sent else panic("never ticked")
-    _ = @tick(Sensors { gyros: Gyros { yaw: -4660 }, dish, signal: 0 })
-  }
-
+  @turn_to_port(40, 0)
   @skyline.blocks(pose(60, 40))
 }
 

@@ -101,3 +101,11 @@ test "the rotation keeps its length through an hour of tumbling" {
   Rotation { w, x, y, z } = aim.to_deck
   expect (((w * w + x * x + y * y + z * z) >> 30) - one).abs() <= 256
 }
+
+test "bad fixes can't teach a drift of much over 2 degrees a second, and facing elsewhere keeps it" {
+  var aim = Aim(pose(0, 0))
+  for _ in 0..10_000 { aim.learn_bias(Offset { right: degrees(1) }) }
+  aim.face(pose(90, 0))
+  for _ in 0..100 { aim = aim.carried(Gyros {}) }
+  expect degrees(2) <= aim.miss_of(pose(90, 0)).distance <= degrees(9) / 4
+}

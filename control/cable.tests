@@ -20,3 +20,10 @@ test "soon after an unwind, only the limit starts another" {
   for _ in 0..rest_ticks { expect not cable.follow(degrees(91), :nothing) }
   expect wind(edit cable, 91, 1, :nothing) == 201
 }
+
+test "the rest after an unwind lasts two minutes" {
+  var cable = Cable(degrees(270))
+  expect wind(edit cable, 0, 1, :nothing) == 201
+  for _ in 0..2 * 60 * 100 { expect not cable.follow(degrees(-205), :nothing) }
+  expect cable.follow(degrees(-205), :nothing)
+}

@@ -29,3 +29,10 @@ test "a sudden shadow gives no fix" {
 test "a dish that's far from the circle gives no fix" {
   expect fix_of(Offset {}, test_beam / 2, _ => 1500) is none
 }
+
+// The circle adds a sixteenth of a beam to the lag.
+test "a fix needs the dish within a quarter of a beam of the line of sight" {
+  side = each(-1, 1)
+  expect fix_of(Offset {}, side * test_beam * 11 / 64, _ => 1500) is not none
+  expect fix_of(Offset {}, side * test_beam * 13 / 64, _ => 1500) is none
+}
