@@ -172,10 +172,15 @@ fn normalized(w: Int, x: Int, y: Int, z: Int) -> Rotation {
 
   scale = (3 * one - ((w * w + x * x + y * y + z * z) >> 30)) >> 1
   proof scaled_is_short(w, x, y, z, scale)
-  proof root_is_within((w * scale) >> 30, one + 1024)
-  proof root_is_within((x * scale) >> 30, one + 1024)
-  proof root_is_within((y * scale) >> 30, one + 1024)
-  proof root_is_within((z * scale) >> 30, one + 1024)
+
+  // No part is longer than the whole, so each one fits its type.
+  proof {
+    root_is_within((w * scale) >> 30, one + 1024)
+    root_is_within((x * scale) >> 30, one + 1024)
+    root_is_within((y * scale) >> 30, one + 1024)
+    root_is_within((z * scale) >> 30, one + 1024)
+  }
+
   Rotation {
     w: (w * scale) >> 30,
     x: (x * scale) >> 30,

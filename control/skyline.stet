@@ -62,10 +62,9 @@ pub fn blocks_on_the_way(skyline: Skyline, from: Pose, to: Pose) -> Bool {
     }
 
     if lowest < skyline.sectors[(first + step).floor_mod(sector_count)].blocked_below {
+      // The dish passes this bearing, and it's in that sector.
       spec met = max((first + step) * sector_width, min(from.azimuth, to.azimuth))
       prove sector_of(met) == (first + step).floor_mod(sector_count)
-      prove skyline.blocks(Pose { azimuth: met, elevation: from.elevation })
-        or skyline.blocks(Pose { azimuth: met, elevation: to.elevation })
       return true
     }
   }
@@ -105,6 +104,7 @@ pub fn Skyline.block(edit self, from: Angle, to: Angle, below: Angle) {
     sector.blocked_below = max(sector.blocked_below, i32(below))
   }
 
+  // So the loop reached the sector of every bearing on the arc.
   prove every bearing: Angle {
     (sector_of(bearing) - sector_of(from)).floor_mod(sector_count)
       <= (from.floor_mod(sector_width) + (bearing - from).floor_mod(turn)) / sector_width

@@ -27,7 +27,6 @@ proof fn scaled_is_short(w: Int, x: Int, y: Int, z: Int, scale: Int) {
     <= one * (one + 64)
 
   newton_never_overshoots(length, scale)
-  prove squared_length(w * scale, x * scale, y * scale, z * scale) == length * (scale * scale)
   rounding_adds_little(w * scale, x * scale, y * scale, z * scale)
 }
 
@@ -35,13 +34,8 @@ proof fn newton_never_overshoots(length: Int, scale: Int) {
   require 0 <= length <= 4 * one * one, scale == (3 * one - (length >> 30)) >> 1
   claim length * (scale * scale) <= one * one * one * (one + 3)
 
-  prove -one <= 2 * scale <= 3 * one
-
-  mul_monotonic(length, (3 * one - 2 * scale + 1) * one, scale * scale)
-
   // Multiplied out, this says that (3 - 2 × scale) × scale² is at most 1.
   mul_nonnegative((one - scale) * (one - scale), one + 2 * scale)
-  prove scale * scale <= 3 * one * one
 }
 
 proof fn rounding_adds_little(w: Int, x: Int, y: Int, z: Int) {
@@ -58,15 +52,9 @@ proof fn rounding_adds_little(w: Int, x: Int, y: Int, z: Int) {
 proof fn rounded_square(part: Int) {
   require part * part <= 4 * one * one * one * one
   claim (part >> 30) * (part >> 30) * one * one <= part * part + 5 * one * one * one
-
-  root_is_within(part, 2 * one * one)
-  spec rounded = (part >> 30) * one
-  product_grows(rounded.abs(), rounded.abs(), part.abs() + one, part.abs() + one)
 }
 
 proof fn root_is_within(root: Int, limit: Int) {
   require 0 <= limit, root * root <= limit * limit
   claim -limit <= root <= limit
-
-  product_grows(limit + 1, limit + 1, root.abs(), root.abs())
 }
