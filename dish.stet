@@ -160,29 +160,9 @@ pub fn Driver.tick(edit self, sensors: Sensors) -> Command {
     not result.may_transmit
   }
 
-  // Only a close fix gives a lock. It's kept until there's an unwind, a reading that can't be
-  // trusted, or a fix that's over a quarter of a beam out.
-  spec fix = (old self).fix_from(sensors)
-  claim (@link is :locked)
-    == ((old self).can_scan(sensors)
-      and not @cable.has_lost_a_turn_since(old @cable)
-      and if fix is some(off) {
-        4 * angle.hypot(off.right, off.up) <= @settings.beam_width
-      } else {
-        old @link is :locked
-      })
-
+  // A lock needs a signal. Its estimate adds up what the counters show, the aim's uncertainty, and
+  // how far the command falls short.
   claim if @link is :locked { sensors.signal >= @settings.lock_level }
-
-  // The uncertainty is the last fix's error, and just over 0.1 degrees for each second since.
-  claim @uncertainty
-    == if (old self).can_scan(sensors) and @link is :acquiring | :locked and fix is some(off) {
-      angle.hypot(off.right, off.up)
-    } else {
-      min(old @uncertainty + millidegrees(100).ceil_div(ticks_per_second), turn / 2)
-    }
-
-  // The estimate adds that to what the counters show, and to how far the command falls short.
   claim if result.pointing_error is some(error) { error >= @aim.miss_of(sensors.dish).distance }
   claim if result.pointing_error is some(error) {
     error == @estimated_error(sensors, result.motors)
@@ -197,22 +177,6 @@ pub fn Driver.tick(edit self, sensors: Sensors) -> Command {
     @link is not :unwinding
   }
 
-  // A search ends on the tenth strong reading in a row, and never sooner.
-  spec is_heard = (old self).hears_satellite(sensors)
-  claim if not @link.is_scanning() {
-    @heard_ticks
-      == if is_heard and not @cable.has_lost_a_turn_since(old @cable) {
-        old @heard_ticks + 1
-      } else {
-        0
-      }
-  }
-
-  claim if not (old @link).is_scanning() {
-    (@link is :acquiring)
-      == (is_heard and old @heard_ticks >= 9 and not @cable.has_lost_a_turn_since(old @cable))
-  }
-
   // In a blocked sector, only the gyros move the aim, no reading is kept for a later fix or counts
   // toward ending a search, and nothing is transmitted.
   claim if (old @skyline).blocks(sensors.dish) {
@@ -222,46 +186,14 @@ pub fn Driver.tick(edit self, sensors: Sensors) -> Command {
       and not result.may_transmit
   }
 
-  // Only silence in the first 5 minutes after a lock teaches the skyline anything, and a gyro at
-  // full scale ends those early.
-  spec five_minutes = 5 * 60 * ticks_per_second
-  claim @coast_ticks
-    == if @link is :locked {
-      0
-    } else if is_at_full_scale(sensors.gyros) {
-      five_minutes
-    } else {
-      min(old @coast_ticks + 1, five_minutes)
-    }
-
-  claim if @coast_ticks >= five_minutes or sensors.signal >= @settings.lock_level {
-    skyline.has_learned_nothing(@skyline, old @skyline)
-  }
-
-  // An obstruction is only forgotten on a strong reading from behind it.
-  claim every pose: Pose {
-    if (old @skyline).blocks(pose) and not @skyline.blocks(pose) {
-      (old @skyline).blocks(sensors.dish)
-        and skyline.is_same_sector(pose, sensors.dish)
-        and sensors.signal >= Int(@settings.lock_level) + 200
-    }
-  }
+  // Steering undoes nothing that `take_readings` claims.
+  claim @has_only_steered_since((old self).after_readings(sensors))
 
   claim never panics
   claim never allocates
   claim terminates
 
-  @aim = @aim.carried(sensors.gyros)
-  @uncertainty = min(@uncertainty + drift_allowance, turn / 2)
-  sight = @aim.pose_at(Offset {})
-  if @cable.follow(sight.azimuth, @unwinding_cost(sensors, sight)) or @link is :unwinding {
-    @drop_lock(:unwinding)
-  } else {
-    @listen(sensors)
-  }
-
-  @update_skyline(sensors, sight)
-  if @link.is_looking() { @check_shadow(sight) }
+  @take_readings(sensors)
 
   beam = @settings.beam_width
   offset = if @link.is_scanning() { @scan.offset(beam) } else { @search.offset(beam) }
@@ -286,6 +218,87 @@ pub fn Driver.tick(edit self, sensors: Sensors) -> Command {
     and error <= @settings.error_limit
     and not skyline.blocks_on_the_way(@skyline, sensors.dish, next)
   Command { motors: next, link: @link, pointing_error, may_transmit }
+}
+
+// Brings the aim, the cable, the link and the skyline up to date.
+fn Driver.take_readings(edit self, sensors: Sensors) {
+  spec fix = (old self).fix_from(sensors)
+  spec five_minutes = 5 * 60 * ticks_per_second
+
+  claim (@link is :unwinding)
+    == (old @link is :unwinding or @cable.has_lost_a_turn_since(old @cable))
+
+  // Only a close fix gives a lock. It's kept until there's an unwind, a reading that can't be
+  // trusted, or a fix that's over a quarter of a beam out.
+  spec is_scanned = (old self).can_scan(sensors)
+  claim (@link is :locked)
+    == (is_scanned
+      and @link is not :unwinding
+      and if fix is some(off) {
+        4 * angle.hypot(off.right, off.up) <= @settings.beam_width
+      } else {
+        old @link is :locked
+      })
+
+  // The uncertainty is the last fix's error, and just over 0.1 degrees for each second since.
+  claim @uncertainty
+    == if is_scanned and @link is not :unwinding and fix is some(off) {
+      angle.hypot(off.right, off.up)
+    } else {
+      min(old @uncertainty + millidegrees(100).ceil_div(ticks_per_second), turn / 2)
+    }
+
+  // A search ends on the tenth strong reading in a row, and never sooner.
+  spec is_heard = (old self).hears_satellite(sensors)
+  claim if @link is not :acquiring | :locked {
+    @heard_ticks == if is_heard and @link is not :unwinding { old @heard_ticks + 1 } else { 0 }
+  }
+
+  claim if old @link is not :acquiring | :locked and @link is not :unwinding {
+    (@link is :acquiring) == (is_heard and old @heard_ticks >= 9)
+  }
+
+  claim if (old @skyline).blocks(sensors.dish) {
+    @link is not :acquiring | :locked
+      and @aim == (old @aim).carried(sensors.gyros)
+      and @scan == Scan()
+  }
+
+  // Only silence in the first 5 minutes after a lock teaches the skyline anything, and a gyro at
+  // full scale ends those early.
+  claim @coast_ticks
+    == if @link is :locked {
+      0
+    } else if is_at_full_scale(sensors.gyros) {
+      five_minutes
+    } else {
+      min(old @coast_ticks + 1, five_minutes)
+    }
+
+  claim if @coast_ticks >= five_minutes or sensors.signal >= @settings.lock_level {
+    skyline.has_learned_nothing(@skyline, old @skyline)
+  }
+
+  // An obstruction is only forgotten on a strong reading from behind it.
+  claim every pose: Pose {
+    if (old @skyline).blocks(pose) and not @skyline.blocks(pose) {
+      (old @skyline).blocks(sensors.dish)
+        and skyline.is_same_sector(pose, sensors.dish)
+        and sensors.signal >= Int(@settings.lock_level) + 200
+    }
+  }
+
+  @aim = @aim.carried(sensors.gyros)
+  @uncertainty = min(@uncertainty + drift_allowance, turn / 2)
+  sight = @aim.pose_at(Offset {})
+  if @cable.follow(sight.azimuth, @unwinding_cost(sensors, sight)) or @link is :unwinding {
+    @drop_lock(:unwinding)
+  } else {
+    @listen(sensors)
+  }
+
+  @update_skyline(sensors, sight)
+  if @link.is_looking() { @check_shadow(sight) }
 }
 
 fn Driver.unwinding_cost(self, sensors: Sensors, sight: Pose) -> Cost {
@@ -498,6 +511,20 @@ spec fn Driver.has_come_round(self, sensors: Sensors, command: Pose) -> Bool {
   (command.azimuth - goal.azimuth) % turn == 0
     and (command.azimuth == on_new_turn or on_new_turn.abs() > @settings.cable_limit)
     and (sensors.dish.azimuth - command.azimuth).abs() <= @settings.beam_width
+}
+
+spec fn Driver.after_readings(self, sensors: Sensors) -> Driver {
+  var after = copy self
+  after.take_readings(sensors)
+  after
+}
+
+spec fn Driver.has_only_steered_since(self, before: Driver) -> Bool {
+  @has_same_correction_as(before)
+    and @cable == before.cable
+    and @skyline == before.skyline
+    and @coast_ticks == before.coast_ticks
+    and (@link == before.link or (before.link is :unwinding and @link is :searching))
 }
 
 // The pointing correction is the aim, with its gyro biases, its uncertainty, and the readings that
