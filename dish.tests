@@ -81,18 +81,23 @@ test "a gyro at full scale costs the lock, and one that's just under it doesn't"
   expect driver.tick(Sensors { gyros, dish: pose(30, 40), signal: 1500 }).link == link
 }
 
-// Ticks to the end of the next fix, with a perfect beam and a satellite that's above the aim.
-fn Driver.scan_for(edit self, above: Angle) -> Command {
-  sight = @aim.pose_at(Offset {})
-  satellite = Aim(Pose { ..sight, elevation: sight.elevation + above })
+// Ticks to the end of the next fix, with a perfect beam.
+fn Driver.scan_toward(edit self, place: Pose) -> Command {
+  satellite = Aim(place)
   beam = @settings.beam_width
   loop {
-    dish = @last_sent else sight
+    dish = @last_sent else panic("never ticked")
     off = satellite.miss_of(dish).distance
     was_running = @scan != Scan()
     command = @tick(still(dish, i16(3000 - 1200 * off * off / (beam * beam))))
     if was_running and @scan == Scan() { return command }
   }
+}
+
+// The same, for a satellite that's above the aim.
+fn Driver.scan_for(edit self, above: Angle) -> Command {
+  sight = @aim.pose_at(Offset {})
+  @scan_toward(Pose { ..sight, elevation: sight.elevation + above })
 }
 
 // A driver that has just finished a fix, and found the satellite right on its aim.
@@ -115,6 +120,15 @@ test "a fix that's over a quarter of a beam out costs the lock, and leaves the a
   expect driver.scan_for(above).link == :acquiring
   expect (driver.aim.miss_of(before).distance - above.abs()).abs() <= millidegrees(20)
   expect driver.scan_for(0).link == :locked
+}
+
+test "one fix is enough to home in, whichever side the satellite is on" {
+  var driver = Driver(Settings {}, pose(30, 40))
+  expect driver.hear(3000, 10).link == :acquiring
+  (right, up) = each((-800, 0), (800, 0), (600, -600))
+  satellite = driver.aim.pose_at(Offset { right: millidegrees(right), up: millidegrees(up) })
+  _ = driver.scan_toward(satellite)
+  expect driver.aim.miss_of(satellite).distance <= millidegrees(20)
 }
 
 test "a fix that's just within a quarter of a beam keeps the lock, and moves the aim halfway" {
