@@ -1,10 +1,11 @@
 # Notes
 
 ## Open questions
-These are the three places where rule 6's times can be missed.
+The first three are the places where rule 6's times can be missed.
 - **Do the times hold for a satellite that drift carries out of their range?** Here the search goes past 15° and 30° as far as time allows. That's enough for about 0.03° a second with the satellite up to 55° high. Higher up, the azimuth motor leaves less time, and at about 75° none. A satellite that gets past the search can then take the next longer time, or more.
 - **Is 6 minutes good enough overhead?** If the satellite is expected within 5° of the zenith, the azimuth motor slows the spiral, and the 5 minutes can be missed by up to a minute.
 - **Should the wait behind a known obstruction be shorter?** The dish waits there for 5 minutes, so a satellite that's really in view elsewhere within a minute of the loss can be about a minute late. The wait is kept, since a shorter one would delay a satellite that comes out just where it's expected.
+- **Must a tick do without floating point altogether?** The spec asks for integer tables, and the angles come from those. But Stet's exact square root starts from a floating-point guess. It's kept for its speed, and would need replacing on a processor that has no floating point.
 
 ## Rules that must always hold
 1. The dish is never told to turn past its cable's winding limit.

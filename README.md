@@ -1,5 +1,5 @@
 # dish
-A driver for a ship's satellite dish. It cancels the ship's roll with gyros, homes in by conical scan, searches in a spiral after a loss, learns which bearings the funnel blocks, and unwinds its cable when that costs the least. It uses only integers and tables, has no heap, clock or ports, and takes about 200 ns a tick.
+A driver for a ship's satellite dish. It cancels the ship's roll with gyros, homes in by conical scan, searches in a spiral after a loss, learns which bearings the funnel blocks, and unwinds its cable when that costs the least. It works in integers and tables, has no heap, clock or ports, and takes about 200 ns a tick. Its square roots are exact, but start from a floating-point guess.
 
 ## Using it
 Add the package with `stet add DIR ship/dish`. Call `tick` from your timer 100 times a second, and act on each command. This program does that with the simulated ship that comes with the package:
@@ -51,14 +51,22 @@ The 5 minutes can stretch to about 6 if the satellite is expected within 5° of 
 The driver has no compass, so drifting gyros go on moving its aim while it searches. The 15° and 30° limits allow for about 0.03° a second with the satellite up to 55° high. Higher up, or with more drift, count on them only while the satellite stays within that angle. So if you have a compass, call `point_at` every half minute once the link has been down for five.
 
 ## What's proved
-For any settings and any readings:
-- No command passes the cable's limit or the elevation stops, or is more than one step from the last.
-- While the counters put the dish in a known blocked sector, the signal makes no difference to the pointing correction. Only the gyros move the aim, no reading is kept for a later fix, and the transmitter is muted.
-- The transmitter is allowed on exactly when the link is `locked`, the estimated error is within its limit, and no known obstruction lies between the counters and this tick's command, or at either. The link is never `locked` on a reading below the lock level.
-- A tick ends, doesn't allocate, and can't panic.
+These hold on every tick, for any settings and any readings. Each says where its proof stops.
+
+- **The cable and the motors.** No command passes the cable's limit or the elevation stops, or is more than one step from the last. The first is within a step of the counters, unless they're past a limit, and then the limit wins.
+- **Blocked readings.** While the counters put the dish in a known blocked sector, the signal makes no difference to the pointing correction. Only the gyros move the aim, no reading is kept for a later fix, and none counts toward ending a search. The proof stops at the correction: a strong signal there does hold the spiral still, so that it can reopen the sector.
+- **Muting.** The transmitter is allowed on exactly when the link is `locked`, the estimated error is within its limit, and no known obstruction lies between the counters and this tick's command, or at either. That goes by the middle of the beam, so a survey needs its own margin for the beam's width and the motors' overshoot.
+- **Unwinding.** From the tick that takes a turn off the cable, the link is `unwinding` and muted, until the command has come round and the azimuth counter is within a beam of it. `point_at` can't cut that short. That it then ends is only tested.
+- **The lock.** Only a fix within a quarter of a beam gives a lock. It's lost on just these: a reading below the lock level, a blocked sector, any gyro at full scale, an unwind, a fix that's further out, or `point_at`. A search only hands over to the scan after ten readings in a row that are 2 dB over the level.
+- **The estimate.** It's the sum of the counters' distance from the aim, the last fix's error, 0.1° for each second since, and the command's distance from the aim if the motors' speed or a stop holds it back. That the distances and the fix are right is only tested.
+- **The skyline.** `block` covers its whole arc. Nothing is learned except from a reading below the lock level in the 5 minutes after a lock, and not once `point_at` or a gyro at full scale has spoiled the aim. An obstruction is only forgotten on a strong reading from behind it.
+- **No crashes.** A tick ends, doesn't allocate, and can't panic. Nor can `Driver.new` or `point_at` panic. Looking along the dish's way takes 256 steps at most, however far out the counters are, but a whole tick's time is only measured.
+
+No rule rests on a check at run time. All of them trust the counters to say where the dish is.
 
 ## What's only tested
-- That the link is gained, held and regained, and that the estimated error is honest. On every tick of the simulated voyages in tests/, the real error is checked to be within the limit while transmitting. Nothing has run on real hardware.
-- The tables and the gyro arithmetic, against floats, and that the rotation keeps its length.
-- Which sector a bearing is in, and learning and reopening sectors.
+- That the link is gained, held and regained, and that the estimated error is honest. Most of the simulated voyages in tests/ check on every tick that, while transmitting, the real error is within the limit and the real dish is clear of known obstructions. Nothing has run on real hardware.
+- The tables and the gyro arithmetic, against floats, and that the rotation doesn't shrink.
+- The scan's fixes, how far each one moves the aim, and learning the gyros' bias.
+- That a funnel is learned after two outages and a shower isn't, and that a sector reopens after a second of signal.
 - The spiral's coverage, the times in which a lost link comes back, and the choice of when to unwind.

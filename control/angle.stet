@@ -1,5 +1,5 @@
 // Angles and trigonometry in integers. The tables are filled in when the package is built, so the
-// driver does no floating-point arithmetic.
+// driver's only floating-point arithmetic is the first guess that `isqrt` makes for `hypot`.
 import math { tau }
 
 // Angles are in motor counts. A turn is a power of two, so that a table's index is just a shift.
