@@ -117,7 +117,7 @@ pub type Driver {
 pub fn Driver.new(settings: Settings, satellite: Pose, known: Skyline = Skyline()) -> Driver {
   claim result.settings == settings and result.skyline == known
   claim result.link is :searching and result.coast_ticks == max_coast_ticks
-  claim result.last_sent is none
+  claim result.last_sent is none and result.heard_ticks == 0
   claim never panics
 
   Driver { settings, aim: Aim(satellite), cable: Cable(settings.cable_limit), skyline: known }
@@ -129,6 +129,7 @@ pub fn Driver.point_at(edit self, satellite: Pose) {
   claim @cable == old @cable and @skyline == old @skyline
   claim @coast_ticks == max_coast_ticks
   claim @link == if old @link is :unwinding { :unwinding } else { :searching }
+  claim if @link is :searching { @heard_ticks == 0 and @scan == Scan() }
   claim never panics
 
   @aim.face(satellite)
