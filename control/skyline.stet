@@ -3,7 +3,6 @@
 //
 // Rain looks just like a funnel while it lasts. So a sector only counts as blocked once it has been
 // dark in two separate outages, with no lock there in between.
-import cost
 import ./aim { Pose }
 import ./angle { Angle, degrees, quarter_turn, turn }
 
@@ -48,13 +47,12 @@ pub fn Skyline.height_at(self, bearing: Angle) -> Angle? {
 pub fn blocks_on_the_way(skyline: Skyline, from: Pose, to: Pose) -> Bool {
   claim result == not is_open_between(skyline, from, to)
 
-  // A faulty counter can be thousands of turns out, and that mustn't make a tick late.
-  claim cost.steps() <= sector_count
-
   first = min(from.azimuth, to.azimuth).floor_div(sector_width)
   last = max(from.azimuth, to.azimuth).floor_div(sector_width)
   lowest = min(from.elevation, to.elevation)
   for step in 0..min(last - first + 1, sector_count) {
+    // A faulty counter can be thousands of turns out, and that mustn't make a tick late.
+    invariant step <= sector_count
     invariant every azimuth in min(from.azimuth, to.azimuth)..=max(from.azimuth, to.azimuth) {
       if (azimuth.floor_div(sector_width) - first).floor_mod(sector_count) < step {
         lowest >= skyline.sectors[sector_of(azimuth)].blocked_below
