@@ -1,8 +1,7 @@
 import dish { Driver, Settings, Skyline, degrees }
-import dish/simulator { Conditions, Obstruction, Swing }
-import ./helpers { Voyage }
+import dish/simulator { Conditions, Obstruction }
+import ./helpers { Voyage, calm }
 
-const calm = Swing { degrees: 0.0, seconds: 1.0 }
 const funnel = Obstruction { bearing: 60.0, width: 20.0, height: 60.0 }
 
 fn with_known_sector(conditions: Conditions, too_high: i16 = 0) -> Voyage {

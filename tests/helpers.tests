@@ -1,5 +1,7 @@
 import dish { Driver, Link, Sensors, Settings, millidegrees, ticks_per_second }
-import dish/simulator { Conditions, Direction, Ship }
+import dish/simulator { Conditions, Direction, Ship, Swing }
+
+pub const calm = Swing { degrees: 0.0, seconds: 1.0 }
 
 pub data Voyage { ship: Ship, driver: Driver, has_traffic: Bool = true }
 

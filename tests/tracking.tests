@@ -1,7 +1,7 @@
 import dish { Driver, Settings, millidegrees }
 import random
 import dish/simulator { Conditions, Direction, Obstruction, Ship, Swing }
-import ./helpers { Voyage }
+import ./helpers { Voyage, calm }
 
 test "the scan homes in on a satellite that's half a beam away" {
   var voyage = Voyage(Conditions {}, too_high: each(-1.0, 1.0))
@@ -40,6 +40,37 @@ test "a dish that's falling behind overhead is muted before it's really off the 
 
   // Each pass over the zenith costs half a turn and a new lock, which is up to half of the time.
   expect voyage.sail(300).muted_ticks < 20_000
+}
+
+// The azimuth motor is flat out for seconds on end, and has no speed to spare for the scan's
+// circle. `sail` checks the harm.
+test "a dish that's racing round the zenith doesn't lock beside the satellite" {
+  var voyage = Voyage(Conditions {
+    satellite_bearing: 140.0,
+    satellite_elevation: 88.0,
+    roll: Swing { degrees: 5.0, seconds: 20.0 },
+  })
+
+  expect voyage.sail(300).muted_ticks < 20_000
+}
+
+test "sluggish motors, which trace a small circle late, still home in before transmitting" {
+  var voyage = Voyage(Conditions { motor_response: 0.12, roll: calm, pitch: calm }, too_high: 1.0)
+  _ = voyage.sail(10)
+  expect voyage.sail(60).muted_ticks == 0
+}
+
+test "a dish that jams in a calm is muted before the satellite has crept away from it" {
+  var voyage = Voyage(Conditions { roll: calm, pitch: calm, gyro_bias: [0.0; 3] })
+  _ = voyage.sail(30)
+  voyage.ship.conditions.motor_speed = 0.0
+  for _ in 0..12 {
+    voyage.ship.conditions.satellite_elevation += 0.1
+    _ = voyage.sail(10)
+  }
+
+  voyage.ship.conditions.motor_speed = 100.0
+  expect voyage.seconds_to_transmit() <= 10
 }
 
 // On each roll the satellite sinks further below the deck than the dish can tilt. `sail` checks the
