@@ -19,6 +19,7 @@ The first three are the places where rule 6's times can be missed.
 - The hardware is an azimuth and elevation mount, with three rate gyros on the deck, one satellite in reach, and a host whose timer calls the driver 100 times a second.
 - The cable's limit is from 210° to eight turns each way, and the beam from 0.25° to 15°. The dish tilts from -25° to 90°.
 - The scan's circle has a radius of a sixteenth of the beam, which counts toward the pointing error. A fix takes 0.64 s, and is thrown away if the signal's level changes by over 0.4 dB between its two circles.
+- The circle waits for the motors, so a fix takes longer near the zenith or with a small `max_step`. A fix goes by the path that the counters show, and is thrown away if that's under two fifths of the circle's width. So a jammed or very sluggish dish can't gain a lock, and one that has a lock is muted as its estimate grows.
 - The estimated error is the dish's distance from the aim, plus the last fix's error, 0.1° for each second since, and any distance that the motors can't make up in this tick, whether for their speed or a stop.
 - Lock is lost on one reading below the lock level, a blocked sector, an unwind, a gyro at full scale (70° a second), or a fix that's over a quarter of a beam out. Regaining it takes 0.1 s at 2 dB above the level, and then a close fix.
 - A dish that's being sent into or across a known obstruction is muted, but keeps its lock until its counters are in one.

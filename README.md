@@ -46,7 +46,7 @@ These limits are for the default settings, with no help from the host, however l
 | Within 30° | 15 minutes |
 | Anywhere else that the dish can point, if the gyros aren't drifting | 2 hours |
 
-The 5 minutes can stretch to about 6 if the satellite is expected within 5° of the zenith, or is wrongly expected behind a known obstruction in the first minute of an outage. Like any two-axis mount, this one also drops the link when a roll carries the satellite over the zenith.
+The 5 minutes can stretch to about 6 if the satellite is expected within 5° of the zenith, or is wrongly expected behind a known obstruction in the first minute of an outage. Like any two-axis mount, this one also drops the link when a roll carries the satellite over the zenith. Within about 0.3° of the zenith the scan can hardly circle, so even a calm ship is muted for much of the time.
 
 The driver has no compass, so drifting gyros go on moving its aim while it searches. The 15° and 30° limits allow for about 0.03° a second with the satellite up to 55° high. Higher up, or with more drift, count on them only while the satellite stays within that angle. So if you have a compass, call `point_at` every half minute once the link has been down for five.
 
@@ -67,6 +67,6 @@ No rule rests on a check at run time. All of them trust the counters to say wher
 ## What's only tested
 - That the link is gained, held and regained, and that the estimated error is honest. Most of the simulated voyages in tests/ check on every tick that, while transmitting, the real error is within the limit and the real dish is clear of known obstructions. Nothing has run on real hardware.
 - The tables and the gyro arithmetic, against floats, and that the rotation doesn't shrink.
-- The scan's fixes, how far each one moves the aim, and learning the gyros' bias.
+- The scan's fixes, whatever path the dish takes, how far each one moves the aim, and learning the gyros' bias.
 - That a funnel is learned after two outages and a shower isn't, and that a sector reopens after a second of signal.
 - The spiral's coverage, the times in which a lost link comes back, and the choice of when to unwind.

@@ -328,7 +328,8 @@ fn Driver.listen(edit self, sensors: Sensors) {
     @try_capture(sensors)
   } else if sensors.signal < @settings.lock_level {
     @drop_lock(:searching)
-  } else {
+  } else if @is_keeping_up {
+    // Like the spiral, the circle waits for the motors. Near the zenith, it takes a wide swing.
     dish = @aim.miss_of(sensors.dish).offset
     if @scan.add(sensors.signal, dish, @settings.beam_width) is some(fix) { @apply_fix(fix) }
   }
@@ -486,6 +487,7 @@ spec fn Driver.hears_satellite(self, sensors: Sensors) -> Bool {
 
 // The fix that this tick's readings would complete, if any.
 spec fn Driver.fix_from(self, sensors: Sensors) -> Offset? {
+  if not @is_keeping_up { return none }
   var rest = copy @scan
   rest.add(
     sensors.signal,

@@ -2,9 +2,10 @@
 // the signal is stronger is the side that the satellite is on.
 //
 // Near its middle, a beam loses 12 dB × (error / width)². So the signal swings once per circle, by
-// an amount that's proportional to the error, whatever the satellite's power.
+// an amount that's proportional to the error, whatever the satellite's power. It's proportional to
+// the dish's own swing too, which the counters show, since motors may not trace what they're sent.
 import ./aim { Offset }
-import ./angle { cos, degrees, millidegrees, sin, turn }
+import ./angle { cos, degrees, hypot, millidegrees, sin, turn }
 
 // The angle across the beam, between the places where it has lost 3 dB.
 pub type BeamWidth = Int where min_beam_width <= it <= max_beam_width
@@ -40,11 +41,34 @@ fn circle_table() -> [Point; circle_ticks] {
   points
 }
 
+// How far a reading swings in step with each of the circle's axes, as a weighted sum.
+data Swing { right: Sum = 0, up: Sum = 0 }
+type Sum = Int where -fix_ticks << 36 <= it <= fix_ticks << 36
+
+fn Swing.fits(self, readings: Step) -> Bool { max(@right.abs(), @up.abs()) <= readings << 36 }
+
+fn Swing.plus(self, reading: Int, step: Step) -> Swing {
+  require @fits(step), reading.abs() <= 1 << 16
+  claim max(result.right.abs(), result.up.abs()) <= (step + 1) << 36
+
+  weighted = reading * min(step, fix_ticks - step)
+  point = circle[step % circle_ticks]
+  Swing { right: @right + weighted * point.right, up: @up + weighted * point.up }
+}
+
+type Step = Int where 0 <= it < fix_ticks
+
 // A fix in progress. It has `step` readings, and the dish was last sent to that step's point.
-pub type Scan { step: Int = 0, right: Int = 0, up: Int = 0, level_change: Int = 0 }
-  where 0 <= step < fix_ticks,
-    -step << 36 <= right <= step << 36,
-    -step << 36 <= up <= step << 36,
+pub type Scan {
+  step: Step = 0,
+  level: Swing = Swing {},
+  dish_right: Swing = Swing {},
+  dish_up: Swing = Swing {},
+  level_change: Int = 0,
+}
+  where level.fits(step),
+    dish_right.fits(step),
+    dish_up.fits(step),
     -step << 16 <= level_change <= step << 16
 
 pub fn Scan.new() -> Scan { Scan {} }
@@ -71,19 +95,18 @@ pub fn Scan.add(edit self, signal: Level, dish: Offset, beam: BeamWidth) -> Offs
 
   // Adding back the loss from the dish's own offset keeps the motors' lag out of the fix.
   level = signal + loss_at(dish.right, beam) + loss_at(dish.up, beam)
-  weighted = level * min(@step, fix_ticks - @step)
-  point = circle[@step % circle_ticks]
-  right = @right + weighted * point.right
-  up = @up + weighted * point.up
+  swing = @level.plus(level, @step)
+  dish_right = @dish_right.plus(dish.right, @step)
+  dish_up = @dish_up.plus(dish.up, @step)
   level_change = @level_change + if @step < circle_ticks { -level } else { level }
   if @step + 1 < fix_ticks {
-    self = Scan { step: @step + 1, right, up, level_change }
+    self = Scan { step: @step + 1, level: swing, dish_right, dish_up, level_change }
     return none
   }
 
   self = Scan()
   if level_change.abs() > max_level_change * circle_ticks { return none }
-  Offset { right: error_from(right, beam), up: error_from(up, beam) }
+  solve(swing, dish_right, dish_up, beam)
 }
 
 fn loss_at(offset: Int, beam: BeamWidth) -> Int {
@@ -93,9 +116,43 @@ fn loss_at(offset: Int, beam: BeamWidth) -> Int {
   loss_at_one_width * offset * offset / (beam * beam)
 }
 
-// An error of one beam width would give this sum. The beam is no parabola beyond that.
-const sum_at_one_width = loss_at_one_width * circle_ticks * circle_ticks * unit / radii_per_beam
+// The dish's swing is measured in shares of the circle that it was sent, of which this is the
+// whole.
+const whole_circle = 1024
+type Share = Int where -(1 << 24) <= it <= 1 << 24
 
-fn error_from(sum: Int, beam: BeamWidth) -> Int {
-  sum.clamp(-sum_at_one_width, sum_at_one_width) * beam / sum_at_one_width
+// A path that's any narrower than this says too little about the error across it.
+const min_share = whole_circle * 2 / 5
+
+// The level's swing is the dish's swing to the right times the error to the right, plus the same
+// for up. That's one equation for each of the circle's axes, and this solves the pair by Cramer's
+// rule.
+fn solve(level: Swing, dish_right: Swing, dish_up: Swing, beam: BeamWidth) -> Offset? {
+  claim if result is some(fix) { fix.right.abs() <= beam and fix.up.abs() <= beam }
+
+  (a, b) = (share_from(dish_right.right, beam), share_from(dish_up.right, beam))
+  (c, d) = (share_from(dish_right.up, beam), share_from(dish_up.up, beam))
+
+  // The path is an ellipse, and its area over its length is about its width.
+  area = a * d - b * c
+  if area <= min_share * max(hypot(a, c), hypot(b, d)) { return none }
+
+  // The beam is no parabola beyond its width.
+  (right, up) = (error_from(level.right, beam), error_from(level.up, beam))
+  Offset {
+    right: ((d * right - b * up) * whole_circle / area).clamp(-beam, beam),
+    up: ((a * up - c * right) * whole_circle / area).clamp(-beam, beam),
+  }
 }
+
+// A dish that traces the whole circle gives this sum for each count of the beam's width.
+const sum_per_count = circle_ticks * circle_ticks * unit / (2 * radii_per_beam)
+
+fn share_from(sum: Sum, beam: BeamWidth) -> Share { sum / (beam * (sum_per_count / whole_circle)) }
+
+// On the whole circle, an error of one beam width would give this sum.
+const sum_at_one_width = 2 * loss_at_one_width * sum_per_count
+
+type RawError = Int where -160_000_000 <= it <= 160_000_000
+
+fn error_from(sum: Sum, beam: BeamWidth) -> RawError { sum * beam / sum_at_one_width }

@@ -54,6 +54,13 @@ test "a dish that's racing round the zenith doesn't lock beside the satellite" {
   expect voyage.sail(300).muted_ticks < 20_000
 }
 
+// The circle takes a swing of 14 degrees each way, which the azimuth motor can't make at its pace.
+test "a satellite that's half a degree from the zenith of a calm ship is tracked" {
+  var voyage = Voyage(Conditions { satellite_elevation: 89.5, roll: calm, pitch: calm })
+  _ = voyage.sail(30)
+  expect voyage.sail(120).muted_ticks < 600
+}
+
 test "sluggish motors, which trace a small circle late, still home in before transmitting" {
   var voyage = Voyage(Conditions { motor_response: 0.12, roll: calm, pitch: calm }, too_high: 1.0)
   _ = voyage.sail(10)
