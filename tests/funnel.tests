@@ -1,5 +1,5 @@
 import dish { Driver, Settings, Skyline, degrees }
-import dish/simulator { Conditions, Obstruction }
+import dish/simulator { Conditions, Obstruction, Swing }
 import ./helpers { Voyage, calm }
 
 const funnel = Obstruction { bearing: 60.0, width: 20.0, height: 60.0 }
@@ -41,6 +41,23 @@ test "a sector that's no longer blocked doesn't cut the ship off, even if the ai
   var voyage = with_known_sector(Conditions { satellite_bearing: 60.0 }, each(0, 4))
   _ = voyage.sail(120)
   expect voyage.sail(30).muted_ticks == 0
+}
+
+// The funnel is 4 degrees lower than its survey says, and each roll takes the satellite in between.
+test "a satellite that's heard over the top of a funnel doesn't make the driver forget the rest" {
+  var voyage = with_known_sector(Conditions {
+    satellite_bearing: 60.0,
+    satellite_elevation: 62.0,
+    roll: Swing { degrees: 5.0, seconds: 14.0 },
+    obstructions: [Obstruction { ..funnel, height: 56.0 }],
+  })
+
+  _ = voyage.sail(300)
+  for bearing in i16(50)..=70 {
+    expect voyage.driver.skyline.height_at(degrees(bearing)) is some(top) and top >= degrees(50)
+  }
+
+  expect voyage.sail(60).muted_ticks < 1200
 }
 
 fn blocked_bearings(driver: Driver) -> List<Int> {
