@@ -280,11 +280,14 @@ fn Driver.take_readings(edit self, sensors: Sensors) {
     skyline.has_learned_nothing(@skyline, old @skyline)
   }
 
-  // An obstruction is only forgotten on a strong reading from behind it.
+  // An obstruction is only forgotten on a strong reading from behind it. A reading from near its
+  // top takes it down to 3 degrees below the dish, and no further.
   claim every pose: Pose {
     if (old @skyline).blocks(pose) and not @skyline.blocks(pose) {
       (old @skyline).blocks(sensors.dish)
         and skyline.is_same_sector(pose, sensors.dish)
+        and (pose.elevation >= sensors.dish.elevation - degrees(3)
+          or skyline.is_far_below_top(old @skyline, sensors.dish))
         and sensors.signal >= Int(@settings.lock_level) + 200
     }
   }

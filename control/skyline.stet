@@ -185,6 +185,10 @@ pub spec fn is_same_sector(a: Pose, b: Pose) -> Bool {
   (a.azimuth.floor_div(sector_width) - b.azimuth.floor_div(sector_width)) % sector_count == 0
 }
 
+pub spec fn is_far_below_top(skyline: Skyline, pose: Pose) -> Bool {
+  skyline.height_at(pose.azimuth) is some(top) and top - pose.elevation > degrees(10)
+}
+
 // No sector is blocked any higher than it was, or has been found dark any higher.
 pub spec fn has_learned_nothing(now: Skyline, before: Skyline) -> Bool {
   every at in 0..sector_count {
