@@ -27,7 +27,7 @@ The first three are the places where rule 6's times can be missed.
 - The search goes back to its middle three beams about every 8 s. After its first minute it goes 2.5 times as fast, and needs up to 1 dB more signal to stop for a satellite that's between two loops. It then repeats three sweeps: 4 minutes out to at least 30°, 1 minute out to at least 15°, and 160 s more of the rest of the sky.
 - A sector is 1.4° wide. It's blocked, up to 3° above where the satellite was, once it has been dark in two outages with no lock there in between. Only the first 5 minutes after a lock count.
 - A surveyed arc that ends just a turn after it starts, such as 0° to 360°, blocks every bearing.
-- A blocked sector reopens after a second's worth of strong readings in it, with no weak one between. The readings that reopened it never steer, and only later ones do.
+- A blocked sector reopens after a second's worth of strong readings in it, with no weak one between. If the last of them is within 10° of the sector's top, it only reopens from 3° below the dish, and stays blocked under that. The readings that reopened it never steer, and only later ones do.
 - An unwind is over when the command has come round and the azimuth counter is within a beam of it. So a motor that jams in one leaves the link `unwinding` until it's freed, and `point_at` doesn't end it.
 - An unwind costs the contact that it loses: none if the link is down anyway, little if it's idle, and most if it's carrying traffic.
 - The cable unwinds past 200° if the link has been down for 2 s, halfway from there to the limit if the modem is idle, and 1° from the limit otherwise. An idle link waits if a known obstruction comes before the limit. For 2 minutes after an unwind, only the limit starts another.

@@ -15,8 +15,13 @@ const open = i32.min_value()
 // A sector reopens after this many strong readings in it, with no weak one between them.
 const ticks_to_reopen = 100
 
-// A dark reading counts for this much above it, or a rolling ship would learn a height bit by bit.
+// A dark reading counts for this much above it, and a reopening for this much below it, or a
+// rolling ship would learn a height bit by bit.
 const headroom = degrees(3)
+
+// A height may be this much too high, so a signal from that near the top may be coming over it. One
+// from any lower shows that the obstruction has gone.
+const max_height_error = degrees(10)
 
 data Sector {
   blocked_below: i32 = open,
@@ -152,14 +157,19 @@ pub fn note_lock(edit skyline: Skyline, dish: Pose) {
 
 // Takes a reading from a blocked sector as evidence of whether it's still blocked.
 pub fn recheck(edit skyline: Skyline, dish: Pose, is_strong: Bool) {
-  // The hundredth strong reading in a row reopens the sector, and nothing else is changed.
+  // The hundredth strong reading in a row reopens the sector, or just its top, and nothing else is
+  // changed.
   spec run = (old skyline).sectors[sector_of(dish.azimuth)].strong_ticks
   spec reopens = is_strong and run >= 99
+  spec has_gone = is_far_below_top(old skyline, dish)
   claim skyline.sectors[sector_of(dish.azimuth)].strong_ticks
     == if is_strong and not reopens { run + 1 } else { 0 }
   claim every pose: Pose {
     skyline.blocks(pose)
-      == ((old skyline).blocks(pose) and not (reopens and is_same_sector(pose, dish)))
+      == ((old skyline).blocks(pose)
+        and not (reopens
+          and is_same_sector(pose, dish)
+          and (has_gone or pose.elevation >= dish.elevation - degrees(3))))
   }
 
   claim has_learned_nothing(skyline, old skyline)
@@ -169,8 +179,15 @@ pub fn recheck(edit skyline: Skyline, dish: Pose, is_strong: Bool) {
     sector.strong_ticks = 0
   } else if sector.strong_ticks < ticks_to_reopen - 1 {
     sector.strong_ticks += 1
-  } else {
+  } else if sector.blocked_below > dish.elevation + max_height_error {
     sector = Sector {}
+  } else {
+    top = i32(max(dish.elevation - headroom, open))
+    sector = Sector {
+      blocked_below: min(sector.blocked_below, top),
+      dark_below: min(sector.dark_below, top),
+      suspect_below: min(sector.suspect_below, top),
+    }
   }
 }
 

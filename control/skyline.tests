@@ -36,6 +36,15 @@ test "a second of strong signal reopens a sector, and shorter glints don't" {
   expect not skyline.blocks(pose(15, 30)) and skyline.blocks(pose(12, 30))
 }
 
+test "a signal from within 10 degrees of a sector's top lowers it, and one from further down opens it" {
+  var skyline = Skyline()
+  skyline.block(degrees(15), degrees(15), degrees(50))
+  (heard_at, is_kept) = each((49, true), (41, true), (39, false))
+  dish = pose(15, i16(heard_at))
+  for _ in 0..100 { recheck(edit skyline, dish, true) }
+  expect skyline.height_at(degrees(15)) == if is_kept { dish.elevation - degrees(3) } else { none }
+}
+
 test "a sector is blocked once it has been dark in two outages" {
   var skyline = Skyline()
   for _ in 0..1000 { note_dark(edit skyline, pose(15, 30)) }

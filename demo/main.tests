@@ -5,5 +5,5 @@ test "the demo unwinds once, and learns the funnel" {
   with Console = edit stdout { main() }
   printed = stdout.out.utf8_lossy()
   expect printed.count("unwinding") == 1
-  expect printed.contains("Learned: 171° to 189°.")
+  expect printed.contains("Learned: 169° to 191°.")
 }
