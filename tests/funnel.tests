@@ -91,3 +91,31 @@ test "showers aren't taken for a funnel" {
   _ = voyage.sail(60)
   expect blocked_bearings(voyage.driver) == []
 }
+
+// The ship learns a low stack of containers, and then changes to a satellite that's well above it.
+test "one shower doesn't make a low obstruction into a tall one" {
+  var voyage = Voyage(Conditions {
+    satellite_bearing: 150.0,
+    satellite_elevation: 10.0,
+    roll: Swing { degrees: 5.0, seconds: 14.0 },
+    obstructions: [Obstruction { bearing: 180.0, width: 20.0, height: 20.0 }],
+  })
+
+  for rate in [0.0, -0.5, 0.5, -0.5, 0.5] {
+    voyage.ship.conditions.turn_rate = rate
+    _ = voyage.sail(120)
+  }
+
+  voyage.ship.conditions.turn_rate = 0.0
+  voyage.ship.conditions.satellite_bearing = 180.0
+  voyage.ship.conditions.satellite_elevation = 55.0
+  voyage.driver.point_at(voyage.ship.satellite().pose())
+  _ = voyage.sail(100)
+  voyage.sail_through_rain(20)
+  for bearing in i16(172)..=188 {
+    top = voyage.driver.skyline.height_at(degrees(bearing)) else panic("not learned")
+    expect degrees(10) <= top <= degrees(23)
+  }
+
+  expect voyage.seconds_to_transmit() <= 10 and voyage.sail(60).muted_ticks == 0
+}
