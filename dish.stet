@@ -280,6 +280,13 @@ fn Driver.take_readings(edit self, sensors: Sensors) {
     skyline.has_learned_nothing(@skyline, old @skyline)
   }
 
+  // One outage blocks nothing. A place has to have been dark in an earlier one too.
+  claim every pose: Pose {
+    if @skyline.blocks(pose) and not (old @skyline).blocks(pose) {
+      skyline.was_dark_before(old @skyline, pose)
+    }
+  }
+
   // An obstruction is only forgotten on a strong reading from behind it. A reading from near its
   // top takes it down to 3 degrees below the dish, and no further.
   claim every pose: Pose {

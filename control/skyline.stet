@@ -202,6 +202,11 @@ pub spec fn is_same_sector(a: Pose, b: Pose) -> Bool {
   (a.azimuth.floor_div(sector_width) - b.azimuth.floor_div(sector_width)) % sector_count == 0
 }
 
+// An earlier outage was dark in this sector, with the satellite above the pose or just below it.
+pub spec fn was_dark_before(skyline: Skyline, pose: Pose) -> Bool {
+  pose.elevation < skyline.sectors[sector_of(pose.azimuth)].suspect_below
+}
+
 pub spec fn is_far_below_top(skyline: Skyline, pose: Pose) -> Bool {
   skyline.height_at(pose.azimuth) is some(top) and top - pose.elevation > degrees(10)
 }
