@@ -59,7 +59,7 @@ These hold on every tick, for any settings and any readings. Each says where its
 - **Unwinding.** From the tick that takes a turn off the cable, the link is `unwinding` and muted, until the command has come round and the azimuth counter is within a beam of it. `point_at` can't cut that short. That it then ends is only tested.
 - **The lock.** Only a fix within a quarter of a beam gives a lock. It's lost on just these: a reading below the lock level, a blocked sector, any gyro at full scale, an unwind, a fix that's further out, or `point_at`. A search only hands over to the scan after ten readings in a row that are 2 dB over the level.
 - **The estimate.** It's the sum of the counters' distance from the aim, the last fix's error, 0.1° for each second since, and the command's distance from the aim if the motors' speed or a stop holds it back. That the distances and the fix are right is only tested.
-- **The skyline.** `block` covers its whole arc. Nothing is learned except from a reading below the lock level in the 5 minutes after a lock, and not once `point_at` or a gyro at full scale has spoiled the aim. An obstruction is only forgotten on a strong reading from behind it. If that's within 10° of its top, everything over 3° below the dish stays blocked.
+- **The skyline.** `block` covers its whole arc. Nothing is learned except from a reading below the lock level in the 5 minutes after a lock, and not once `point_at` or a gyro at full scale has spoiled the aim. A place is only blocked if it was also dark in an earlier outage, which a lock ended. An obstruction is only forgotten on a strong reading from behind it. If that's within 10° of its top, everything over 3° below the dish stays blocked.
 - **No crashes.** A tick ends, doesn't allocate, and can't panic. Nor can `Driver.new` or `point_at` panic. Looking along the dish's way visits 256 sectors at most, however far out the counters are, but a whole tick's time is only measured.
 
 No rule rests on a check at run time. All of them trust the counters to say where the dish is.

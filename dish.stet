@@ -287,6 +287,13 @@ fn Driver.take_readings(edit self, sensors: Sensors) {
     }
   }
 
+  // It takes a lock to end an outage, and make it an earlier one.
+  claim every pose: Pose {
+    if skyline.was_dark_before(@skyline, pose) and not skyline.was_dark_before(old @skyline, pose) {
+      @link is :locked
+    }
+  }
+
   // An obstruction is only forgotten on a strong reading from behind it. A reading from near its
   // top takes it down to 3 degrees below the dish, and no further.
   claim every pose: Pose {

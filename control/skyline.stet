@@ -1,7 +1,7 @@
 // The bearings that the ship's own funnel, masts and cargo block. These all stand on the deck, so
 // each sector of bearing just has a height, below which it's blocked.
 //
-// Rain looks just like a funnel while it lasts. So a sector only counts as blocked once it has been
+// Rain looks just like a funnel while it lasts. So a place only counts as blocked once it has been
 // dark in two separate outages, with no lock there in between.
 import ./aim { Pose }
 import ./angle { Angle, degrees, quarter_turn, turn }
@@ -118,13 +118,12 @@ pub fn Skyline.block(edit self, from: Angle, to: Angle, below: Angle) {
 pub fn note_dark(edit skyline: Skyline, satellite: Pose) {
   require satellite.elevation.abs() <= quarter_turn
 
-  // It only blocks the satellite's sector, if an earlier outage was dark there too, and then up to
-  // 3 degrees above it.
-  spec was_suspect = (old skyline).sectors[sector_of(satellite.azimuth)].suspect_below != open
+  // It blocks the satellite's sector up to 3 degrees above it, where an earlier outage was dark
+  // too.
   claim every pose: Pose {
     skyline.blocks(pose)
       == ((old skyline).blocks(pose)
-        or (was_suspect
+        or (was_dark_before(old skyline, pose)
           and is_same_sector(pose, satellite)
           and pose.elevation < satellite.elevation + degrees(3)))
   }
@@ -132,7 +131,7 @@ pub fn note_dark(edit skyline: Skyline, satellite: Pose) {
   edit sector = skyline.sectors[sector_of(satellite.azimuth)]
   height = i32(satellite.elevation + headroom)
   sector.dark_below = max(sector.dark_below, height)
-  if sector.suspect_below != open { sector.blocked_below = max(sector.blocked_below, height) }
+  sector.blocked_below = max(sector.blocked_below, min(height, sector.suspect_below))
 }
 
 pub fn end_outage(edit skyline: Skyline) {
