@@ -196,12 +196,28 @@ test "pointing the driver somewhere starts its search again from there" {
   expect Aim(pose(50, 20)).miss_of(driver.hear(0, 200).motors).distance <= 4
 }
 
-test "a wound cable is unwound once the link has been down for two seconds" {
+fn wound_driver() -> Driver {
   var driver = locked_driver()
   driver.turn_to_port(180, 1500)
   expect driver.link == :locked and driver.cable.winding > degrees(205)
+  driver
+}
+
+test "a wound cable is unwound once the link has been down for two seconds" {
+  var driver = wound_driver()
   expect driver.hear(0, 200).link == :searching
   expect driver.hear(0, 1).link == :unwinding
+}
+
+fn Driver.slam(edit self) {
+  dish = @last_sent else panic("never ticked")
+  _ = @tick(Sensors { gyros: Gyros { roll: 32_767 }, dish, signal: 1500 })
+}
+
+test "a slam that takes a gyro to full scale costs a busy link a second, and not an unwind" {
+  var driver = wound_driver()
+  driver.slam()
+  expect driver.hear(1500, 100).may_transmit
 }
 
 fn all_blocked() -> Skyline {
