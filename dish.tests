@@ -220,6 +220,30 @@ test "a slam that takes a gyro to full scale costs a busy link a second, and not
   expect driver.hear(1500, 100).may_transmit
 }
 
+type Upset = fade | slam | point_at | shadow | clear
+
+test "whatever upsets a busy link, a wound cable is unwound just when it has been down for 2 seconds" (
+  upsets: List<(Upset, u8)>,
+) {
+  var driver = wound_driver(), ticks_down = 0
+  for (upset, ticks) in upsets {
+    driver.skyline = if upset is :shadow { all_blocked() } else { Skyline() }
+    if upset is :point_at { driver.point_at(driver.aim.pose_at(Offset {})) }
+    for tick in 0..=ticks {
+      was_looking = driver.link is :searching | :blocked
+      if upset is :slam and tick == 0 {
+        driver.slam()
+      } else {
+        _ = driver.hear(if upset is :fade { 0 } else { 1500 }, 1)
+      }
+
+      expect (driver.link is :unwinding) == (was_looking and ticks_down >= 200)
+      if driver.link is :unwinding { return }
+      ticks_down = if driver.link is :locked { 0 } else { ticks_down + 1 }
+    }
+  }
+}
+
 fn all_blocked() -> Skyline {
   var known = Skyline()
   known.block(0, -1, degrees(90))
