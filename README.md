@@ -56,7 +56,7 @@ These hold on every tick, for any settings and any readings. Each says where its
 - **The cable and the motors.** No command passes the cable's limit or the elevation stops, or is more than one step from the last. The first is within a step of the counters, unless they're past a limit, and then the limit wins.
 - **Blocked readings.** While the counters put the dish in a known blocked sector, the signal makes no difference to the pointing correction. Only the gyros move the aim, no reading is kept for a later fix, and none counts toward ending a search. The proof stops at the correction: a strong signal there does hold the spiral still, so that it can reopen the sector.
 - **Muting.** The transmitter is allowed on exactly when the link is `locked`, the estimated error is within its limit, and no known obstruction lies between the counters and this tick's command, or at either. That goes by the middle of the beam, so a survey needs its own margin for the beam's width and the motors' overshoot.
-- **Unwinding.** From the tick that takes a turn off the cable, the link is `unwinding` and muted, until the command has come round and the azimuth counter is within a beam of it. `point_at` can't cut that short. That it then ends is only tested.
+- **Unwinding.** From the tick that takes a turn off the cable, the link is `unwinding` and muted, until the command has come round and the azimuth counter is within a beam of it. `point_at` can't cut that short. That it then ends is only tested. While there's traffic, nothing but the cable's limit starts one until there has been no lock for 2 seconds.
 - **The lock.** Only a fix within a quarter of a beam gives a lock. It's lost on just these: a reading below the lock level, a blocked sector, any gyro at full scale, an unwind, a fix that's further out, or `point_at`. A search only hands over to the scan after ten readings in a row that are 2 dB over the level.
 - **The estimate.** It's the sum of the counters' distance from the aim, the last fix's error, 0.1° for each second since, and the command's distance from the aim if the motors' speed or a stop holds it back. That the distances and the fix are right is only tested.
 - **The skyline.** `block` covers its whole arc. Nothing is learned except from a reading below the lock level in the 5 minutes after a lock, and not once `point_at` or a gyro at full scale has spoiled the aim. A place is only blocked if it was also dark in an earlier outage, which a lock ended. An obstruction is only forgotten on a strong reading from behind it. If that's within 10° of its top, everything over 3° below the dish stays blocked.
@@ -69,4 +69,4 @@ No rule rests on a check at run time. All of them trust the counters to say wher
 - The tables and the gyro arithmetic, against floats, and that the rotation doesn't shrink.
 - The scan's fixes, whatever path the dish takes, how far each one moves the aim, and learning the gyros' bias.
 - That a funnel is learned after two outages and a shower isn't, and that a sector reopens after a second of signal.
-- The spiral's coverage, the times in which a lost link comes back, and the choice of when to unwind.
+- The spiral's coverage, the times in which a lost link comes back, and the rest of the choice of when to unwind.

@@ -97,8 +97,11 @@ pub type Driver {
   scan: Scan = Scan(),
   search: Search = Search(),
   pub readonly skyline: Skyline,
-  // The ticks since the last lock, up to `max_coast_ticks`. An aim that's a guess starts there.
+  // How long the gyros alone have kept the aim, up to `max_coast_ticks`. An aim that's a guess
+  // starts there.
   coast_ticks: Size = max_coast_ticks,
+  // The ticks since the last lock, up to `long_outage_ticks`.
+  outage_ticks: Size = long_outage_ticks,
   // How long a search has been hearing the satellite.
   heard_ticks: Size = 0,
   pub readonly link: Link = :searching,
@@ -127,7 +130,7 @@ pub fn Driver.new(settings: Settings, satellite: Pose, known: Skyline = Skyline(
 pub fn Driver.point_at(edit self, satellite: Pose) {
   claim @settings == old @settings and @last_sent == old @last_sent
   claim @cable == old @cable and @skyline == old @skyline
-  claim @coast_ticks == max_coast_ticks
+  claim @coast_ticks == max_coast_ticks and @outage_ticks == old @outage_ticks
   claim @link == if old @link is :unwinding { :unwinding } else { :searching }
   claim if @link is :searching { @heard_ticks == 0 and @scan == Scan() }
   claim never panics
@@ -229,6 +232,16 @@ fn Driver.take_readings(edit self, sensors: Sensors) {
   claim (@link is :unwinding)
     == (old @link is :unwinding or @cable.has_lost_a_turn_since(old @cable))
 
+  // With traffic, only the cable's limit starts an unwind, until there's been no lock for 2
+  // seconds.
+  spec two_seconds = 2 * ticks_per_second
+  claim @outage_ticks == if @link is :locked { 0 } else { min(old @outage_ticks + 1, two_seconds) }
+  claim if sensors.has_traffic
+      and old @outage_ticks < two_seconds
+      and @cable.has_lost_a_turn_since(old @cable) {
+    (old @cable).azimuth_for(@cable.winding).abs() > @settings.cable_limit - degrees(1)
+  }
+
   // Only a close fix gives a lock. It's kept until there's an unwind, a reading that can't be
   // trusted, or a fix that's over a quarter of a beam out.
   spec is_scanned = (old self).can_scan(sensors)
@@ -315,6 +328,7 @@ fn Driver.take_readings(edit self, sensors: Sensors) {
     @listen(sensors)
   }
 
+  @outage_ticks = if @link is :locked { 0 } else { min(@outage_ticks + 1, long_outage_ticks) }
   @update_skyline(sensors, sight)
   if @link.is_looking() { @check_shadow(sight) }
 }
@@ -323,7 +337,7 @@ fn Driver.unwinding_cost(self, sensors: Sensors, sight: Pose) -> Cost {
   claim if @link is :locked { result is not :nothing }
   claim if @link is :locked and sensors.has_traffic { result is :high }
 
-  if @link.is_looking() and @coast_ticks >= long_outage_ticks { return :nothing }
+  if @link.is_looking() and @outage_ticks >= long_outage_ticks { return :nothing }
   if sensors.has_traffic or @cable.winding.abs() <= cable.worth_unwinding { return :high }
 
   // If there's an obstruction before the limit, it's cheaper still to wait and unwind behind that.
@@ -544,6 +558,7 @@ spec fn Driver.has_only_steered_since(self, before: Driver) -> Bool {
     and @cable == before.cable
     and @skyline == before.skyline
     and @coast_ticks == before.coast_ticks
+    and @outage_ticks == before.outage_ticks
     and (@link == before.link or (before.link is :unwinding and @link is :searching))
 }
 
