@@ -1,11 +1,15 @@
 # Notes
 
 ## Open questions
-The first three are the places where rule 6's times can be missed.
+The first three are the places where rules 2 to 4 hold to the letter, and the ship can still transmit where it shouldn't. The next four are the places where rule 6 can be missed.
+- **Should a surveyed obstruction be permanent?** Here a second of strong signal reopens any sector, so that landed cargo doesn't cut the ship off. But steady interference from a surveyed mast does it too, and the driver then locks on the mast and transmits at it. A survey's margin is worn away in the same way, and a stack that's lowered by over 10° can be forgotten altogether. The alternative is a survey that only the host can change.
+- **Should the driver look for failed sensors?** It doesn't. With the signal meter stuck on a strong reading, it stayed locked for an hour and transmitted 40° off the satellite. With a dead roll gyro, it transmitted 1.8° off for moments. Muting on a reading that never changes would catch the first, and would also mute a good meter with coarse steps.
+- **Should the estimate allow for poor hardware?** It has no term for the signal's noise, and allows 0.1° a second for drift. Against a limit of 0.5°, the real error reached 0.9° with 0.8 dB of noise, 0.6° with gyros that drift 0.35° a second, and 0.6° with motors that cover 10% of the way in a tick. README.md gives the limits. The alternative is to measure the noise, and mute more.
+- **Should a cable limit as small as 210° be allowed?** With that limit, a satellite astern at 60° and a roll of 20°, the bearing swings from one end of the cable to the other, and unwinds take half of the time. The default of 270° avoids it.
 - **Do the times hold for a satellite that drift carries out of their range?** Here the search goes past 15° and 30° as far as time allows. That's enough for about 0.03° a second with the satellite up to 55° high. Higher up, the azimuth motor leaves less time, and at about 75° none. A satellite that gets past the search can then take the next longer time, or more.
-- **Is 6 minutes good enough overhead?** If the satellite is expected within 5° of the zenith, the azimuth motor slows the spiral, and the 5 minutes can be missed by up to a minute.
+- **Is 6 minutes good enough overhead?** If the satellite is expected within 5° of the zenith, the azimuth motor slows the spiral, and the 5 minutes can be missed by up to a minute. Within about 0.3° of it, the dish can hardly circle, so fixes are rare and the ship is mostly muted.
 - **Should the wait behind a known obstruction be shorter?** The dish waits there for 5 minutes, so a satellite that's really in view elsewhere within a minute of the loss can be about a minute late. The wait is kept, since a shorter one would delay a satellite that comes out just where it's expected.
-- **Must a tick do without floating point altogether?** The spec asks for integer tables, and the angles come from those. But Stet's exact square root starts from a floating-point guess. It's kept for its speed, and would need replacing on a processor that has no floating point.
+- **Must a tick do without floating point altogether?** The spec asks for integer tables, and the angles come from those. But Stet's exact square root starts from a floating-point guess. It's kept for its speed, and would need replacing on a processor that has no floating point. Stet has no target for a microcontroller yet.
 
 ## Rules that must always hold
 1. The dish is never told to turn past its cable's winding limit.
@@ -29,5 +33,6 @@ The first three are the places where rule 6's times can be missed.
 - A surveyed arc that ends just a turn after it starts, such as 0° to 360°, blocks every bearing.
 - A blocked sector reopens after a second's worth of strong readings in it, with no weak one between. If the last of them is within 10° of the sector's top, it only reopens from 3° below the dish, and stays blocked under that. The readings that reopened it never steer, and only later ones do.
 - An unwind is over when the command has come round and the azimuth counter is within a beam of it. So a motor that jams in one leaves the link `unwinding` until it's freed, and `point_at` doesn't end it.
+- A new driver takes the satellite's bearing within half a turn of slack, so a dish that was left wound further swings a whole turn back first, while the link is `searching`.
 - An unwind costs the contact that it loses: none if the link is down anyway, little if it's idle, and most if it's carrying traffic.
 - The cable unwinds past 200° if the link has been down for 2 s, halfway from there to the limit if the modem is idle, and 1° from the limit otherwise. An idle link waits if a known obstruction comes before the limit. For 2 minutes after an unwind, only the limit starts another.

@@ -55,7 +55,8 @@ pub data Settings {
   // Lock is lost below this, and takes 2 dB more to regain. Set it about 8 dB under the clear
   // signal, and above the side lobes.
   lock_level: Level = 700,
-  // The transmitter is muted when the estimated pointing error is more than this.
+  // The transmitter is muted when the estimated pointing error is more than this. Keep it over an
+  // eighth of the beam, since the scan's circle alone takes a sixteenth.
   error_limit: Angle = millidegrees(500),
 }
 

@@ -119,6 +119,26 @@ test "rough voyages do no harm, and end with a link" {
   expect voyage.sail(60).links.last() == :locked
 }
 
+// These are the limits in README.md. `sail` checks the harm.
+test "the link holds, and its estimate is safe, with any one part of the hardware at its worst" {
+  hardware = each(
+    Conditions { signal_noise: 0.3 },
+    Conditions { motor_response: 0.3 },
+    Conditions { gyro_bias: [0.085, -0.085, 0.085] },
+  )
+
+  var voyage = Voyage(
+    Conditions {
+      ..hardware,
+      satellite_bearing: each(0.0, 70.0, 200.0),
+      satellite_elevation: each(10.0, 55.0),
+    },
+    too_high: 1.0,
+  )
+  _ = voyage.sail(20)
+  expect voyage.sail(120).muted_ticks < 120
+}
+
 test "other beams are found and tracked, within a quarter of their width" {
   width = each(800, 6000)
   var ship = Ship(Conditions { beam_width: F64(width) / 1000.0 })
