@@ -94,6 +94,11 @@ pub fn Skyline.block(edit self, from: Angle, to: Angle, below: Angle) {
     }
   }
 
+  // However long the arc is, no bearing between its ends is left open.
+  claim every pose: Pose {
+    if from <= pose.azimuth <= to and pose.elevation < below { @blocks(pose) }
+  }
+
   arc = if to - from == turn { turn } else { (to - from).floor_mod(turn) }
   touched = (from.floor_mod(sector_width) + arc) / sector_width + 1
   for step in 0..touched {

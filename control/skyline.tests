@@ -18,6 +18,18 @@ test "every bearing of a marked arc is blocked" (from: Angle, to: Angle, along: 
   expect skyline.blocks(Pose { azimuth: bearing, elevation: 0 })
 }
 
+// This goes clockwise a degree at a time, until it has passed the arc's end on some turn.
+test "an arc blocks just the sectors that a walk along it visits" (from: i16, length: i16) {
+  (start, end) = (Int(from) % 1000, Int(from) % 1000 + Int(length) % 1000)
+  var skyline = Skyline(), visited = Set<Int>(), last = end
+  while last < start { last += 360 }
+  for bearing in start..=last { visited.add(sector_of(degrees(i16(bearing)))) }
+  skyline.block(degrees(i16(start)), degrees(i16(end)), 1)
+  expect sector_count.all_below(
+    at => (skyline.height_at(at * sector_width) == 1) == visited.has(at)
+  )
+}
+
 test "an arc of a whole turn blocks every bearing, and one of no length blocks just its sector" {
   var skyline = Skyline()
   from = degrees(each(0, -180, 77))
