@@ -30,7 +30,7 @@ The first three are the places where rules 2 to 4 hold to the letter, and the sh
 - After a loss the dish waits 3 s before it spirals. Behind a known obstruction it waits until 5 minutes after the last lock.
 - The search goes back to its middle three beams about every 8 s. After its first minute it goes 2.5 times as fast, and needs up to 1 dB more signal to stop for a satellite that's between two loops. It then repeats three sweeps: 4 minutes out to at least 30°, 1 minute out to at least 15°, and 160 s more of the rest of the sky.
 - A sector is 1.4° wide. It's blocked once it has been dark in two outages with no lock there in between, up to 3° above where the satellite was in the lower of them. Only the first 5 minutes after a lock count.
-- A surveyed arc that ends just a turn after it starts, such as 0° to 360°, blocks every bearing.
+- A marked arc that ends a turn or more after it starts, such as 0° to 360° or -10° to 370°, blocks every bearing. One that ends before it starts goes clockwise for less than a turn, so 360° to 0° blocks one sector.
 - A blocked sector reopens after a second's worth of strong readings in it, with no weak one between. If the last of them is within 10° of the sector's top, it only reopens from 3° below the dish, and stays blocked under that. The readings that reopened it never steer, and only later ones do.
 - An unwind is over when the command has come round and the azimuth counter is within a beam of it. So a motor that jams in one leaves the link `unwinding` until it's freed, and `point_at` doesn't end it.
 - A new driver takes the satellite's bearing within half a turn of slack, so a dish that was left wound further swings a whole turn back first, while the link is `searching`.

@@ -83,10 +83,10 @@ pub spec fn is_open_between(skyline: Skyline, from: Pose, to: Pose) -> Bool {
 }
 
 // Marks every sector that the arc touches, going clockwise from one bearing to the other. An arc
-// that ends just a turn after it starts goes all the way round.
+// that ends a turn or more after it starts goes all the way round.
 pub fn Skyline.block(edit self, from: Angle, to: Angle, below: Angle) {
   // Every bearing on the arc is blocked, on any turn of the cable, and nothing is reopened.
-  spec length = if 0 <= to - from <= turn { to - from } else { (to - from).floor_mod(turn) }
+  spec length = if from <= to { to - from } else { (to - from).floor_mod(turn) }
   claim every pose: Pose {
     if (old self).blocks(pose)
         or ((pose.azimuth - from).floor_mod(turn) <= length and pose.elevation < below) {
@@ -94,12 +94,7 @@ pub fn Skyline.block(edit self, from: Angle, to: Angle, below: Angle) {
     }
   }
 
-  // However long the arc is, no bearing between its ends is left open.
-  claim every pose: Pose {
-    if from <= pose.azimuth <= to and pose.elevation < below { @blocks(pose) }
-  }
-
-  arc = if to - from == turn { turn } else { (to - from).floor_mod(turn) }
+  arc = if to - from >= turn { turn } else { (to - from).floor_mod(turn) }
   touched = (from.floor_mod(sector_width) + arc) / sector_width + 1
   for step in 0..touched {
     invariant every at in 0..sector_count {
