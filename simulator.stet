@@ -28,6 +28,8 @@ pub data Conditions {
   signal_noise: F64 = 0.1,
   rain_fade: F64 = 0.0,
   obstructions: List<Obstruction> = [],
+  // A source on the ship that's as strong as the clear satellite. Nothing fades or hides it.
+  interference: Direction? = none,
 }
 
 // Something on deck that hides the sky, such as a funnel. `bearing` is to its middle.
@@ -115,13 +117,7 @@ pub fn Ship.satellite(self) -> Direction {
 }
 
 // The real angle between the dish and the satellite, in degrees.
-pub fn Ship.pointing_error(self) -> F64 {
-  (x, y, z) = @dish.vector()
-  (u, v, w) = @satellite().vector()
-  apart = (x - u).hypot(y - v).hypot(z - w)
-  together = (x + u).hypot(y + v).hypot(z + w)
-  2.0 * apart.atan2(together).to_degrees()
-}
+pub fn Ship.pointing_error(self) -> F64 { @dish.degrees_to(@satellite()) }
 
 // How many decibels the obstructions take from the signal.
 pub fn Ship.shadow(self) -> F64 {
@@ -157,12 +153,17 @@ fn Ship.read_gyro(edit self, axis: Int, degrees: F64) -> i16 {
 }
 
 fn Ship.read_signal(edit self) -> i16 {
-  // The main lobe falls away to side lobes that are 20 dB down.
-  off_beam = min(12.0 * (@pointing_error() / @conditions.beam_width).powi(2), 20.0)
-  carrier = @conditions.clear_signal - off_beam - @conditions.rain_fade - @shadow()
-  with_floor = 10.0 * (F64(10).pow(carrier / 10.0) + 1.0).log10()
+  var power = F64(10).pow((@signal_from(@satellite()) - @conditions.rain_fade - @shadow()) / 10.0)
+  if @conditions.interference is some(source) { power += F64(10).pow(@signal_from(source) / 10.0) }
+  with_floor = 10.0 * (power + 1.0).log10()
   decibels = with_floor + @conditions.signal_noise * @noise.normal()
   i16((100.0 * decibels).round().to_int_clamped(-32_768, 32_767))
+}
+
+// The main lobe falls away to side lobes that are 20 dB down.
+fn Ship.signal_from(self, source: Direction) -> F64 {
+  off_beam = min(12.0 * (@dish.degrees_to(source) / @conditions.beam_width).powi(2), 20.0)
+  @conditions.clear_signal - off_beam
 }
 
 fn Ship.run_motor(self, from: F64, command: Angle) -> F64 {
@@ -171,6 +172,14 @@ fn Ship.run_motor(self, from: F64, command: Angle) -> F64 {
 }
 
 fn Swing.at(self, time: F64) -> F64 { @degrees * (tau * (time / @seconds).floor_mod(1.0)).sin() }
+
+fn Direction.degrees_to(self, other: Direction) -> F64 {
+  (x, y, z) = @vector()
+  (u, v, w) = other.vector()
+  apart = (x - u).hypot(y - v).hypot(z - w)
+  together = (x + u).hypot(y + v).hypot(z + w)
+  2.0 * apart.atan2(together).to_degrees()
+}
 
 // Forward, to starboard and up.
 fn Direction.vector(self) -> (F64, F64, F64) {

@@ -1,7 +1,10 @@
-import dish { Driver, Link, Sensors, Settings, millidegrees, ticks_per_second }
+import dish { Driver, Link, Sensors, Settings, Skyline, millidegrees, ticks_per_second }
 import dish/simulator { Conditions, Direction, Ship, Swing }
 
 pub const calm = Swing { degrees: 0.0, seconds: 1.0 }
+
+// A level ship whose gyros don't drift.
+pub const flat_calm = Conditions { roll: calm, pitch: calm, gyro_bias: [0.0; 3] }
 
 pub data Voyage { ship: Ship, driver: Driver, has_traffic: Bool = true }
 
@@ -10,6 +13,12 @@ pub fn Voyage.new(conditions: Conditions, too_high: F64 = 0.0, seed: Int = 0) ->
   ship = Ship(conditions, seed)
   guess = Direction { ..ship.satellite(), elevation: ship.satellite().elevation + too_high }
   Voyage { ship, driver: Driver(Settings {}, guess.pose()) }
+}
+
+// The driver is given a skyline, and told just where the satellite is.
+pub fn Voyage.knowing(known: Skyline, conditions: Conditions) -> Voyage {
+  ship = Ship(conditions)
+  Voyage { ship, driver: Driver(Settings {}, ship.satellite().pose(), known) }
 }
 
 // What happened during part of a voyage. Angles are in degrees.
