@@ -165,6 +165,18 @@ pub fn Driver.tick(edit self, sensors: Sensors) -> Command {
     not result.may_transmit
   }
 
+  // Whatever the sensors say, a permanent obstruction stays, and nothing is transmitted into it.
+  claim skyline.has_same_permanent_marks(@skyline, old @skyline)
+  claim if skyline.blocks_permanently(old @skyline, sensors.dish)
+      or skyline.blocks_permanently(old @skyline, result.motors) {
+    not result.may_transmit
+  }
+
+  // A signal from inside one doesn't hold up the search.
+  claim if skyline.blocks_permanently(old @skyline, sensors.dish) {
+    @has_searched_on_since((old self).after_readings(sensors))
+  }
+
   // A lock needs a signal. Its estimate adds up what the counters show, the aim's uncertainty, and
   // how far the command falls short.
   claim if @link is :locked { sensors.signal >= @settings.lock_level }
@@ -308,11 +320,13 @@ fn Driver.take_readings(edit self, sensors: Sensors) {
     }
   }
 
-  // An obstruction is only forgotten on a strong reading from behind it. A reading from near its
-  // top takes it down to 3 degrees below the dish, and no further.
+  // An obstruction is only forgotten on a strong reading from behind it, and over any permanent
+  // part. A reading from near its top takes it down to 3 degrees below the dish, and no further.
+  claim skyline.has_same_permanent_marks(@skyline, old @skyline)
   claim every pose: Pose {
     if (old @skyline).blocks(pose) and not @skyline.blocks(pose) {
       (old @skyline).blocks(sensors.dish)
+        and not skyline.blocks_permanently(old @skyline, sensors.dish)
         and skyline.is_same_sector(pose, sensors.dish)
         and (pose.elevation >= sensors.dish.elevation - degrees(3)
           or skyline.is_far_below_top(old @skyline, sensors.dish))
@@ -561,6 +575,14 @@ spec fn Driver.has_only_steered_since(self, before: Driver) -> Bool {
     and @coast_ticks == before.coast_ticks
     and @outage_ticks == before.outage_ticks
     and (@link == before.link or (before.link is :unwinding and @link is :searching))
+}
+
+// Any search has gone on just as it does in silence.
+spec fn Driver.has_searched_on_since(self, before: Driver) -> Bool {
+  if before.link is not :searching | :blocked { return true }
+  var moved = copy before.search
+  if @is_keeping_up { moved.advance(@settings.beam_width) } else { moved.wait_for_motors() }
+  @search == moved
 }
 
 // The pointing correction is the aim, with its gyro biases, its uncertainty, and the readings that

@@ -25,11 +25,13 @@ const max_height_error = degrees(10)
 
 data Sector {
   blocked_below: i32 = open,
+  // This much of that height is permanent.
+  permanent_below: i32 = open,
   // The heights below which it has been dark in this outage, and in earlier ones.
   dark_below: i32 = open,
   suspect_below: i32 = open,
   strong_ticks: u8 = 0,
-}
+} where permanent_below <= blocked_below
 
 pub type Skyline { sectors: [Sector; sector_count] = [Sector {}; sector_count] }
 
@@ -39,6 +41,12 @@ pub fn Skyline.blocks(self, pose: Pose) -> Bool {
   claim result == (@height_at(pose.azimuth) is some(height) and pose.elevation < height)
 
   pose.elevation < @sectors[sector_of(pose.azimuth)].blocked_below
+}
+
+pub fn blocks_permanently(skyline: Skyline, pose: Pose) -> Bool {
+  claim if result { skyline.blocks(pose) }
+
+  pose.elevation < skyline.sectors[sector_of(pose.azimuth)].permanent_below
 }
 
 // The elevation below which a bearing is blocked, or none if it's open.
@@ -83,28 +91,50 @@ pub spec fn is_open_between(skyline: Skyline, from: Pose, to: Pose) -> Bool {
 }
 
 // Marks every sector that the arc touches, going clockwise from one bearing to the other. An arc
-// that ends a turn or more after it starts goes all the way round.
+// that ends a turn or more after it starts goes all the way round. A steady signal can reopen it.
 pub fn Skyline.block(edit self, from: Angle, to: Angle, below: Angle) {
   // Every bearing on the arc is blocked, on any turn of the cable, and nothing is reopened.
-  spec length = if from <= to { to - from } else { (to - from).floor_mod(turn) }
   claim every pose: Pose {
-    if (old self).blocks(pose)
-        or ((pose.azimuth - from).floor_mod(turn) <= length and pose.elevation < below) {
-      @blocks(pose)
+    if (old self).blocks(pose) or is_under_arc(pose, from, to, below) { @blocks(pose) }
+  }
+
+  claim has_same_permanent_marks(self, old self)
+
+  @mark(from, to, below, is_permanent: false)
+}
+
+// Marks an arc as `block` does, but no reading ever lowers or removes it.
+pub fn Skyline.block_permanently(edit self, from: Angle, to: Angle, below: Angle) {
+  claim every pose: Pose {
+    if blocks_permanently(old self, pose) or is_under_arc(pose, from, to, below) {
+      blocks_permanently(self, pose)
     }
   }
 
+  claim every pose: Pose {
+    if (old self).blocks(pose) { @blocks(pose) }
+  }
+
+  @mark(from, to, below, is_permanent: true)
+}
+
+fn Skyline.mark(edit self, from: Angle, to: Angle, below: Angle, is_permanent: Bool) {
   arc = if to - from >= turn { turn } else { (to - from).floor_mod(turn) }
   touched = (from.floor_mod(sector_width) + arc) / sector_width + 1
+  permanent_below = if is_permanent { i32(below) } else { open }
   for step in 0..touched {
     invariant every at in 0..sector_count {
       @sectors[at].blocked_below >= (old self).sectors[at].blocked_below
+        and @sectors[at].permanent_below >= (old self).sectors[at].permanent_below
+        and (is_permanent or @sectors[at].permanent_below == (old self).sectors[at].permanent_below)
         and ((at - sector_of(from)).floor_mod(sector_count) >= step
-          or @sectors[at].blocked_below >= below)
+          or (@sectors[at].blocked_below >= below
+            and @sectors[at].permanent_below >= permanent_below))
     }
 
     edit sector = @sectors[(sector_of(from) + step) % sector_count]
     sector.blocked_below = max(sector.blocked_below, i32(below))
+    sector.permanent_below = max(sector.permanent_below, permanent_below)
   }
 
   // So the loop reached the sector of every bearing on the arc.
@@ -112,6 +142,11 @@ pub fn Skyline.block(edit self, from: Angle, to: Angle, below: Angle) {
     (sector_of(bearing) - sector_of(from)).floor_mod(sector_count)
       <= (from.floor_mod(sector_width) + (bearing - from).floor_mod(turn)) / sector_width
   }
+}
+
+spec fn is_under_arc(pose: Pose, from: Angle, to: Angle, below: Angle) -> Bool {
+  length = if from <= to { to - from } else { (to - from).floor_mod(turn) }
+  (pose.azimuth - from).floor_mod(turn) <= length and pose.elevation < below
 }
 
 // Notes that nothing is heard from a satellite that's in this direction.
@@ -208,6 +243,12 @@ pub spec fn was_dark_before(skyline: Skyline, pose: Pose) -> Bool {
 
 pub spec fn is_far_below_top(skyline: Skyline, pose: Pose) -> Bool {
   skyline.height_at(pose.azimuth) is some(top) and top - pose.elevation > degrees(10)
+}
+
+pub spec fn has_same_permanent_marks(now: Skyline, before: Skyline) -> Bool {
+  every at in 0..sector_count {
+    now.sectors[at].permanent_below == before.sectors[at].permanent_below
+  }
 }
 
 // No sector is blocked any higher than it was, or has been found dark any higher.

@@ -39,17 +39,26 @@ test "an arc of a whole turn blocks every bearing, and one of no length blocks j
   expect sector_count.all_below(at => skyline.height_at(at * sector_width) == degrees(5))
 }
 
+// The test runs once with each kind of mark, below 10 degrees.
+fn Skyline.block_either_way(edit self, from: Int, to: Int) {
+  if each(true, false) {
+    @block(degrees(i16(from)), degrees(i16(to)), degrees(10))
+  } else {
+    @block_permanently(degrees(i16(from)), degrees(i16(to)), degrees(10))
+  }
+}
+
 test "a rail that goes all round the ship is still there once it has a margin" {
   var skyline = Skyline()
   (from, to) = each((0, 361), (0, 720), (-10, 370))
-  skyline.block(degrees(i16(from)), degrees(i16(to)), degrees(10))
+  skyline.block_either_way(from, to)
   expect sector_count.all_below(at => skyline.height_at(at * sector_width) == degrees(10))
 }
 
 test "an arc that ends before it starts crosses the bow, and leaves the stern open" {
   var skyline = Skyline()
   (from, to) = each((350, 10), (360, 0))
-  skyline.block(degrees(i16(from)), degrees(i16(to)), degrees(10))
+  skyline.block_either_way(from, to)
   expect skyline.height_at(0) == degrees(10) and skyline.height_at(degrees(180)) is none
 }
 
