@@ -1,8 +1,7 @@
 # Notes
 
 ## Open questions
-The first three are the places where rules 2 to 4 hold to the letter, and the ship can still transmit where it shouldn't. The next four are the places where rule 6 can be missed.
-- **Should a surveyed obstruction be permanent?** Here a second of strong signal reopens any sector, so that landed cargo doesn't cut the ship off. But steady interference from a surveyed mast does it too, and the driver then locks on the mast and transmits at it. A survey's margin is worn away in the same way, and a stack that's lowered by over 10° can be forgotten altogether. The alternative is a survey that only the host can change.
+The first two are the places where rules 2 to 4 hold to the letter, and the ship can still transmit where it shouldn't. The next four are the places where rule 6 can be missed.
 - **Should the driver look for failed sensors?** It doesn't. With the signal meter stuck on a strong reading, it stayed locked for an hour and transmitted 40° off the satellite. With a dead roll gyro, it transmitted 1.8° off for moments. Muting on a reading that never changes would catch the first, and would also mute a good meter with coarse steps.
 - **Should the estimate allow for poor hardware?** It has no term for the signal's noise, and allows 0.1° a second for drift. Against a limit of 0.5°, the real error reached 0.9° with 0.8 dB of noise, 0.6° with gyros that drift 0.35° a second, and 0.6° with motors that cover 10% of the way in a tick. README.md gives the limits. The alternative is to measure the noise, and mute more.
 - **Should a cable limit as small as 210° be allowed?** With that limit, a satellite astern at 60° and a roll of 20°, the bearing swings from one end of the cable to the other, and unwinds take half of the time. The default of 270° avoids it.
@@ -18,6 +17,7 @@ The first three are the places where rules 2 to 4 hold to the letter, and the sh
 4. The ship never transmits into a known obstruction, or while the dish is swinging round to unwind.
 5. Every tick gives one motor command, in bounded time, and never asks for more speed than the motors have.
 6. Rolling doesn't cost the ship its link, and a link that's lost comes back within the times in README.md, however long it was down.
+7. Whatever the sensors say, a permanent obstruction is never lowered, and the ship never transmits into it.
 
 ## Other rules
 - The hardware is an azimuth and elevation mount, with three rate gyros on the deck, one satellite in reach, and a host whose timer calls the driver 100 times a second.
@@ -32,6 +32,7 @@ The first three are the places where rules 2 to 4 hold to the letter, and the sh
 - A sector is 1.4° wide. It's blocked once it has been dark in two outages with no lock there in between, up to 3° above where the satellite was in the lower of them. Only the first 5 minutes after a lock count.
 - A marked arc that ends a turn or more after it starts, such as 0° to 360° or -10° to 370°, blocks every bearing. One that ends before it starts goes clockwise for less than a turn, so 360° to 0° blocks one sector.
 - A blocked sector reopens after a second's worth of strong readings in it, with no weak one between. If the last of them is within 10° of the sector's top, it only reopens from 3° below the dish, and stays blocked under that. The readings that reopened it never steer, and only later ones do.
+- Reopening stops at a sector's permanent height. A reading from under that height neither counts toward the second nor breaks it, and doesn't stop the spiral.
 - An unwind is over when the command has come round and the azimuth counter is within a beam of it. So a motor that jams in one leaves the link `unwinding` until it's freed, and `point_at` doesn't end it.
 - A new driver takes the satellite's bearing within half a turn of slack, so a dish that was left wound further swings a whole turn back first, while the link is `searching`.
 - An unwind costs the contact that it loses: none if the link is down anyway, little if it's idle, and most if it's carrying traffic.

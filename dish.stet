@@ -219,7 +219,7 @@ pub fn Driver.tick(edit self, sensors: Sensors) -> Command {
   next = @steer(from, wanted)
 
   // The spiral waits for the motors, and stands still while it hears something.
-  if @link.is_looking() and not @is_strong(sensors.signal) {
+  if @link.is_looking() and not @is_worth_stopping(sensors) {
     if @is_keeping_up { @search.advance(beam) } else { @search.wait_for_motors() }
   }
 
@@ -366,7 +366,9 @@ fn Driver.listen(edit self, sensors: Sensors) {
 
   if @skyline.blocks(sensors.dish) {
     @drop_lock(:blocked)
-    skyline.recheck(edit @skyline, sensors.dish, @is_strong(sensors.signal))
+    if not skyline.blocks_permanently(@skyline, sensors.dish) {
+      skyline.recheck(edit @skyline, sensors.dish, @is_strong(sensors.signal))
+    }
   } else if sensors.gyros.is_saturated() {
     // A gyro at full scale has missed some of the ship's motion, so the aim can't be trusted.
     @drop_lock(:searching)
@@ -428,6 +430,10 @@ fn Driver.check_shadow(edit self, sight: Pose) {
 
 fn Driver.is_strong(self, signal: Level) -> Bool {
   Int(signal) - capture_margin >= @settings.lock_level
+}
+
+fn Driver.is_worth_stopping(self, sensors: Sensors) -> Bool {
+  @is_strong(sensors.signal) and not skyline.blocks_permanently(@skyline, sensors.dish)
 }
 
 fn Driver.try_capture(edit self, sensors: Sensors) {

@@ -2,7 +2,8 @@
 // each sector of bearing just has a height, below which it's blocked.
 //
 // Rain looks just like a funnel while it lasts. So a place only counts as blocked once it has been
-// dark in two separate outages, with no lock there in between.
+// dark in two separate outages, with no lock there in between. A steady signal reopens it, since
+// cargo comes and goes. Interference looks just like that, so a permanent mark is never reopened.
 import ./aim { Pose }
 import ./angle { Angle, degrees, quarter_turn, turn }
 
@@ -119,6 +120,12 @@ pub fn Skyline.block_permanently(edit self, from: Angle, to: Angle, below: Angle
 }
 
 fn Skyline.mark(edit self, from: Angle, to: Angle, below: Angle, is_permanent: Bool) {
+  claim every pose: Pose {
+    if is_under_arc(pose, from, to, below) {
+      @blocks(pose) and (blocks_permanently(self, pose) or not is_permanent)
+    }
+  }
+
   arc = if to - from >= turn { turn } else { (to - from).floor_mod(turn) }
   touched = (from.floor_mod(sector_width) + arc) / sector_width + 1
   permanent_below = if is_permanent { i32(below) } else { open }
@@ -170,6 +177,7 @@ pub fn note_dark(edit skyline: Skyline, satellite: Pose) {
 }
 
 pub fn end_outage(edit skyline: Skyline) {
+  claim has_same_permanent_marks(skyline, old skyline)
   claim has_learned_nothing(skyline, old skyline)
   claim every at in 0..sector_count {
     skyline.sectors[at].blocked_below == (old skyline).sectors[at].blocked_below
@@ -191,8 +199,10 @@ pub fn note_lock(edit skyline: Skyline, dish: Pose) {
 
 // Takes a reading from a blocked sector as evidence of whether it's still blocked.
 pub fn recheck(edit skyline: Skyline, dish: Pose, is_strong: Bool) {
-  // The hundredth strong reading in a row reopens the sector, or just its top, and nothing else is
-  // changed.
+  proved require not blocks_permanently(skyline, dish)
+
+  // The hundredth strong reading in a row reopens the sector, or just its top, apart from what's
+  // permanent. Nothing else is changed.
   spec run = (old skyline).sectors[sector_of(dish.azimuth)].strong_ticks
   spec reopens = is_strong and run >= 99
   spec has_gone = is_far_below_top(old skyline, dish)
@@ -203,22 +213,26 @@ pub fn recheck(edit skyline: Skyline, dish: Pose, is_strong: Bool) {
       == ((old skyline).blocks(pose)
         and not (reopens
           and is_same_sector(pose, dish)
+          and not blocks_permanently(old skyline, pose)
           and (has_gone or pose.elevation >= dish.elevation - degrees(3))))
   }
 
   claim has_learned_nothing(skyline, old skyline)
+  claim has_same_permanent_marks(skyline, old skyline)
 
   edit sector = skyline.sectors[sector_of(dish.azimuth)]
+  permanent_below = sector.permanent_below
   if not is_strong {
     sector.strong_ticks = 0
   } else if sector.strong_ticks < ticks_to_reopen - 1 {
     sector.strong_ticks += 1
   } else if sector.blocked_below > dish.elevation + max_height_error {
-    sector = Sector {}
+    sector = Sector { blocked_below: permanent_below, permanent_below }
   } else {
     top = i32(max(dish.elevation - headroom, open))
     sector = Sector {
-      blocked_below: min(sector.blocked_below, top),
+      blocked_below: max(min(sector.blocked_below, top), permanent_below),
+      permanent_below,
       dark_below: min(sector.dark_below, top),
       suspect_below: min(sector.suspect_below, top),
     }
