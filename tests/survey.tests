@@ -1,4 +1,5 @@
 import dish { Skyline, degrees }
+import random
 import dish/simulator { Conditions, Direction }
 import ./helpers { Voyage, flat_calm }
 
@@ -54,4 +55,48 @@ test "a signal from inside a permanent arc doesn't reopen what stands above it" 
   var voyage = Voyage.knowing(known, in_the_arc)
   expect not voyage.sail(120).links.has(:locked)
   expect voyage.driver.skyline.height_at(degrees(60)) == degrees(60)
+}
+
+// The mark's first sector starts at 94.22 degrees. The satellite is heard from there, but a scan
+// would circle into the mark.
+test "a search that first hears the satellite at the edge of a permanent arc doesn't stay there" {
+  var voyage =
+    Voyage.knowing(surveyed(95, 105, 60), Conditions { ..flat_calm, satellite_bearing: 93.0 })
+  voyage.driver.point_at(Direction { azimuth: each(94.1, 94.15, 94.2), elevation: 35.0 }.pose())
+  expect voyage.seconds_to_transmit() <= 10
+}
+
+// Just outside the sectors that are marked from 95 to 105 degrees, on either side or over the top.
+fn beside_the_mast(gap: F64, edit rng: random.Rng) -> Direction {
+  elevation = 10.0 + 45.0 * rng.float()
+  across = gap / elevation.to_radians().cos()
+  match rng.below(3) {
+    0 => Direction { azimuth: 94.22 - across, elevation }
+    1 => Direction { azimuth: 105.47 + across, elevation }
+    else => Direction { azimuth: 96.0 + 8.0 * rng.float(), elevation: 60.0 + gap }
+  }
+}
+
+test "whenever the sky clears, a satellite that's beside a noisy mast is back in 5 minutes" {
+  set_time_limit(120s)
+  var rng = random.new(each(0..4))
+  for _ in 0..50 {
+    satellite = beside_the_mast(0.5 + rng.float(), edit rng)
+    var voyage = Voyage.knowing(surveyed(95, 105, 60), Conditions {
+      ..flat_calm,
+      satellite_bearing: satellite.azimuth,
+      satellite_elevation: satellite.elevation,
+      interference: mast,
+    })
+
+    off = if rng.chance(0.8) { 2.0 } else { 10.0 }
+    guess = Direction {
+      azimuth: satellite.azimuth + off * (2.0 * rng.float() - 1.0),
+      elevation: satellite.elevation + off * (2.0 * rng.float() - 1.0),
+    }
+
+    voyage.driver.point_at(guess.pose())
+    voyage.sail_through_rain(rng.below(200))
+    expect voyage.seconds_to_transmit() <= 300
+  }
 }
