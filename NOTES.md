@@ -32,7 +32,8 @@ The first two are the places where rules 2 to 4 hold to the letter, and the ship
 - A sector is 1.4° wide. It's blocked once it has been dark in two outages with no lock there in between, up to 3° above where the satellite was in the lower of them. Only the first 5 minutes after a lock count.
 - A marked arc that ends a turn or more after it starts, such as 0° to 360° or -10° to 370°, blocks every bearing. One that ends before it starts goes clockwise for less than a turn, so 360° to 0° blocks one sector.
 - A blocked sector reopens after a second's worth of strong readings in it, with no weak one between. If the last of them is within 10° of the sector's top, it only reopens from 3° below the dish, and stays blocked under that. The readings that reopened it never steer, and only later ones do.
-- Reopening stops at a sector's permanent height. A reading from under that height neither counts toward the second nor breaks it, and doesn't stop the spiral.
+- Reopening stops at a sector's permanent height. A reading from under that height neither counts toward the second nor breaks it.
+- A search takes no notice of a signal inside a permanent mark, or within a quarter of a beam of one, since a scan needs that room. A scan that's under way may go closer.
 - An unwind is over when the command has come round and the azimuth counter is within a beam of it. So a motor that jams in one leaves the link `unwinding` until it's freed, and `point_at` doesn't end it.
 - A new driver takes the satellite's bearing within half a turn of slack, so a dish that was left wound further swings a whole turn back first, while the link is `searching`.
 - An unwind costs the contact that it loses: none if the link is down anyway, little if it's idle, and most if it's carrying traffic.

@@ -432,12 +432,15 @@ fn Driver.is_strong(self, signal: Level) -> Bool {
   Int(signal) - capture_margin >= @settings.lock_level
 }
 
+// A scan needs room. One that circled into a permanent mark would only start the search again, to
+// end in the same place.
 fn Driver.is_worth_stopping(self, sensors: Sensors) -> Bool {
-  @is_strong(sensors.signal) and not skyline.blocks_permanently(@skyline, sensors.dish)
+  @is_strong(sensors.signal)
+    and not skyline.is_near_permanent(@skyline, sensors.dish, @settings.beam_width / 4)
 }
 
 fn Driver.try_capture(edit self, sensors: Sensors) {
-  @heard_ticks = if @is_strong(sensors.signal) { min(@heard_ticks + 1, capture_ticks) } else { 0 }
+  @heard_ticks = if @is_worth_stopping(sensors) { min(@heard_ticks + 1, capture_ticks) } else { 0 }
   if @heard_ticks < capture_ticks { return }
 
   // If it was the spiral that found the satellite, the scan has to circle there.
@@ -530,11 +533,12 @@ spec fn Driver.can_scan(self, sensors: Sensors) -> Bool {
   @link is :acquiring | :locked and @can_trust(sensors) and sensors.signal >= @settings.lock_level
 }
 
-// A search needs 2 dB more than a scan does.
+// A search needs 2 dB more than a scan does, and to be a quarter of a beam from any permanent mark.
 spec fn Driver.hears_satellite(self, sensors: Sensors) -> Bool {
   @link is :searching | :blocked
     and @can_trust(sensors)
     and sensors.signal >= Int(@settings.lock_level) + 200
+    and not skyline.is_near_permanent(@skyline, sensors.dish, @settings.beam_width / 4)
 }
 
 // The fix that this tick's readings would complete, if any.

@@ -5,7 +5,7 @@
 // dark in two separate outages, with no lock there in between. A steady signal reopens it, since
 // cargo comes and goes. Interference looks just like that, so a permanent mark is never reopened.
 import ./aim { Pose }
-import ./angle { Angle, degrees, quarter_turn, turn }
+import ./angle { Angle, cos, degrees, one, quarter_turn, turn }
 
 pub const sector_count = 256
 pub const sector_width = turn / sector_count
@@ -48,6 +48,30 @@ pub fn blocks_permanently(skyline: Skyline, pose: Pose) -> Bool {
   claim if result { skyline.blocks(pose) }
 
   pose.elevation < skyline.sectors[sector_of(pose.azimuth)].permanent_below
+}
+
+// Whether a pose is inside a permanent mark, or within about this angle of one across the sky.
+pub fn is_near_permanent(skyline: Skyline, pose: Pose, distance: Angle) -> Bool {
+  require distance >= 0
+  claim if blocks_permanently(skyline, pose) { result }
+  claim if result {
+    skyline.sectors.any(sector => sector.permanent_below != open)
+  }
+
+  // Bearings crowd together toward the zenith, so the same angle spans more of them.
+  across = distance * one / max(cos(pose.elevation.abs() + distance), 1)
+  first = (pose.azimuth - across).floor_div(sector_width)
+  last = (pose.azimuth + across).floor_div(sector_width)
+  for step in 0..min(last - first + 1, sector_count) {
+    invariant if (pose.azimuth.floor_div(sector_width) - first).floor_mod(sector_count) < step {
+      not blocks_permanently(skyline, pose)
+    }
+
+    height = skyline.sectors[(first + step).floor_mod(sector_count)].permanent_below
+    if height != open and pose.elevation - distance < height { return true }
+  }
+
+  false
 }
 
 // The elevation below which a bearing is blocked, or none if it's open.

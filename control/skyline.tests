@@ -109,3 +109,23 @@ test "a lock between two outages clears the suspicion" {
   note_dark(edit skyline, pose(15, 30))
   expect skyline.height_at(degrees(15)) is none
 }
+
+test "nearness to a permanent mark goes by the angle across the sky, on any turn of the cable" {
+  var skyline = Skyline()
+  skyline.block(0, turn, degrees(90))
+  skyline.block_permanently(0, 0, degrees(85))
+  (place, is_near) = each(
+    (pose(-1, 0), true),
+    (pose(-3, 0), false),
+    (pose(363, 0), true),
+    (pose(364, 0), false),
+    (pose(-3, 60), true),
+    (pose(-5, 60), false),
+    (pose(-11, 80), true),
+    (pose(-16, 80), false),
+    (pose(0, 86), true),
+    (pose(0, 88), false),
+  )
+
+  expect is_near_permanent(skyline, place, degrees(2)) == is_near
+}
