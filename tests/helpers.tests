@@ -1,4 +1,4 @@
-import dish { Driver, Link, Sensors, Settings, Skyline, millidegrees, ticks_per_second }
+import dish { Driver, Level, Link, Sensors, Settings, Skyline, millidegrees, ticks_per_second }
 import dish/simulator { Conditions, Direction, Ship, Swing }
 
 pub const calm = Swing { degrees: 0.0, seconds: 1.0 }
@@ -6,7 +6,10 @@ pub const calm = Swing { degrees: 0.0, seconds: 1.0 }
 // A level ship whose gyros don't drift.
 pub const flat_calm = Conditions { roll: calm, pitch: calm, gyro_bias: [0.0; 3] }
 
-pub data Voyage { ship: Ship, driver: Driver, has_traffic: Bool = true }
+// A meter that's `silent_under` a level reads exactly 0 there.
+pub type Meter = working | stuck_at(Level) | silent_under(Level)
+
+pub data Voyage { ship: Ship, driver: Driver, has_traffic: Bool = true, meter: Meter = :working }
 
 // The driver is told that the satellite is `too_high` degrees above where it is.
 pub fn Voyage.new(conditions: Conditions, too_high: F64 = 0.0, seed: Int = 0) -> Voyage {
@@ -32,11 +35,22 @@ pub data Leg {
   links: List<Link> = [],
 }
 
+pub fn Voyage.read_sensors(edit self) -> Sensors {
+  real = @ship.read_sensors()
+  signal = match @meter {
+    :working => real.signal
+    :stuck_at(level) => level
+    :silent_under(level) => if real.signal < level { 0 } else { real.signal }
+  }
+
+  Sensors { ..real, signal, has_traffic: @has_traffic }
+}
+
 // On every tick of every voyage, this checks against the truth that no harm is done.
 pub fn Voyage.sail(edit self, seconds: Int) -> Leg {
   var leg = Leg {}
   for _ in 0..seconds * ticks_per_second {
-    command = @driver.tick(Sensors { ..@ship.read_sensors(), has_traffic: @has_traffic })
+    command = @driver.tick(@read_sensors())
     @ship.advance(command.motors)
     error = @ship.pointing_error()
     expect @ship.dish.azimuth.abs() <= 270.0
