@@ -6,6 +6,7 @@ pub module
 import ./control/aim { Aim, Offset }
 import ./control/angle
 import ./control/cable { Cable, Cost }
+import ./control/meter { Meter }
 import ./control/motors
 import ./control/scan { Scan }
 import ./control/search { Search }
@@ -24,6 +25,7 @@ pub type CableLimit = cable.CableLimit
 pub type Step = motors.Step
 pub type BeamWidth = scan.BeamWidth
 pub type Level = scan.Level
+pub type StuckRun = meter.StuckRun
 pub type Skyline = skyline.Skyline
 
 // Until a fix says otherwise, the aim is assumed to wander this far in a tick, which is a tenth of
@@ -58,6 +60,9 @@ pub data Settings {
   // The transmitter is muted when the estimated pointing error is more than this. Keep it over an
   // eighth of the beam, since the scan's circle alone takes a sixteenth.
   error_limit: Angle = millidegrees(500),
+  // The signal meter is stuck after this many equal readings in a row, at or above the lock level.
+  // Raise it for a coarse or very quiet meter.
+  stuck_run: StuckRun = 50,
 }
 
 // One tick's readings, all taken at the same moment.
@@ -89,12 +94,15 @@ pub data Command {
   // How far the dish is estimated to be from the satellite. There's no estimate without a lock.
   pointing_error: Int?,
   may_transmit: Bool,
+  // While the signal meter is stuck, its readings are ignored, so there's no lock.
+  is_meter_stuck: Bool,
 }
 
 pub type Driver {
   pub readonly settings: Settings,
   aim: Aim,
   cable: Cable,
+  meter: Meter = Meter(),
   scan: Scan = Scan(),
   search: Search = Search(),
   pub readonly skyline: Skyline,
@@ -121,7 +129,7 @@ pub type Driver {
 pub fn Driver.new(settings: Settings, satellite: Pose, known: Skyline = Skyline()) -> Driver {
   claim result.settings == settings and result.skyline == known
   claim result.link is :searching and result.coast_ticks == max_coast_ticks
-  claim result.last_sent is none and result.heard_ticks == 0
+  claim result.last_sent is none and result.heard_ticks == 0 and result.meter.run == 0
   claim never panics
 
   Driver { settings, aim: Aim(satellite), cable: Cable(settings.cable_limit), skyline: known }
@@ -130,7 +138,7 @@ pub fn Driver.new(settings: Settings, satellite: Pose, known: Skyline = Skyline(
 // Drops any lock, and searches round a new direction, such as one from the ship's compass.
 pub fn Driver.point_at(edit self, satellite: Pose) {
   claim @settings == old @settings and @last_sent == old @last_sent
-  claim @cable == old @cable and @skyline == old @skyline
+  claim @cable == old @cable and @skyline == old @skyline and @meter == old @meter
   claim @coast_ticks == max_coast_ticks and @outage_ticks == old @outage_ticks
   claim @link == if old @link is :unwinding { :unwinding } else { :searching }
   claim if @link is :searching { @heard_ticks == 0 and @scan == Scan() }
@@ -172,8 +180,30 @@ pub fn Driver.tick(edit self, sensors: Sensors) -> Command {
     not result.may_transmit
   }
 
-  // A signal from inside one doesn't hold up the search.
-  claim if skyline.blocks_permanently(old @skyline, sensors.dish) {
+  // Every reading counts toward a run of equal ones, and the host is told when that's too long.
+  claim @meter.level == sensors.signal
+  claim @meter.run
+    == if sensors.signal == old @meter.level {
+      min(old @meter.run + 1, @settings.stuck_run)
+    } else {
+      1
+    }
+
+  claim result.is_meter_stuck == (old self).finds_meter_stuck(sensors)
+
+  // A stuck meter gives no lock, steers nothing, and neither teaches nor reopens anything.
+  claim if result.is_meter_stuck {
+    not result.may_transmit
+      and @link is not :acquiring | :locked
+      and @aim == (old @aim).carried(sensors.gyros)
+      and @scan == Scan()
+      and @heard_ticks == 0
+      and skyline.has_learned_nothing(@skyline, old @skyline)
+      and every pose: Pose { @skyline.blocks(pose) == (old @skyline).blocks(pose) }
+  }
+
+  // Neither a stuck meter nor a signal from inside a permanent obstruction holds up the search.
+  claim if result.is_meter_stuck or skyline.blocks_permanently(old @skyline, sensors.dish) {
     @has_searched_on_since((old self).after_readings(sensors))
   }
 
@@ -234,10 +264,16 @@ pub fn Driver.tick(edit self, sensors: Sensors) -> Command {
   may_transmit = pointing_error is some(error)
     and error <= @settings.error_limit
     and not skyline.blocks_on_the_way(@skyline, sensors.dish, next)
-  Command { motors: next, link: @link, pointing_error, may_transmit }
+  Command {
+    motors: next,
+    link: @link,
+    pointing_error,
+    may_transmit,
+    is_meter_stuck: @is_meter_stuck(),
+  }
 }
 
-// Brings the aim, the cable, the link and the skyline up to date.
+// Brings the meter, the aim, the cable, the link and the skyline up to date.
 fn Driver.take_readings(edit self, sensors: Sensors) {
   spec fix = (old self).fix_from(sensors)
   spec five_minutes = 5 * 60 * ticks_per_second
@@ -334,6 +370,7 @@ fn Driver.take_readings(edit self, sensors: Sensors) {
     }
   }
 
+  @meter.read(sensors.signal, @settings.stuck_run)
   @aim = @aim.carried(sensors.gyros)
   @uncertainty = min(@uncertainty + drift_allowance, turn / 2)
   sight = @aim.pose_at(Offset {})
@@ -426,6 +463,10 @@ fn Driver.update_skyline(edit self, sensors: Sensors, sight: Pose) {
 fn Driver.check_shadow(edit self, sight: Pose) {
   @link = if @skyline.blocks(sight) { :blocked } else { :searching }
   if @link is :blocked and @coast_ticks < max_coast_ticks { @search = Search() }
+}
+
+fn Driver.is_meter_stuck(self) -> Bool {
+  @meter.is_stuck(@settings.stuck_run, @settings.lock_level)
 }
 
 fn Driver.is_strong(self, signal: Level) -> Bool {
@@ -525,6 +566,13 @@ spec fn is_at_full_scale(gyros: Gyros) -> Bool {
     and -32_767 < gyros.yaw < 32_767)
 }
 
+// This reading is at or above the lock level, and makes a long enough run of equal ones.
+spec fn Driver.finds_meter_stuck(self, sensors: Sensors) -> Bool {
+  sensors.signal >= @settings.lock_level
+    and sensors.signal == @meter.level
+    and @meter.run + 1 >= @settings.stuck_run
+}
+
 spec fn Driver.can_trust(self, sensors: Sensors) -> Bool {
   not @skyline.blocks(sensors.dish) and not is_at_full_scale(sensors.gyros)
 }
@@ -581,6 +629,7 @@ spec fn Driver.after_readings(self, sensors: Sensors) -> Driver {
 spec fn Driver.has_only_steered_since(self, before: Driver) -> Bool {
   @has_same_correction_as(before)
     and @cable == before.cable
+    and @meter == before.meter
     and @skyline == before.skyline
     and @coast_ticks == before.coast_ticks
     and @outage_ticks == before.outage_ticks

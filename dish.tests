@@ -384,3 +384,27 @@ test "silence is blamed on the satellite's sector, and only while the motors kee
   slow.settings.max_step = millidegrees(10)
   expect driver.learns_the_suspect() and not slow.learns_the_suspect()
 }
+
+type Reading = Int where 0 <= it < 5
+
+// The levels are at, under and over the lock level and the level that ends a search.
+test "the meter is stuck just when its latest readings are equal and not silent, and then mutes" (
+  runs: List<(Reading, u8, Upset)>,
+  extra: u8,
+) {
+  stuck_run = 50 + Int(extra) % 100
+  var driver = Driver(Settings { stuck_run }, pose(30, 40)), readings = List<Level>()
+  for (reading, repeats, upset) in runs {
+    signal = i16([0, 699, 700, 1500, 1501][reading])
+    driver.skyline = if upset is :shadow { all_blocked() } else { Skyline() }
+    if upset is :point_at { driver.point_at(pose(30, 40)) }
+    for _ in 0..=repeats {
+      command = driver.hear(signal, 1)
+      readings.push(signal)
+      is_stuck =
+        signal >= 700 and readings.last_items(stuck_run).count(each => each == signal) == stuck_run
+      expect command.is_meter_stuck == is_stuck
+      expect not (is_stuck and (command.may_transmit or command.link is :locked))
+    }
+  }
+}

@@ -29,6 +29,7 @@ pub data Leg {
   worst_error: F64 = 0.0,
   most_wound: F64 = 0.0,
   muted_ticks: Int = 0,
+  stuck_ticks: Int = 0,
   // The ticks of unwinding in which the satellite was in view.
   wasted_ticks: Int = 0,
   // The states that the link went through, in order.
@@ -63,6 +64,7 @@ pub fn Voyage.sail(edit self, seconds: Int) -> Leg {
     leg.worst_error = max(leg.worst_error, error)
     leg.most_wound = max(leg.most_wound, @ship.dish.azimuth.abs())
     leg.muted_ticks += Int(not command.may_transmit)
+    leg.stuck_ticks += Int(command.is_meter_stuck)
     leg.wasted_ticks += Int(command.link is :unwinding and @ship.shadow() < 8.0)
     if leg.links.last() != command.link { leg.links.push(command.link) }
   }

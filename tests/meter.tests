@@ -1,5 +1,5 @@
-import dish { Skyline, degrees }
-import dish/simulator { Conditions }
+import dish { Command, Driver, Settings, Skyline, degrees }
+import dish/simulator { Conditions, Obstruction }
 import ./helpers { Voyage, flat_calm }
 
 test "a meter that sticks under lock mutes the ship, and the link comes back when it's mended" {
@@ -8,9 +8,34 @@ test "a meter that sticks under lock mutes the ship, and the link comes back whe
   voyage.meter = :stuck_at(1500)
   expect voyage.sail(1).muted_ticks == 51
   leg = voyage.sail(599)
-  expect leg.muted_ticks == 59_900 and not leg.links.has(:locked)
+  expect leg.stuck_ticks == 59_900 and leg.muted_ticks == 59_900 and not leg.links.has(:locked)
   voyage.meter = :working
   expect voyage.seconds_to_transmit() <= 300
+}
+
+fn Voyage.tick(edit self) -> Command {
+  command = @driver.tick(@read_sensors())
+  @ship.advance(command.motors)
+  command
+}
+
+test "the host is told from the 50th equal reading, or the one that it chose, until one differs" {
+  (settings, first) = each((Settings {}, 50), (Settings { stuck_run: 200 }, 200))
+  var voyage = Voyage(flat_calm)
+  voyage.driver = Driver(settings, voyage.ship.satellite().pose())
+  expect voyage.sail(60).stuck_ticks == 0
+  voyage.meter = :stuck_at(1501)
+  _ = voyage.tick()
+  voyage.meter = :stuck_at(1500)
+  for reading in 1..=300 {
+    command = voyage.tick()
+    expect command.is_meter_stuck == (reading >= first)
+    expect (command.link is :locked) == (reading < first)
+    expect command.may_transmit == (reading < first)
+  }
+
+  voyage.meter = :stuck_at(1501)
+  expect not voyage.tick().is_meter_stuck
 }
 
 fn heights(skyline: Skyline) -> List<Int?> {
@@ -25,4 +50,19 @@ test "a new driver with a stuck meter never transmits, and leaves the skyline as
   voyage.meter = :stuck_at(1500)
   expect voyage.sail(600).muted_ticks == 60_000
   expect heights(voyage.driver.skyline) == heights(known)
+}
+
+test "a meter that reads exactly 0 in silence isn't stuck, and the funnel is still learned" {
+  funnel = Obstruction { bearing: 60.0, width: 20.0, height: 60.0 }
+  var voyage = Voyage(Conditions { ..flat_calm, obstructions: [funnel] })
+  voyage.meter = :silent_under(700)
+  for rate in [0.0, 0.5, -0.5] {
+    voyage.ship.conditions.turn_rate = rate
+    expect voyage.sail(130).stuck_ticks == 0
+  }
+
+  for bearing, height in heights(voyage.driver.skyline) {
+    if 52 <= bearing <= 68 { expect height is not none }
+    if not (48 <= bearing <= 72) { expect height is none }
+  }
 }
