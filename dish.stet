@@ -321,7 +321,7 @@ fn Driver.take_readings(edit self, sensors: Sensors) {
     (@link is :acquiring) == (is_heard and old @heard_ticks >= 9)
   }
 
-  claim if (old @skyline).blocks(sensors.dish) {
+  claim if (old @skyline).blocks(sensors.dish) or (old self).finds_meter_stuck(sensors) {
     @link is not :acquiring | :locked
       and @aim == (old @aim).carried(sensors.gyros)
       and @scan == Scan()
@@ -367,6 +367,7 @@ fn Driver.take_readings(edit self, sensors: Sensors) {
         and (pose.elevation >= sensors.dish.elevation - degrees(3)
           or skyline.is_far_below_top(old @skyline, sensors.dish))
         and sensors.signal >= Int(@settings.lock_level) + 200
+        and not (old self).finds_meter_stuck(sensors)
     }
   }
 
@@ -406,8 +407,9 @@ fn Driver.listen(edit self, sensors: Sensors) {
     if not skyline.blocks_permanently(@skyline, sensors.dish) {
       skyline.recheck(edit @skyline, sensors.dish, @is_strong(sensors.signal))
     }
-  } else if sensors.gyros.is_saturated() {
-    // A gyro at full scale has missed some of the ship's motion, so the aim can't be trusted.
+  } else if sensors.gyros.is_saturated() or @is_meter_stuck() {
+    // A gyro at full scale has missed some of the ship's motion, so the aim can't be trusted. A
+    // stuck meter would confirm any aim.
     @drop_lock(:searching)
   } else if not @link.is_scanning() {
     @try_capture(sensors)
@@ -470,7 +472,7 @@ fn Driver.is_meter_stuck(self) -> Bool {
 }
 
 fn Driver.is_strong(self, signal: Level) -> Bool {
-  Int(signal) - capture_margin >= @settings.lock_level
+  Int(signal) - capture_margin >= @settings.lock_level and not @is_meter_stuck()
 }
 
 // A scan needs room. One that circled into a permanent mark would only start the search again, to
@@ -574,7 +576,9 @@ spec fn Driver.finds_meter_stuck(self, sensors: Sensors) -> Bool {
 }
 
 spec fn Driver.can_trust(self, sensors: Sensors) -> Bool {
-  not @skyline.blocks(sensors.dish) and not is_at_full_scale(sensors.gyros)
+  not @skyline.blocks(sensors.dish)
+    and not is_at_full_scale(sensors.gyros)
+    and not @finds_meter_stuck(sensors)
 }
 
 spec fn Driver.can_scan(self, sensors: Sensors) -> Bool {

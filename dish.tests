@@ -34,6 +34,9 @@ test "no settings or readings panic the driver, or pass the cable's limit" (
   }
 }
 
+// These tests' readings have no noise, so by default the meter would soon be taken for stuck.
+const noiseless = Settings { stuck_run: Int.max_value() }
+
 // Ticks a driver on a still ship, whose motors go just where they're sent.
 fn Driver.hear(edit self, signal: Level, ticks: Int) -> Command {
   var command = @tick(still(@last_sent else @aim.pose_at(Offset {}), signal))
@@ -49,7 +52,7 @@ fn Driver.turn_to_port(edit self, whole_degrees: Int, signal: Level) {
   }
 }
 
-fn locked_driver(settings: Settings = Settings {}) -> Driver {
+fn locked_driver(settings: Settings = noiseless) -> Driver {
   var driver = Driver(settings, pose(30, 40))
   expect driver.hear(1500, 100).may_transmit
   driver
@@ -101,7 +104,7 @@ fn Driver.scan_for(edit self, above: Angle) -> Command {
 }
 
 // A driver that has just finished a fix, and found the satellite right on its aim.
-fn centered_driver(settings: Settings = Settings {}) -> Driver {
+fn centered_driver(settings: Settings = noiseless) -> Driver {
   var driver = locked_driver(settings)
   _ = driver.scan_for(0)
   expect driver.scan_for(0).may_transmit
@@ -109,7 +112,7 @@ fn centered_driver(settings: Settings = Settings {}) -> Driver {
 }
 
 test "a fix that's over a quarter of a beam out costs the lock, and leaves the aim alone" {
-  var driver = centered_driver(Settings { error_limit: degrees(5) })
+  var driver = centered_driver(Settings { ..noiseless, error_limit: degrees(5) })
   before = driver.aim.pose_at(Offset {})
   above = millidegrees(each(-520, 520, 1000, 1900))
   command = driver.scan_for(above)
@@ -276,7 +279,7 @@ fn Driver.ticks_to_move_aim(edit self) -> Int {
 }
 
 test "strong readings from a blocked sector don't bring forward the end of a search" {
-  var driver = Driver(Settings {}, pose(30, 40))
+  var driver = Driver(noiseless, pose(30, 40))
   driver.skyline.block(degrees(38), degrees(42), degrees(60))
   for _ in 0..each(0, 9) { _ = driver.tick(still(pose(35, 40), 1500)) }
   for _ in 0..each(1, 9, 50) { _ = driver.tick(still(pose(40, 40), 1500)) }
@@ -284,14 +287,14 @@ test "strong readings from a blocked sector don't bring forward the end of a sea
 }
 
 test "the readings that reopen a sector don't count toward ending a search" {
-  var driver = Driver(Settings {}, pose(30, 40))
+  var driver = Driver(noiseless, pose(30, 40))
   driver.skyline.block(degrees(35), degrees(35), degrees(60))
   expect driver.ticks_to_move_aim() == 100 + 10
 }
 
 // A locked driver's counters are suddenly 3 degrees out. The error limit is too wide to mute it.
 test "the transmitter is muted if the dish has to cross an obstruction to reach its command" {
-  var driver = locked_driver(Settings { error_limit: degrees(10) })
+  var driver = locked_driver(Settings { ..noiseless, error_limit: degrees(10) })
   (from, mast, height, is_in_the_way) = each(
     (pose(33, 40), 31_500, 41, true),
     (pose(27, 40), 28_500, 41, true),
@@ -383,6 +386,12 @@ test "silence is blamed on the satellite's sector, and only while the motors kee
   var slow = copy driver
   slow.settings.max_step = millidegrees(10)
   expect driver.learns_the_suspect() and not slow.learns_the_suspect()
+}
+
+test "the readings before a meter is found stuck aren't saved up toward reopening a sector" {
+  var driver = Driver(Settings {}, pose(30, 40), all_blocked())
+  for level in i16(1500)..1505 { expect driver.hear(level, 50).is_meter_stuck }
+  expect driver.skyline == all_blocked()
 }
 
 type Reading = Int where 0 <= it < 5
