@@ -7,7 +7,7 @@ pub const calm = Swing { degrees: 0.0, seconds: 1.0 }
 pub const flat_calm = Conditions { roll: calm, pitch: calm, gyro_bias: [0.0; 3] }
 
 // A meter that's `silent_under` a level reads exactly 0 there.
-pub type Meter = working | stuck_at(Level) | silent_under(Level)
+pub type Meter = working | stuck_at(Level) | silent_under(Level) | in_steps_of(Level)
 
 pub data Voyage { ship: Ship, driver: Driver, has_traffic: Bool = true, meter: Meter = :working }
 
@@ -42,6 +42,7 @@ pub fn Voyage.read_sensors(edit self) -> Sensors {
     :working => real.signal
     :stuck_at(level) => level
     :silent_under(level) => if real.signal < level { 0 } else { real.signal }
+    :in_steps_of(step) => real.signal / step * step
   }
 
   Sensors { ..real, signal, has_traffic: @has_traffic }

@@ -66,3 +66,26 @@ test "a meter that reads exactly 0 in silence isn't stuck, and the funnel is sti
     if not (48 <= bearing <= 72) { expect height is none }
   }
 }
+
+// These are the limits in README.md. The signal's level is tried at several places within a step.
+test "a good meter is taken for stuck if its steps are far over its noise, and not if they're twice it" {
+  (step, is_mistaken) = each((20, false), (50, true))
+  var stuck_ticks = 0
+  for tenths in 150..155 {
+    var voyage = Voyage(Conditions { ..flat_calm, clear_signal: F64(tenths) / 10.0 })
+    voyage.meter = :in_steps_of(i16(step))
+    stuck_ticks += voyage.sail(300).stuck_ticks
+  }
+
+  expect (stuck_ticks > 0) == is_mistaken
+}
+
+test "a stuck meter doesn't keep the search from a satellite that has moved meanwhile" {
+  var voyage = Voyage(Conditions { gyro_bias: [0.0; 3] })
+  _ = voyage.sail(60)
+  voyage.meter = :stuck_at(i16(each(700, 1500, 32_767)))
+  _ = voyage.sail(each(1, 100, 1000))
+  voyage.ship.conditions.satellite_elevation += 12.0
+  voyage.meter = :working
+  expect voyage.seconds_to_transmit() <= 300
+}

@@ -1,6 +1,6 @@
 import dish { Skyline, degrees }
 import random
-import dish/simulator { Conditions, Direction }
+import dish/simulator { Conditions, Direction, Swing }
 import ./helpers { Voyage, flat_calm }
 
 fn surveyed(from: i16, to: i16, below: i16) -> Skyline {
@@ -99,4 +99,25 @@ test "whenever the sky clears, a satellite that's beside a noisy mast is back in
     voyage.sail_through_rain(rng.below(200))
     expect voyage.seconds_to_transmit() <= 300
   }
+}
+
+// The source is a beam inside the mark, which is the margin that README.md asks for.
+test "a rolling ship's search is back in time past a noisy mast, however long the rain lasts" {
+  set_time_limit(120s)
+  var rng = random.new(each(0..8))
+  var voyage = Voyage.knowing(surveyed(95, 105, 60), Conditions {
+    satellite_bearing: 80.0 + 10.0 * rng.float(),
+    roll: Swing { degrees: 10.0 * rng.float(), seconds: 14.0 },
+    gyro_bias: [0.0; 3],
+    interference: Direction { ..mast, azimuth: 97.5 },
+  })
+
+  for _ in 0..10 {
+    voyage.sail_through_rain(rng.below(200))
+    var cleared = copy voyage
+    cleared.ship.conditions.satellite_elevation -= 15.0 * rng.float()
+    expect cleared.seconds_to_transmit() <= 300
+  }
+
+  expect voyage.driver.skyline.height_at(degrees(97)) == degrees(60)
 }
