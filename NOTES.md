@@ -1,13 +1,9 @@
 # Notes
 
 ## Open questions
-The first is the place where rules 2 to 4 hold to the letter, and the ship can still transmit where it shouldn't. The next four are the places where rule 6 can be missed.
-- **Should the estimate allow for poor hardware?** It has no term for the signal's noise, and allows 0.1° a second for drift. Against a limit of 0.5°, the real error reached 0.9° with 0.8 dB of noise, 0.6° with gyros that drift 0.35° a second, and 0.6° with motors that cover 10% of the way in a tick. README.md gives the limits. The alternative is to measure the noise, and mute more.
-- **Should a cable limit as small as 210° be allowed?** With that limit, a satellite astern at 60° and a roll of 20°, the bearing swings from one end of the cable to the other, and unwinds take half of the time. The default of 270° avoids it.
-- **Do the times hold for a satellite that drift carries out of their range?** Here the search goes past 15° and 30° as far as time allows. That's enough for about 0.03° a second with the satellite up to 55° high. Higher up, the azimuth motor leaves less time, and at about 75° none. A satellite that gets past the search can then take the next longer time, or more.
-- **Is 6 minutes good enough overhead?** If the satellite is expected within 5° of the zenith, the azimuth motor slows the spiral, and the 5 minutes can be missed by up to a minute. Within about 0.3° of it, the dish can hardly circle, so fixes are rare and the ship is mostly muted.
-- **Should the wait behind a known obstruction be shorter?** The dish waits there for 5 minutes, so a satellite that's really in view elsewhere within a minute of the loss can be about a minute late. The wait is kept, since a shorter one would delay a satellite that comes out just where it's expected.
-- **Must a tick do without floating point altogether?** The spec asks for integer tables, and the angles come from those. But Stet's exact square root starts from a floating-point guess. It's kept for its speed, and would need replacing on a processor that has no floating point. Stet has no target for a microcontroller yet.
+Both are places where rule 6 can be missed.
+- **Is half a beam of doubt acceptable at a permanent mark's edge?** "Inside" goes by where the dish points, as in every other rule. So interference from under half a beam inside the marked sectors is also heard from outside, and can hold up the search, and a satellite under half a beam outside them can be missed. README.md asks for a beam of margin, which settles the first. The alternative is to take a trial fix before ending a search there, and carry on if it points into the mark.
+- **Should the aim be put back when the meter is found stuck?** The 49 readings before that are believed, and ten can end a search wherever the dish is. Once the meter is mended, the times run from that wrong aim, so they can reach 2 hours unless the host calls `point_at`. A meter that sticks under lock isn't affected. The alternative is to keep a copy of the aim from the start of each run of equal readings.
 
 ## Rules that must always hold
 1. The dish is never told to turn past its cable's winding limit.

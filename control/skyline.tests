@@ -24,9 +24,9 @@ test "an arc blocks just the sectors that a walk along it visits" (from: i16, le
   var skyline = Skyline(), visited = Set<Int>(), last = end
   while last < start { last += 360 }
   for bearing in start..=last { visited.add(sector_of(degrees(i16(bearing)))) }
-  skyline.block(degrees(i16(start)), degrees(i16(end)), 1)
+  skyline.block_either_way(start, end)
   expect sector_count.all_below(
-    at => (skyline.height_at(at * sector_width) == 1) == visited.has(at)
+    at => (skyline.height_at(at * sector_width) == degrees(10)) == visited.has(at)
   )
 }
 

@@ -169,7 +169,7 @@ test "no sea keeps the dish away from the middle of its search for long" {
 }
 
 // Overhead, every loop of the spiral takes a turn of the azimuth motor and a swing back. Within
-// 5 degrees of the zenith, that stretches the 5 minutes to 6, which is open in NOTES.md.
+// 5 degrees of the zenith, that stretches the 5 minutes to 6, as README.md says.
 test "a satellite that's expected overhead is back in time, or at the zenith up to a minute late" {
   set_time_limit(120s)
   (elevation, near_limit) = each((85.0, 300), (90.0, 360))
