@@ -1,9 +1,7 @@
 # Notes
 
 ## Open questions
-Both are places where rule 6 can be missed.
-- **Is half a beam of doubt acceptable at a permanent mark's edge?** "Inside" goes by where the dish points, as in every other rule. So interference from under half a beam inside the marked sectors is also heard from outside, and can hold up the search, and a satellite under half a beam outside them can be missed. README.md asks for a beam of margin, which settles the first. The alternative is to take a trial fix before ending a search there, and carry on if it points into the mark.
-- **Should the aim be put back when the meter is found stuck?** The 49 readings before that are believed, and ten can end a search wherever the dish is. Once the meter is mended, the times run from that wrong aim, so they can reach 2 hours unless the host calls `point_at`. A meter that sticks under lock isn't affected. The alternative is to keep a copy of the aim from the start of each run of equal readings.
+None.
 
 ## Rules that must always hold
 1. The dish is never told to turn past its cable's winding limit.
@@ -14,9 +12,12 @@ Both are places where rule 6 can be missed.
 6. Rolling doesn't cost the ship its link, and a link that's lost comes back within the times in README.md, however long it was down.
 7. Whatever the sensors say, a permanent obstruction is never lowered, and the ship never transmits into it.
 8. The ship never transmits while its meter is stuck.
+9. With the network check on, the ship never transmits unless it's locked on a signal that the modem confirmed, and the modem still hears our network.
+10. With the check on, a neighbour never keeps the ship from its own satellite for longer than the times in README.md.
+11. With the check off, the modem's word changes nothing.
 
 ## Other rules
-- The hardware is an azimuth and elevation mount, with three rate gyros on the deck, one satellite in reach, and a host whose timer calls the driver 100 times a second.
+- The hardware is an azimuth and elevation mount, with three rate gyros on the deck, a modem that can say whether it hears our network, and a host whose timer calls the driver 100 times a second.
 - The cable's limit is from 210° to eight turns each way, and the beam from 0.25° to 15°. The dish tilts from -25° to 90°.
 - The scan's circle has a radius of a sixteenth of the beam, which counts toward the pointing error. A fix takes 0.64 s, and is thrown away if the signal's level changes by over 0.4 dB between its two circles.
 - The circle waits for the motors, so a fix takes longer near the zenith or with a small `max_step`. A fix goes by the path that the counters show, and is thrown away if that's under two fifths of the circle's width. So a jammed or very sluggish dish can't gain a lock, and one that has a lock is muted as its estimate grows.
@@ -29,9 +30,16 @@ Both are places where rule 6 can be missed.
 - A marked arc that ends a turn or more after it starts, such as 0° to 360° or -10° to 370°, blocks every bearing. One that ends before it starts goes clockwise for less than a turn, so 360° to 0° blocks one sector.
 - A blocked sector reopens after a second's worth of strong readings in it, with no weak one between. If the last of them is within 10° of the sector's top, it only reopens from 3° below the dish, and stays blocked under that. The readings that reopened it never steer, and only later ones do.
 - Reopening stops at a sector's permanent height. A reading from under that height neither counts toward the second nor breaks it.
-- A search takes no notice of a signal inside a permanent mark, or within a quarter of a beam of one, since a scan needs that room. A scan that's under way may go closer.
-- While the meter is stuck, the link is down as in any outage: the search goes on, the cable may unwind, and a sector's second of strong readings starts again. Equal readings are counted in every state of the link, and `point_at` doesn't restart the count. `stuck_run` can't be under 50.
+- A search takes no notice of a signal inside a permanent mark, or within a quarter of a beam of one, since a scan needs that room. A scan that's under way may go closer. "Inside" goes by where the dish points, and the owner accepts the half a beam of doubt that this leaves at the edge.
+- While the meter is stuck, the link is down as in any outage: the search goes on, the cable may unwind, and a sector's second of strong readings starts again. Equal readings are counted in every state of the link, and `point_at` doesn't restart the count. `stuck_run` can't be under 50. The aim isn't put back to where it was before the run.
 - An unwind is over when the command has come round and the azimuth counter is within a beam of it. So a motor that jams in one leaves the link `unwinding` until it's freed, and `point_at` doesn't end it.
 - A new driver takes the satellite's bearing within half a turn of slack, so a dish that was left wound further swings a whole turn back first, while the link is `searching`.
 - An unwind costs the contact that it loses: none if the link is down anyway, little if it's idle, and most if it's carrying traffic.
 - The cable unwinds past 200° if the link has been down for 2 s, halfway from there to the limit if the modem is idle, and 1° from the limit otherwise. An idle link waits if a known obstruction comes before the limit. For 2 minutes after an unwind, only the limit starts another.
+
+With the network check on:
+- A close fix makes the link `identifying`, which is muted, and is lost as a lock would be. The first yes from that tick on locks it. A yes never gives a lock by itself, steers the dish or reopens a sector.
+- A confirmed signal stays locked however long the modem says no. After any loss of lock, it has to be confirmed again.
+- After 5 s of identifying without a yes (the host can set 1 s to 2 minutes), the signal is rejected, and the search goes on from where it stopped. For 2 minutes it passes over the last eight rejected signals, however the ship moves.
+- A signal that's never confirmed doesn't move where ours is expected, end an outage, bear on what's learned to be blocked, or put off an unwind. It can reopen a sector.
+- Each command has the count of rejections since ours was last confirmed. `point_at` forgets the rejections and their count, and calling it every half minute still finds ours among neighbours.
