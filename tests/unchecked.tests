@@ -1,0 +1,45 @@
+import dish { Driver, Settings, ticks_per_second }
+import dish/simulator { Conditions, Direction, Obstruction, Ship }
+
+// A checksum of every command in a voyage with a search, a funnel, a squall, a new direction and
+// an unwind.
+fn checksum_of_voyage() -> Int {
+  var ship = Ship(Conditions {
+    satellite_bearing: 150.0,
+    obstructions: [Obstruction { bearing: 180.0, width: 20.0, height: 55.0 }],
+  })
+
+  var driver = Driver(Settings {}, Direction { azimuth: 145.0, elevation: 41.0 }.pose())
+  var checksum = 0
+  for (seconds, turn_rate, rain_fade) in [
+    (90, 0.0, 0.0),
+    (110, -0.5, 0.0),
+    (110, 0.5, 0.0),
+    (40, 0.0, 20.0),
+    (20, 0.0, 20.0),
+    (300, -0.5, 0.0),
+  ] {
+    if ship.conditions.rain_fade > 0.0 { driver.point_at(ship.satellite().pose()) }
+    ship.conditions.turn_rate = turn_rate
+    ship.conditions.rain_fade = rain_fade
+    for _ in 0..seconds * ticks_per_second {
+      command = driver.tick(ship.read_sensors())
+      ship.advance(command.motors)
+      for part in [
+        command.motors.azimuth,
+        command.motors.elevation,
+        Int(command.link),
+        Int(command.may_transmit),
+      ] {
+        checksum = (checksum * 31 + part).floor_mod(1_000_000_007)
+      }
+    }
+  }
+
+  checksum
+}
+
+// The number comes from the driver as it was before it had a network check.
+test "with the check off, a voyage has the commands that it always had" {
+  expect checksum_of_voyage() == 959_612_364
+}
