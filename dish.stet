@@ -74,6 +74,8 @@ pub data Sensors {
   signal: Level,
   // Pass false while the modem is idle, and the driver may take that chance to unwind the cable.
   has_traffic: Bool = true,
+  // Whether the modem is decoding our own network.
+  hears_network: Bool = false,
 }
 
 pub type Link =

@@ -26,11 +26,23 @@ pub data Conditions {
   // These are in decibels. The clear signal is measured from the receiver's own noise.
   clear_signal: F64 = 15.0,
   signal_noise: F64 = 0.1,
+  // Rain fades every satellite, and `own_fade` only ours.
   rain_fade: F64 = 0.0,
+  own_fade: F64 = 0.0,
   obstructions: List<Obstruction> = [],
   // A source on the ship that's as strong as the clear satellite. Nothing fades or hides it.
   interference: Direction? = none,
+  neighbours: List<Neighbour> = [],
+  // The modem hears our network once the dish has been within half a beam of our satellite, in
+  // clear view, for this many seconds.
+  modem_delay: F64 = 1.0,
 }
+
+// Someone else's satellite, which is `stronger_by` decibels stronger than ours.
+pub data Neighbour { bearing: F64, elevation: F64, stronger_by: F64 = 0.0 }
+
+// The modem's view is clear while fades and shadows take less than this many decibels.
+const modem_margin = 8.0
 
 // Something on deck that hides the sky, such as a funnel. `bearing` is to its middle.
 pub data Obstruction { bearing: F64, width: F64, height: F64 }
@@ -54,6 +66,8 @@ pub type Ship {
   attitude: Attitude = Attitude {},
   previous: Attitude = Attitude {},
   noise: random.Rng,
+  // The tick since which the modem has had our satellite.
+  in_view_since: Int? = none,
 }
 
 // The same seed gives the same noise.
@@ -74,7 +88,15 @@ pub fn Ship.read_sensors(edit self) -> Sensors {
     yaw: @read_gyro(2, turned * pitch.cos() * roll.cos() - pitched * roll.sin()),
   }
 
-  Sensors { gyros, dish: @dish.pose(), signal: @read_signal() }
+  satellite = @satellite()
+  error = @dish.degrees_to(satellite)
+  loss = @conditions.rain_fade + @conditions.own_fade + @shadow_on(satellite)
+  Sensors {
+    gyros,
+    dish: @dish.pose(),
+    signal: @read_signal(@signal_at(error) - loss),
+    hears_network: @read_modem(error <= @conditions.beam_width / 2.0 and loss < modem_margin),
+  }
 }
 
 // Lets one tick pass, in which the ship moves and the motors turn toward `motors`.
@@ -99,11 +121,12 @@ pub fn Ship.heading(self) -> F64 { @attitude.heading.floor_mod(360.0) }
 
 // Where the satellite really is.
 pub fn Ship.satellite(self) -> Direction {
-  (ahead, abeam, up) = Direction {
-    azimuth: @conditions.satellite_bearing - @attitude.heading,
-    elevation: @conditions.satellite_elevation,
-  }.vector()
+  @direction_to(@conditions.satellite_bearing, @conditions.satellite_elevation)
+}
 
+// The direction from the deck to a place in the sky.
+pub fn Ship.direction_to(self, bearing: F64, elevation: F64) -> Direction {
+  (ahead, abeam, up) = Direction { azimuth: bearing - @attitude.heading, elevation }.vector()
   pitch = @attitude.pitch.to_radians()
   roll = @attitude.roll.to_radians()
   forward = ahead * pitch.cos() + up * pitch.sin()
@@ -120,8 +143,9 @@ pub fn Ship.satellite(self) -> Direction {
 pub fn Ship.pointing_error(self) -> F64 { @dish.degrees_to(@satellite()) }
 
 // How many decibels the obstructions take from the signal.
-pub fn Ship.shadow(self) -> F64 {
-  satellite = @satellite()
+pub fn Ship.shadow(self) -> F64 { @shadow_on(@satellite()) }
+
+fn Ship.shadow_on(self, satellite: Direction) -> F64 {
   var depth = 0.0
   for obstruction in @conditions.obstructions {
     off_middle = ((satellite.azimuth - obstruction.bearing + 180.0).floor_mod(360.0) - 180.0).abs()
@@ -152,18 +176,34 @@ fn Ship.read_gyro(edit self, axis: Int, degrees: F64) -> i16 {
   i16(((degrees + error) / 360.0 * F64(16 * turn)).round().to_int_clamped(-32_768, 32_767))
 }
 
-fn Ship.read_signal(edit self) -> i16 {
-  var power = F64(10).pow((@signal_from(@satellite()) - @conditions.rain_fade - @shadow()) / 10.0)
-  if @conditions.interference is some(source) { power += F64(10).pow(@signal_from(source) / 10.0) }
+fn Ship.read_signal(edit self, ours: F64) -> i16 {
+  var power = to_power(ours)
+  if @conditions.interference is some(source) {
+    power += to_power(@signal_at(@dish.degrees_to(source)))
+  }
+
+  for neighbour in @conditions.neighbours {
+    source = @direction_to(neighbour.bearing, neighbour.elevation)
+    loss = @conditions.rain_fade + @shadow_on(source)
+    power += to_power(@signal_at(@dish.degrees_to(source)) + neighbour.stronger_by - loss)
+  }
+
   with_floor = 10.0 * (power + 1.0).log10()
   decibels = with_floor + @conditions.signal_noise * @noise.normal()
   i16((100.0 * decibels).round().to_int_clamped(-32_768, 32_767))
 }
 
 // The main lobe falls away to side lobes that are 20 dB down.
-fn Ship.signal_from(self, source: Direction) -> F64 {
-  off_beam = min(12.0 * (@dish.degrees_to(source) / @conditions.beam_width).powi(2), 20.0)
-  @conditions.clear_signal - off_beam
+fn Ship.signal_at(self, degrees_off: F64) -> F64 {
+  @conditions.clear_signal - min(12.0 * (degrees_off / @conditions.beam_width).powi(2), 20.0)
+}
+
+fn to_power(decibels: F64) -> F64 { F64(10).pow(decibels / 10.0) }
+
+fn Ship.read_modem(edit self, is_in_view: Bool) -> Bool {
+  @in_view_since = if is_in_view { @in_view_since else @ticks } else { none }
+  @in_view_since is some(tick)
+    and F64(@ticks - tick) / F64(ticks_per_second) >= @conditions.modem_delay
 }
 
 fn Ship.run_motor(self, from: F64, command: Angle) -> F64 {

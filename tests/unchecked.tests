@@ -1,9 +1,9 @@
-import dish { Driver, Settings, ticks_per_second }
+import dish { Driver, Sensors, Settings, ticks_per_second }
 import dish/simulator { Conditions, Direction, Obstruction, Ship }
 
 // A checksum of every command in a voyage with a search, a funnel, a squall, a new direction and
 // an unwind.
-fn checksum_of_voyage() -> Int {
+fn checksum_of_voyage(hears_network: Bool) -> Int {
   var ship = Ship(Conditions {
     satellite_bearing: 150.0,
     obstructions: [Obstruction { bearing: 180.0, width: 20.0, height: 55.0 }],
@@ -23,7 +23,7 @@ fn checksum_of_voyage() -> Int {
     ship.conditions.turn_rate = turn_rate
     ship.conditions.rain_fade = rain_fade
     for _ in 0..seconds * ticks_per_second {
-      command = driver.tick(ship.read_sensors())
+      command = driver.tick(Sensors { ..ship.read_sensors(), hears_network })
       ship.advance(command.motors)
       for part in [
         command.motors.azimuth,
@@ -40,6 +40,6 @@ fn checksum_of_voyage() -> Int {
 }
 
 // The number comes from the driver as it was before it had a network check.
-test "with the check off, a voyage has the commands that it always had" {
-  expect checksum_of_voyage() == 959_612_364
+test "with the check off, a voyage has the commands that it always had, whatever the modem says" {
+  expect checksum_of_voyage(each(false, true)) == 959_612_364
 }
