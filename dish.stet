@@ -11,6 +11,7 @@ import ./control/motors
 import ./control/scan { Scan }
 import ./control/search { Search }
 import ./control/skyline
+import ./control/trial { Trial }
 
 pub const ticks_per_second = 100
 
@@ -63,6 +64,8 @@ pub data Settings {
   // The signal meter is stuck after this many equal readings in a row, at or above the lock level.
   // Raise it for a coarse or very quiet meter.
   stuck_run: StuckRun = 50,
+  // Whether a signal is only locked on once the modem has heard our network in it.
+  checks_network: Bool = false,
 }
 
 // One tick's readings, all taken at the same moment.
@@ -74,7 +77,7 @@ pub data Sensors {
   signal: Level,
   // Pass false while the modem is idle, and the driver may take that chance to unwind the cable.
   has_traffic: Bool = true,
-  // Whether the modem is decoding our own network.
+  // Whether the modem is decoding our own network. It's ignored unless `checks_network` is set.
   hears_network: Bool = false,
 }
 
@@ -82,10 +85,11 @@ pub type Link =
   | searching  // Nothing is heard, so the dish waits and then spirals.
   | acquiring  // The satellite is heard, and the scan is homing in on it.
   | locked
-  | blocked    // The satellite is behind a known obstruction.
-  | unwinding  // The dish is swinging a whole turn back.
+  | blocked      // The satellite is behind a known obstruction.
+  | unwinding    // The dish is swinging a whole turn back.
+  | identifying  // The dish is tracking a signal, and the modem has yet to confirm it.
 
-fn Link.is_scanning(self) -> Bool { self is :acquiring | :locked }
+fn Link.is_scanning(self) -> Bool { self is :acquiring | :identifying | :locked }
 
 fn Link.is_looking(self) -> Bool { self is :searching | :blocked }
 
@@ -102,7 +106,11 @@ pub data Command {
 
 pub type Driver {
   pub readonly settings: Settings,
+  // Where our satellite is expected.
   aim: Aim,
+  // With the network check on, any signal that's being followed until the modem confirms it. The
+  // search stands still meanwhile.
+  trial: Trial? = none,
   cable: Cable,
   meter: Meter = Meter(),
   scan: Scan = Scan(),
@@ -150,6 +158,7 @@ pub fn Driver.point_at(edit self, satellite: Pose) {
   @coast_ticks = max_coast_ticks
   @search = Search()
   if @link is not :unwinding { @drop_lock(:searching) }
+  @trial = none
 }
 
 pub fn Driver.tick(edit self, sensors: Sensors) -> Command {
@@ -245,9 +254,8 @@ pub fn Driver.tick(edit self, sensors: Sensors) -> Command {
   @take_readings(sensors)
 
   beam = @settings.beam_width
-  offset = if @link.is_scanning() { @scan.offset(beam) } else { @search.offset(beam) }
   from = @last_sent else motors.within_travel(sensors.dish, @settings.cable_limit)
-  wanted = @wanted_pose(sensors.gyros, offset, from)
+  wanted = @wanted_pose(sensors.gyros, @offset(), from)
   next = @steer(from, wanted)
 
   // The spiral waits for the motors, and stands still while it hears something.
@@ -265,6 +273,7 @@ pub fn Driver.tick(edit self, sensors: Sensors) -> Command {
   pointing_error = @pointing_error(sensors, next, wanted)
   may_transmit = pointing_error is some(error)
     and error <= @settings.error_limit
+    and (sensors.hears_network or not @settings.checks_network)
     and not skyline.blocks_on_the_way(@skyline, sensors.dish, next)
   Command {
     motors: next,
@@ -375,6 +384,7 @@ fn Driver.take_readings(edit self, sensors: Sensors) {
 
   @meter.read(sensors.signal, @settings.stuck_run)
   @aim = @aim.carried(sensors.gyros)
+  if edit @trial is some(trial) { trial.aim = trial.aim.carried(sensors.gyros) }
   @uncertainty = min(@uncertainty + drift_allowance, turn / 2)
   sight = @aim.pose_at(Offset {})
   if @cable.follow(sight.azimuth, @unwinding_cost(sensors, sight)) or @link is :unwinding {
@@ -383,6 +393,7 @@ fn Driver.take_readings(edit self, sensors: Sensors) {
     @listen(sensors)
   }
 
+  if @settings.checks_network { @check_network(sensors) }
   @outage_ticks = if @link is :locked { 0 } else { min(@outage_ticks + 1, long_outage_ticks) }
   @update_skyline(sensors, sight)
   if @link.is_looking() { @check_shadow(sight) }
@@ -392,7 +403,8 @@ fn Driver.unwinding_cost(self, sensors: Sensors, sight: Pose) -> Cost {
   claim if @link is :locked { result is not :nothing }
   claim if @link is :locked and sensors.has_traffic { result is :high }
 
-  if @link.is_looking() and @outage_ticks >= long_outage_ticks { return :nothing }
+  is_down = @link.is_looking() or @trial is not none
+  if is_down and @outage_ticks >= long_outage_ticks { return :nothing }
   if sensors.has_traffic or @cable.winding.abs() <= cable.worth_unwinding { return :high }
 
   // If there's an obstruction before the limit, it's cheaper still to wait and unwind behind that.
@@ -419,17 +431,45 @@ fn Driver.listen(edit self, sensors: Sensors) {
     @drop_lock(:searching)
   } else if @is_keeping_up {
     // Like the spiral, the circle waits for the motors. Near the zenith, it takes a wide swing.
-    dish = @aim.miss_of(sensors.dish).offset
+    dish = @followed_aim().miss_of(sensors.dish).offset
     if @scan.add(sensors.signal, dish, @settings.beam_width) is some(fix) { @apply_fix(fix) }
   }
 }
 
 fn Driver.drop_lock(edit self, link: Link) {
   // A search that's under way carries on, or repeated unwinds could keep it from ever finishing.
-  if @link.is_scanning() { @search = Search() }
+  if @link.is_scanning() and @trial is none { @search = Search() }
   @link = link
   @scan = Scan()
   @heard_ticks = 0
+}
+
+// The aim that the dish is steered by, and that fixes move.
+fn Driver.followed_aim(self) -> edit Aim {
+  if edit @trial is some(trial) { trial.aim } else { @aim }
+}
+
+fn Driver.start_trial(edit self) {
+  if @settings.checks_network and @trial is none { @trial = Trial { aim: @aim } }
+}
+
+fn Driver.check_network(edit self, sensors: Sensors) {
+  trial = @trial else return
+  if @link is :identifying and sensors.hears_network {
+    @confirm(trial.aim)
+  } else if not @link.is_scanning() {
+    @trial = none
+  }
+}
+
+fn Driver.confirm(edit self, found: Aim) {
+  @link = :locked
+  @aim = found
+  @trial = none
+  @search = Search()
+
+  // The search may have reached the signal on another turn of the cable than the expected place's.
+  if @last_sent is some(sent) { @cable.take_up(sent.azimuth) }
 }
 
 fn Driver.update_skyline(edit self, sensors: Sensors, sight: Pose) {
@@ -488,9 +528,13 @@ fn Driver.try_capture(edit self, sensors: Sensors) {
   @heard_ticks = if @is_worth_stopping(sensors) { min(@heard_ticks + 1, capture_ticks) } else { 0 }
   if @heard_ticks < capture_ticks { return }
 
-  // If it was the spiral that found the satellite, the scan has to circle there.
-  if @aim.miss_of(sensors.dish).distance > @settings.beam_width / 8 { @aim.face(sensors.dish) }
+  @start_trial()
   @link = :acquiring
+
+  // If it was the spiral that found the satellite, the scan has to circle there.
+  beam = @settings.beam_width
+  edit followed = @followed_aim()
+  if followed.miss_of(sensors.dish).distance > beam / 8 { followed.face(sensors.dish) }
 }
 
 fn Driver.apply_fix(edit self, fix: Offset) {
@@ -501,16 +545,17 @@ fn Driver.apply_fix(edit self, fix: Offset) {
   @uncertainty = angle.hypot(fix.right, fix.up)
   is_close = @uncertainty <= @settings.beam_width / 4
   if @link is :acquiring {
-    @aim.nudge(fix)
+    @followed_aim().nudge(fix)
   } else if is_close {
     // Taking half of each fix averages out the noise.
-    @aim.nudge(Offset { right: fix.right / 2, up: fix.up / 2 })
-    @aim.learn_bias(fix)
+    @followed_aim().nudge(Offset { right: fix.right / 2, up: fix.up / 2 })
+    if @link is :locked { @aim.learn_bias(fix) }
   }
 
   // A large error under lock is likelier to be a passing shadow than a real jump. So it costs the
   // lock, and only moves the aim if the next fix finds it too.
-  @link = if is_close { :locked } else { :acquiring }
+  if not is_close { @start_trial() }
+  @link = if not is_close { :acquiring } else if @trial is none { :locked } else { :identifying }
 }
 
 fn Driver.pointing_error(self, sensors: Sensors, next: Pose, wanted: Pose) -> Int? {
@@ -522,17 +567,24 @@ fn Driver.pointing_error(self, sensors: Sensors, next: Pose, wanted: Pose) -> In
   @aim.miss_of(sensors.dish).distance + @uncertainty + shortfall
 }
 
+// Where the dish should be, from the line of sight that it's following.
+fn Driver.offset(self) -> Offset {
+  beam = @settings.beam_width
+  if @link.is_scanning() { @scan.offset(beam) } else { @search.offset(beam) }
+}
+
 // The motor angles that point at an offset from the line of sight. They may be out of reach.
 fn Driver.wanted_pose(self, gyros: Gyros, offset: Offset, from: Pose) -> Pose {
   require from.azimuth.abs() <= @cable.limit
 
   // The motors arrive a tick from now, when the deck will have turned about as far again.
-  ahead = @aim.carried(gyros).pose_at(offset)
+  ahead = @followed_aim().carried(gyros).pose_at(offset)
 
   // A search has the whole sky to reach, but a scan would rather be cut short than swing round.
-  azimuth = if @link.is_scanning() {
+  // The cable doesn't follow a trial, so that counts as part of the search.
+  azimuth = if @link.is_scanning() and @trial is none {
     @cable.azimuth_for(ahead.azimuth)
-  } else if @link is :unwinding or offset == Offset {} {
+  } else if @link is :unwinding or (offset == Offset {} and @trial is none) {
     @cable.reachable_azimuth_for(ahead.azimuth, @cable.winding)
   } else {
     // Away from the line of sight, the dish goes whichever way is shorter from where it is. If the

@@ -417,3 +417,20 @@ test "the meter is stuck just when its latest readings are equal and not silent,
     }
   }
 }
+
+const checked = Settings { ..noiseless, checks_network: true }
+
+fn Driver.hear_yes(edit self, signal: Level) -> Command {
+  dish = @last_sent else panic("never ticked")
+  @tick(Sensors { ..still(dish, signal), hears_network: true })
+}
+
+test "a signal that the search reaches on the cable's other turn is locked on there" {
+  var driver = Driver(checked, pose(170, 40))
+  sent = driver.hear(0, 400).motors
+  driver.last_sent = Pose { ..sent, azimuth: sent.azimuth - turn }
+  expect driver.hear(1500, 100).link == :identifying
+  expect driver.hear_yes(1500).may_transmit
+  command = driver.hear(1500, 100)
+  expect command.link == :locked and command.motors.azimuth < degrees(-180)
+}

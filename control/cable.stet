@@ -59,6 +59,13 @@ pub fn Cable.follow(edit self, bearing: Angle, cost: Cost) -> Bool {
   unwinds
 }
 
+// Takes up a satellite on the turn where the dish has found it.
+pub fn Cable.take_up(edit self, azimuth: Angle) {
+  require azimuth.abs() <= @limit
+
+  @winding = azimuth
+}
+
 // Whether the winding has gone the long way round from an earlier one.
 pub spec fn Cable.has_lost_a_turn_since(self, before: Cable) -> Bool {
   not (-half_turn < @winding - before.winding <= half_turn)

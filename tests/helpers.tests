@@ -1,5 +1,7 @@
-import dish { Driver, Level, Link, Sensors, Settings, Skyline, millidegrees, ticks_per_second }
-import dish/simulator { Conditions, Direction, Ship, Swing }
+import dish {
+  Command, Driver, Level, Link, Sensors, Settings, Skyline, millidegrees, ticks_per_second,
+}
+import dish/simulator { Conditions, Direction, Neighbour, Ship, Swing }
 
 pub const calm = Swing { degrees: 0.0, seconds: 1.0 }
 
@@ -9,7 +11,27 @@ pub const flat_calm = Conditions { roll: calm, pitch: calm, gyro_bias: [0.0; 3] 
 // A meter that's `silent_under` a level reads exactly 0 there.
 pub type Meter = working | stuck_at(Level) | silent_under(Level) | in_steps_of(Level)
 
-pub data Voyage { ship: Ship, driver: Driver, has_traffic: Bool = true, meter: Meter = :working }
+pub data Voyage {
+  ship: Ship,
+  driver: Driver,
+  has_traffic: Bool = true,
+  meter: Meter = :working,
+  // What a faulty modem always says.
+  modem: Bool? = none,
+}
+
+pub const checked = Settings { checks_network: true }
+
+// A rolling ship whose gyros don't drift, by itself or with a neighbour 3 degrees to each side.
+pub const alone = Conditions { gyro_bias: [0.0; 3] }
+
+pub const flanked = Conditions {
+  ..alone,
+  neighbours: [
+    Neighbour { bearing: 86.3, elevation: 35.0 },
+    Neighbour { bearing: 93.7, elevation: 35.0 },
+  ],
+}
 
 // The driver is told that the satellite is `too_high` degrees above where it is.
 pub fn Voyage.new(conditions: Conditions, too_high: F64 = 0.0, seed: Int = 0) -> Voyage {
@@ -22,6 +44,16 @@ pub fn Voyage.new(conditions: Conditions, too_high: F64 = 0.0, seed: Int = 0) ->
 pub fn Voyage.knowing(known: Skyline, conditions: Conditions) -> Voyage {
   ship = Ship(conditions)
   Voyage { ship, driver: Driver(Settings {}, ship.satellite().pose(), known) }
+}
+
+// The network check is on, and the driver is told to look at this bearing, 35 degrees up.
+pub fn Voyage.checking(
+  conditions: Conditions,
+  bearing: F64 = 90.0,
+  settings: Settings = checked,
+) -> Voyage {
+  told = Direction { azimuth: bearing, elevation: 35.0 }
+  Voyage { ship: Ship(conditions), driver: Driver(settings, told.pose()) }
 }
 
 // What happened during part of a voyage. Angles are in degrees.
@@ -45,24 +77,31 @@ pub fn Voyage.read_sensors(edit self) -> Sensors {
     :in_steps_of(step) => real.signal / step * step
   }
 
-  Sensors { ..real, signal, has_traffic: @has_traffic }
+  hears_network = @modem else real.hears_network
+  Sensors { ..real, signal, has_traffic: @has_traffic, hears_network }
 }
 
 // On every tick of every voyage, this checks against the truth that no harm is done.
+pub fn Voyage.tick(edit self) -> Command {
+  sensors = @read_sensors()
+  command = @driver.tick(sensors)
+  @ship.advance(command.motors)
+  expect @ship.dish.azimuth.abs() <= 270.0
+  if command.may_transmit {
+    expect @ship.pointing_error() <= 0.5
+    expect not @driver.skyline.blocks(command.motors)
+    expect not @driver.skyline.blocks(@ship.dish.pose())
+    expect sensors.hears_network or not @driver.settings.checks_network
+  }
+
+  command
+}
+
 pub fn Voyage.sail(edit self, seconds: Int) -> Leg {
   var leg = Leg {}
   for _ in 0..seconds * ticks_per_second {
-    command = @driver.tick(@read_sensors())
-    @ship.advance(command.motors)
-    error = @ship.pointing_error()
-    expect @ship.dish.azimuth.abs() <= 270.0
-    if command.may_transmit {
-      expect error <= 0.5
-      expect not @driver.skyline.blocks(command.motors)
-      expect not @driver.skyline.blocks(@ship.dish.pose())
-    }
-
-    leg.worst_error = max(leg.worst_error, error)
+    command = @tick()
+    leg.worst_error = max(leg.worst_error, @ship.pointing_error())
     leg.most_wound = max(leg.most_wound, @ship.dish.azimuth.abs())
     leg.muted_ticks += Int(not command.may_transmit)
     leg.stuck_ticks += Int(command.is_meter_stuck)

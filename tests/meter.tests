@@ -1,4 +1,4 @@
-import dish { Command, Driver, Settings, Skyline, degrees }
+import dish { Driver, Settings, Skyline, degrees }
 import dish/simulator { Conditions, Obstruction }
 import ./helpers { Voyage, flat_calm }
 
@@ -11,12 +11,6 @@ test "a meter that sticks under lock mutes the ship, and the link comes back whe
   expect leg.stuck_ticks == 59_900 and leg.muted_ticks == 59_900 and not leg.links.has(:locked)
   voyage.meter = :working
   expect voyage.seconds_to_transmit() <= 300
-}
-
-fn Voyage.tick(edit self) -> Command {
-  command = @driver.tick(@read_sensors())
-  @ship.advance(command.motors)
-  command
 }
 
 test "the host is told from the 50th equal reading, or the one that it chose, until one differs" {
