@@ -8,6 +8,7 @@ import ./control/angle
 import ./control/cable { Cable, Cost }
 import ./control/meter { Meter }
 import ./control/motors
+import ./control/places { Places }
 import ./control/scan { Scan }
 import ./control/search { Search }
 import ./control/skyline
@@ -28,6 +29,7 @@ pub type BeamWidth = scan.BeamWidth
 pub type Level = scan.Level
 pub type StuckRun = meter.StuckRun
 pub type Skyline = skyline.Skyline
+pub type IdentifyWait = Int where ticks_per_second <= it <= 2 * 60 * ticks_per_second
 
 // Until a fix says otherwise, the aim is assumed to wander this far in a tick, which is a tenth of
 // a degree a second.
@@ -43,6 +45,10 @@ const max_coast_ticks = 5 * 60 * ticks_per_second
 
 // An outage that has lasted this long is likely to outlast an unwind.
 const long_outage_ticks = 2 * ticks_per_second
+
+// A rejected signal is passed over for this long. Then it's tried again, in case it's ours after
+// all.
+const rejection_ticks = 2 * 60 * ticks_per_second
 
 pub fn degrees(whole: i16) -> Angle { angle.degrees(whole) }
 
@@ -66,6 +72,8 @@ pub data Settings {
   stuck_run: StuckRun = 50,
   // Whether a signal is only locked on once the modem has heard our network in it.
   checks_network: Bool = false,
+  // The ticks that the modem has to confirm a signal, before that's rejected.
+  identify_wait: IdentifyWait = 5 * ticks_per_second,
 }
 
 // One tick's readings, all taken at the same moment.
@@ -102,6 +110,8 @@ pub data Command {
   may_transmit: Bool,
   // While the signal meter is stuck, its readings are ignored, so there's no lock.
   is_meter_stuck: Bool,
+  // How many signals have been rejected since ours was last confirmed, or `point_at` was called.
+  rejections: Int,
 }
 
 pub type Driver {
@@ -111,6 +121,8 @@ pub type Driver {
   // With the network check on, any signal that's being followed until the modem confirms it. The
   // search stands still meanwhile.
   trial: Trial? = none,
+  rejected: Places = Places(),
+  rejections: Int = 0,
   cable: Cable,
   meter: Meter = Meter(),
   scan: Scan = Scan(),
@@ -145,7 +157,8 @@ pub fn Driver.new(settings: Settings, satellite: Pose, known: Skyline = Skyline(
   Driver { settings, aim: Aim(satellite), cable: Cable(settings.cable_limit), skyline: known }
 }
 
-// Drops any lock, and searches round a new direction, such as one from the ship's compass.
+// Drops any lock, and searches round a new direction, such as one from the ship's compass. It
+// forgets the rejected signals, since the host may have changed satellites.
 pub fn Driver.point_at(edit self, satellite: Pose) {
   claim @settings == old @settings and @last_sent == old @last_sent
   claim @cable == old @cable and @skyline == old @skyline and @meter == old @meter
@@ -159,6 +172,8 @@ pub fn Driver.point_at(edit self, satellite: Pose) {
   @search = Search()
   if @link is not :unwinding { @drop_lock(:searching) }
   @trial = none
+  @rejected = Places()
+  @rejections = 0
 }
 
 pub fn Driver.tick(edit self, sensors: Sensors) -> Command {
@@ -281,6 +296,7 @@ pub fn Driver.tick(edit self, sensors: Sensors) -> Command {
     pointing_error,
     may_transmit,
     is_meter_stuck: @is_meter_stuck(),
+    rejections: @rejections,
   }
 }
 
@@ -450,20 +466,48 @@ fn Driver.followed_aim(self) -> edit Aim {
 }
 
 fn Driver.start_trial(edit self) {
-  if @settings.checks_network and @trial is none { @trial = Trial { aim: @aim } }
+  if not @settings.checks_network or @trial is not none { return }
+  @trial = Trial { aim: @aim }
+  @search.pause()
 }
 
 fn Driver.check_network(edit self, sensors: Sensors) {
+  @rejected.count_tick()
   trial = @trial else return
   if @link is :identifying and sensors.hears_network {
     @confirm(trial.aim)
+  } else if trial.identifying_ticks >= @settings.identify_wait {
+    @rejected.add(@place_of(trial), rejection_ticks)
+    @rejections = @rejections.saturating_add(1)
+    @end_trial()
+  } else if @link is :identifying {
+    // A strong signal can stop the search from outside the place that's passed over.
+    if trial.identifying_ticks == 0
+        and @rejected.recognize(@place_of(trial), @settings.beam_width) {
+      @end_trial()
+    } else {
+      @trial = Trial { ..trial, identifying_ticks: trial.identifying_ticks + 1 }
+    }
   } else if not @link.is_scanning() {
-    @trial = none
+    @end_trial()
   }
+}
+
+fn Driver.place_of(self, trial: Trial) -> Offset {
+  @aim.miss_of(trial.aim.pose_at(Offset {})).offset
+}
+
+// The search takes a step, so that nothing can stop it at the same point again and again.
+fn Driver.end_trial(edit self) {
+  if @link.is_scanning() { @drop_lock(:searching) }
+  @trial = none
+  @search.advance(@settings.beam_width)
 }
 
 fn Driver.confirm(edit self, found: Aim) {
   @link = :locked
+  @rejected.move_aim(@aim, found, @settings.beam_width)
+  @rejections = 0
   @aim = found
   @trial = none
   @search = Search()
@@ -497,10 +541,15 @@ fn Driver.update_skyline(edit self, sensors: Sensors, sight: Pose) {
   }
 
   // Silence only says something about the ship if the aim is good and the motors are keeping up.
+  // It says nothing if a signal at the aim is being passed over, since the modem may be at fault.
   is_telling = @link.is_looking() and @coast_ticks < max_coast_ticks and @is_keeping_up
-  if is_telling and sensors.signal < @settings.lock_level {
+  if is_telling and sensors.signal < @settings.lock_level and not @is_aim_rejected() {
     skyline.note_dark(edit @skyline, sight)
   }
+}
+
+fn Driver.is_aim_rejected(self) -> Bool {
+  @settings.checks_network and @rejected.covers(Offset {}, @settings.beam_width)
 }
 
 // There's no use in searching behind an obstruction, until the gyros may have drifted.
@@ -522,6 +571,13 @@ fn Driver.is_strong(self, signal: Level) -> Bool {
 fn Driver.is_worth_stopping(self, sensors: Sensors) -> Bool {
   @is_strong(sensors.signal)
     and not skyline.is_near_permanent(@skyline, sensors.dish, @settings.beam_width / 4)
+    and not @passes_over(sensors.dish)
+}
+
+fn Driver.passes_over(self, dish: Pose) -> Bool {
+  @settings.checks_network
+    and @trial is none
+    and @rejected.covers(@aim.miss_of(dish).offset, @settings.beam_width)
 }
 
 fn Driver.try_capture(edit self, sensors: Sensors) {
@@ -546,6 +602,9 @@ fn Driver.apply_fix(edit self, fix: Offset) {
   is_close = @uncertainty <= @settings.beam_width / 4
   if @link is :acquiring {
     @followed_aim().nudge(fix)
+
+    // Between two satellites the signal is level, and the modem's wait may have begun there.
+    if not is_close and edit @trial is some(trial) { trial.identifying_ticks = 0 }
   } else if is_close {
     // Taking half of each fix averages out the noise.
     @followed_aim().nudge(Offset { right: fix.right / 2, up: fix.up / 2 })

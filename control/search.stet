@@ -70,6 +70,11 @@ pub fn Search.offset(self, beam: BeamWidth) -> Offset {
   }
 }
 
+// Notes that the dish has left the search to try a signal. That takes the place of any wait.
+pub fn Search.pause(edit self) {
+  if @stage is :waiting { @end_stage() }
+}
+
 // Takes a step along the spiral.
 pub fn Search.advance(edit self, beam: BeamWidth) {
   @count_sweep_tick()

@@ -2,4 +2,8 @@
 // own, so that the driver goes on expecting our satellite where it did.
 import ./aim { Aim }
 
-pub data Trial { aim: Aim }
+pub data Trial {
+  aim: Aim,
+  // How long the modem has had to confirm it.
+  identifying_ticks: Size = 0,
+}

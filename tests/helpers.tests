@@ -66,6 +66,8 @@ pub data Leg {
   wasted_ticks: Int = 0,
   // The states that the link went through, in order.
   links: List<Link> = [],
+  // The count on the last tick.
+  rejections: Int = 0,
 }
 
 pub fn Voyage.read_sensors(edit self) -> Sensors {
@@ -104,6 +106,7 @@ pub fn Voyage.sail(edit self, seconds: Int) -> Leg {
     leg.worst_error = max(leg.worst_error, @ship.pointing_error())
     leg.most_wound = max(leg.most_wound, @ship.dish.azimuth.abs())
     leg.muted_ticks += Int(not command.may_transmit)
+    leg.rejections = command.rejections
     leg.stuck_ticks += Int(command.is_meter_stuck)
     leg.wasted_ticks += Int(command.link is :unwinding and @ship.shadow() < 8.0)
     if leg.links.last() != command.link { leg.links.push(command.link) }

@@ -10,6 +10,7 @@ test "a signal is tracked, muted, until the modem's first yes, and is locked fro
     voyage.ship.advance(command.motors)
     if links.last() != command.link { links.push(command.link) }
     expect command.may_transmit == sensors.hears_network and voyage.ship.seconds() < 10.0
+    expect command.rejections == 0
     if command.may_transmit { break }
   }
 
@@ -21,7 +22,7 @@ test "a modem that restarts mutes the ship, and the lock is kept for its next ye
   _ = voyage.sail(60)
   voyage.modem = false
   leg = voyage.sail(180)
-  expect leg.links == [:locked] and leg.muted_ticks == 18_000
+  expect leg.links == [:locked] and leg.muted_ticks == 18_000 and leg.rejections == 0
   voyage.modem = none
   expect voyage.tick().may_transmit
 }
