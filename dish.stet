@@ -50,6 +50,11 @@ const long_outage_ticks = 2 * ticks_per_second
 // all.
 const rejection_ticks = 2 * 60 * ticks_per_second
 
+// A signal that's given up without a verdict is passed over for this long. Where ours is expected,
+// that's only long enough for the spiral to get clear of it.
+const given_up_ticks = 45 * ticks_per_second
+const given_up_at_aim_ticks = 2 * ticks_per_second
+
 pub fn degrees(whole: i16) -> Angle { angle.degrees(whole) }
 
 pub fn millidegrees(thousandths: Millidegrees) -> Angle { angle.millidegrees(thousandths) }
@@ -123,6 +128,7 @@ pub type Driver {
   trial: Trial? = none,
   rejected: Places = Places(),
   rejections: Int = 0,
+  given_up: Places = Places(),
   cable: Cable,
   meter: Meter = Meter(),
   scan: Scan = Scan(),
@@ -173,6 +179,7 @@ pub fn Driver.point_at(edit self, satellite: Pose) {
   if @link is not :unwinding { @drop_lock(:searching) }
   @trial = none
   @rejected = Places()
+  @given_up = Places()
   @rejections = 0
 }
 
@@ -274,7 +281,7 @@ pub fn Driver.tick(edit self, sensors: Sensors) -> Command {
   next = @steer(from, wanted)
 
   // The spiral waits for the motors, and stands still while it hears something.
-  if @link.is_looking() and not @is_worth_stopping(sensors) {
+  if @link.is_looking() and @trial is none and not @is_worth_stopping(sensors) {
     if @is_keeping_up { @search.advance(beam) } else { @search.wait_for_motors() }
   }
 
@@ -473,24 +480,50 @@ fn Driver.start_trial(edit self) {
 
 fn Driver.check_network(edit self, sensors: Sensors) {
   @rejected.count_tick()
+  @given_up.count_tick()
   trial = @trial else return
   if @link is :identifying and sensors.hears_network {
     @confirm(trial.aim)
   } else if trial.identifying_ticks >= @settings.identify_wait {
-    @rejected.add(@place_of(trial), rejection_ticks)
-    @rejections = @rejections.saturating_add(1)
-    @end_trial()
+    @reject(trial)
   } else if @link is :identifying {
-    // A strong signal can stop the search from outside the place that's passed over.
-    if trial.identifying_ticks == 0
-        and @rejected.recognize(@place_of(trial), @settings.beam_width) {
-      @end_trial()
-    } else {
-      @trial = Trial { ..trial, identifying_ticks: trial.identifying_ticks + 1 }
-    }
-  } else if not @link.is_scanning() {
-    @end_trial()
+    @wait_for_modem(trial)
+  } else if @link is not :unwinding {
+    @wait_for_fix(trial, sensors)
   }
+}
+
+fn Driver.wait_for_modem(edit self, trial: Trial) {
+  // A rejected signal can stop the search from outside its place, if it's strong or the gyros
+  // drift.
+  is_new = trial.identifying_ticks == 0
+  if is_new and @rejected.recognize(@place_of(trial), @settings.beam_width) { return @end_trial() }
+  @trial = Trial { ..trial, identifying_ticks: trial.identifying_ticks + 1 }
+}
+
+fn Driver.wait_for_fix(edit self, trial: Trial, sensors: Sensors) {
+  if @is_meter_stuck() { return @end_trial() }
+  if trial.has_taken_too_long(is_heard: @link is :acquiring)
+      or skyline.blocks_permanently(@skyline, sensors.dish) {
+    return @give_up(trial)
+  }
+
+  // Like the spiral, a trial waits for the motors, and for a strong signal to reopen a sector.
+  if @is_keeping_up and (@link is :acquiring or not @is_worth_stopping(sensors)) {
+    @trial = Trial { ..trial, homing_ticks: trial.homing_ticks + 1 }
+  }
+}
+
+fn Driver.reject(edit self, trial: Trial) {
+  @rejected.add(@place_of(trial), rejection_ticks)
+  @rejections = @rejections.saturating_add(1)
+  @end_trial()
+}
+
+fn Driver.give_up(edit self, trial: Trial) {
+  is_at_aim = @aim.miss_of(trial.aim.pose_at(Offset {})).distance <= @settings.beam_width
+  @given_up.add(@place_of(trial), if is_at_aim { given_up_at_aim_ticks } else { given_up_ticks })
+  @end_trial()
 }
 
 fn Driver.place_of(self, trial: Trial) -> Offset {
@@ -507,6 +540,7 @@ fn Driver.end_trial(edit self) {
 fn Driver.confirm(edit self, found: Aim) {
   @link = :locked
   @rejected.move_aim(@aim, found, @settings.beam_width)
+  @given_up = Places()
   @rejections = 0
   @aim = found
   @trial = none
@@ -575,9 +609,10 @@ fn Driver.is_worth_stopping(self, sensors: Sensors) -> Bool {
 }
 
 fn Driver.passes_over(self, dish: Pose) -> Bool {
-  @settings.checks_network
-    and @trial is none
-    and @rejected.covers(@aim.miss_of(dish).offset, @settings.beam_width)
+  if not @settings.checks_network or @trial is not none { return false }
+  direction = @aim.miss_of(dish).offset
+  @rejected.covers(direction, @settings.beam_width)
+    or @given_up.covers(direction, @settings.beam_width)
 }
 
 fn Driver.try_capture(edit self, sensors: Sensors) {
@@ -629,7 +664,8 @@ fn Driver.pointing_error(self, sensors: Sensors, next: Pose, wanted: Pose) -> In
 // Where the dish should be, from the line of sight that it's following.
 fn Driver.offset(self) -> Offset {
   beam = @settings.beam_width
-  if @link.is_scanning() { @scan.offset(beam) } else { @search.offset(beam) }
+  if @link.is_scanning() { return @scan.offset(beam) }
+  if @trial is none { @search.offset(beam) } else { Offset {} }
 }
 
 // The motor angles that point at an offset from the line of sight. They may be out of reach.

@@ -6,4 +6,12 @@ pub data Trial {
   aim: Aim,
   // How long the modem has had to confirm it.
   identifying_ticks: Size = 0,
+  // How long it has taken to home in, or to wait for a signal that was lost.
+  homing_ticks: Size = 0,
+}
+
+// A signal that's lost may be ours, so the dish waits for it, but a neighbour that comes and goes
+// mustn't hold up the search. One that's being heard gets longer, so that a scan can finish.
+pub fn Trial.has_taken_too_long(self, is_heard: Bool) -> Bool {
+  @homing_ticks >= if is_heard { 800 } else { 400 }
 }
