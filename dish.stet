@@ -175,7 +175,7 @@ pub fn Driver.point_at(edit self, satellite: Pose) {
 
   @aim.face(satellite)
   @coast_ticks = max_coast_ticks
-  @search = Search()
+  @search.restart()
   if @link is not :unwinding { @drop_lock(:searching) }
   @trial = none
   @rejected = Places()

@@ -41,12 +41,16 @@ const wide_distance = degrees(30)
 // The inner spiral reaches three beam widths.
 const inner_end = 4 * turn
 
+// A search that's left alone for half a minute reaches six.
+const half_minute_end = 8 * turn
+
 // A place on the spiral, as the angle that it has turned through. The narrowest beam takes 960
 // turns to cover the sky.
 type Phase = Int where 0 <= it <= 1024 * turn
 
 pub type Search {
   stage: Stage = :waiting,
+  after_wait: Stage = :inner,
   // These are counted from when the dish gets to the stage's start.
   stage_ticks: Size = 0,
   sweep: Sweep = :first,
@@ -55,12 +59,33 @@ pub type Search {
   outer: Phase = inner_end,
   // Where the last far sweep stopped.
   far: Phase = 0,
+  has_paused: Bool = false,
 } where stage_ticks < outer_ticks
 
 pub fn Search.new() -> Search { Search {} }
 
+// Starts again for a new direction. A host with a compass does that every half minute, and trying
+// other signals can take all of that time. So a search that they've held up keeps its place, and
+// goes on from there after the wait, until it has got as far as it would have without them.
+pub fn Search.restart(edit self) {
+  if not @has_paused or @sweep is not :first or @outer >= half_minute_end {
+    self = Search()
+    return
+  }
+
+  if @stage is not :waiting { @after_wait = @stage }
+  @stage = :waiting
+  @stage_ticks = 0
+  @sweep_ticks = 0
+}
+
 pub fn Search.offset(self, beam: BeamWidth) -> Offset {
-  phase = if @stage is :outer { @outer } else { @inner }
+  phase = match @stage {
+    :waiting => 0
+    :inner => @inner
+    :outer => @outer
+  }
+
   distance = distance_at(phase, beam)
   radius = radian * sin(distance) / one
   Offset {
@@ -73,6 +98,7 @@ pub fn Search.offset(self, beam: BeamWidth) -> Offset {
 // Notes that the dish has left the search to try a signal. That takes the place of any wait.
 pub fn Search.pause(edit self) {
   if @stage is :waiting { @end_stage() }
+  @has_paused = true
 }
 
 // Takes a step along the spiral.
@@ -107,9 +133,14 @@ fn Search.count_stage_tick(edit self) {
 }
 
 fn Search.end_stage(edit self) {
-  @stage = if @stage is :inner { :outer } else { :inner }
+  if @stage is :inner { @inner = 0 }
+  @stage = match @stage {
+    :waiting => @after_wait
+    :inner => :outer
+    :outer => :inner
+  }
+
   @stage_ticks = 0
-  @inner = 0
 }
 
 fn Search.advance_outer(edit self, beam: BeamWidth) {

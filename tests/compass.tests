@@ -1,0 +1,60 @@
+import math { tau }
+import random
+import dish/simulator { Conditions, Neighbour }
+import ./helpers { Voyage, alone, calm }
+
+// The host calls `point_at` every half minute, with a compass that always shows 90 degrees, 35 up.
+fn Voyage.seconds_by_compass(edit self) -> Int {
+  for seconds in 0..1200 {
+    if seconds % 30 == 0 { @driver.point_at(@ship.direction_to(90.0, 35.0).pose()) }
+    if @sail(1).links.has(:locked) { return seconds + 1 }
+  }
+
+  panic("never found")
+}
+
+// Ours is this far across the sky from where the compass shows it.
+fn off_by(degrees: F64, toward: F64, conditions: Conditions) -> Conditions {
+  Conditions {
+    ..conditions,
+    satellite_bearing: 90.0 + degrees * toward.cos() / F64(35).to_radians().cos(),
+    satellite_elevation: 35.0 + degrees * toward.sin(),
+    modem_delay: 2.0,
+  }
+}
+
+// Trying these four takes all of the time between two calls.
+test "a compass that's up to 10 degrees out finds ours from among four neighbours" {
+  neighbours = [(90.0, 35.0), (86.3, 35.0), (93.7, 35.0), (90.0, 31.9)].map(
+    ((bearing, elevation)) => Neighbour { bearing, elevation, stronger_by: 3.0 }
+  )
+
+  sea = each(Conditions { neighbours }, Conditions { ..alone, neighbours, roll: calm, pitch: calm })
+
+  var voyage = Voyage.checking(off_by(each(7.0, 10.0), tau * F64(each(0..8)) / 8.0, sea))
+  voyage.ship.conditions.own_fade = 30.0
+  for _ in 0..each(0, 5, 11) {
+    voyage.driver.point_at(voyage.ship.direction_to(90.0, 35.0).pose())
+    _ = voyage.sail(30)
+  }
+
+  voyage.ship.conditions.own_fade = 0.0
+  expect voyage.seconds_by_compass() <= 600
+}
+
+test "without neighbours, it finds ours before its second call" {
+  var voyage = Voyage.checking(off_by(each(3.0, 9.0), tau * F64(each(0..8)) / 8.0, alone))
+  expect voyage.seconds_by_compass() <= 30
+}
+
+test "a new direction is looked at first, however far the search has got" {
+  var voyage = Voyage.checking(Conditions {
+    ..alone,
+    satellite_bearing: 150.0,
+    neighbours: [Neighbour { bearing: 93.7, elevation: 35.0 }],
+  })
+
+  _ = voyage.sail(each(1..40))
+  voyage.driver.point_at(voyage.ship.satellite().pose())
+  expect voyage.seconds_to_transmit() <= 5
+}
