@@ -50,9 +50,9 @@ const long_outage_ticks = 2 * ticks_per_second
 // all.
 const rejection_ticks = 2 * 60 * ticks_per_second
 
-// A signal that's given up without a verdict is passed over for this long. Where ours is expected,
-// that's only long enough for the spiral to get clear of it.
-const given_up_ticks = 45 * ticks_per_second
+// A signal that's given up without a verdict is passed over for just under the minute between the
+// search's first two sweeps. Where ours is expected, it's only until the spiral is clear of it.
+const given_up_ticks = 55 * ticks_per_second
 const given_up_at_aim_ticks = 2 * ticks_per_second
 
 pub fn degrees(whole: i16) -> Angle { angle.degrees(whole) }

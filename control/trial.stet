@@ -13,5 +13,5 @@ pub data Trial {
 // A signal that's lost may be ours, so the dish waits for it, but a neighbour that comes and goes
 // mustn't hold up the search. One that's being heard gets longer, so that a scan can finish.
 pub fn Trial.has_taken_too_long(self, is_heard: Bool) -> Bool {
-  @homing_ticks >= if is_heard { 800 } else { 400 }
+  @homing_ticks >= if is_heard { 600 } else { 400 }
 }

@@ -1,8 +1,8 @@
 import dish { Driver, Settings, Skyline, millidegrees }
 import math { tau }
 import random
-import dish/simulator { Conditions, Obstruction, Ship, Swing }
-import ./helpers { Voyage }
+import dish/simulator { Conditions, Neighbour, Obstruction, Ship, Swing }
+import ./helpers { Voyage, checked }
 
 const no_bias = [0.0; 3]
 
@@ -227,5 +227,80 @@ test "other beams and slower motors also look again for a satellite that was hid
     ship.conditions.rain_fade = if ship.seconds() < 3600.0 { 20.0 } else { 0.0 }
     ship.advance(driver.tick(ship.read_sensors()).motors)
     expect ship.seconds() <= F64(3600 + limit)
+  }
+}
+
+fn any_checked_voyage(edit rng: random.Rng) -> Voyage {
+  var voyage = any_voyage(edit rng)
+  voyage.ship.conditions.modem_delay = 2.0
+  voyage.driver = Driver(checked, voyage.ship.satellite().pose())
+  voyage
+}
+
+test "with the network check on and no neighbours, the times only grow by the modem's delay" {
+  set_time_limit(120s)
+  var rng = random.new(each(0..4))
+  var voyage = any_checked_voyage(edit rng)
+  for moment in 1..=15 {
+    voyage.sail_through_rain(rng.below(30 * moment))
+    for (degrees, limit) in [(0.0, 23), (15.0 * rng.float(), 300), (15.0, 300), (30.0, 900)] {
+      var cleared = voyage.with_satellite_moved(degrees, edit rng)
+      expect cleared.seconds_to_transmit() <= limit + 2
+    }
+  }
+}
+
+fn degrees_between(a: Neighbour, b: Neighbour) -> F64 {
+  (from, to) = (a.elevation.to_radians(), b.elevation.to_radians())
+  across = (a.bearing - b.bearing).to_radians()
+  (from.sin() * to.sin() + from.cos() * to.cos() * across.cos()).acos().to_degrees()
+}
+
+// Four neighbours, each 3 to 4 degrees from ours and 3 or more from the others. Half of them are as
+// strong as README.md allows.
+fn Voyage.add_neighbours(edit self, edit rng: random.Rng) {
+  while @ship.conditions.neighbours.size < 4 {
+    place = @with_satellite_moved(3.0 + rng.float().powi(3), edit rng).ship.conditions
+    drawn = Neighbour {
+      bearing: place.satellite_bearing,
+      elevation: place.satellite_elevation,
+      stronger_by: min(3.0, 12.0 * rng.float() - 3.0),
+    }
+
+    if @ship.conditions.neighbours.all(other => degrees_between(drawn, other) >= 3.0) {
+      @ship.conditions.neighbours.push(drawn)
+    } else {
+      @ship.conditions.neighbours.clear()
+    }
+  }
+}
+
+// Rain hides every satellite, and then the neighbours are heard for a while before ours is.
+test "among four neighbours, ours is back in a minute where it's expected, or in twice the usual time" {
+  set_time_limit(120s)
+  var rng = random.new(each(0..8))
+  var voyage = any_checked_voyage(edit rng)
+  for moment in 1..=8 {
+    voyage.sail_through_rain(rng.below(50 * moment))
+    for (degrees, limit) in [(0.0, 60), (15.0 * rng.float(), 600), (15.0, 600), (30.0, 1800)] {
+      var cleared = voyage.with_satellite_moved(degrees, edit rng)
+      cleared.add_neighbours(edit rng)
+      cleared.ship.conditions.own_fade = 30.0
+      _ = cleared.sail(if rng.chance(0.5) { rng.below(300) } else { 0 })
+      cleared.ship.conditions.own_fade = 0.0
+      expect cleared.seconds_to_transmit() <= limit
+    }
+  }
+}
+
+test "with four neighbours where ours is expected, it's found anywhere else in four hours" {
+  set_time_limit(120s)
+  var rng = random.new(each(0..4))
+  var voyage = any_checked_voyage(edit rng)
+  voyage.add_neighbours(edit rng)
+  var moved = voyage.with_satellite_moved(40.0 + 50.0 * rng.float(), edit rng)
+  while moved.driver.link is not :locked {
+    _ = moved.tick()
+    expect moved.ship.seconds() <= 4.0 * 3600.0
   }
 }
