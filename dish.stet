@@ -151,6 +151,10 @@ pub type Driver {
 }
   claim @cable.limit == @settings.cable_limit
   claim if @last_sent is some(pose) { is_within_travel(pose, @settings) }
+  claim if @trial is not none { @settings.checks_network and @link is not :locked }
+  claim if @link is :identifying or (@link is :acquiring and @settings.checks_network) {
+    @trial is not none
+  }
 
 // `satellite` is roughly where to look, from the deck as it lies now. `known` has any
 // obstructions that are known already.
@@ -158,6 +162,7 @@ pub fn Driver.new(settings: Settings, satellite: Pose, known: Skyline = Skyline(
   claim result.settings == settings and result.skyline == known
   claim result.link is :searching and result.coast_ticks == max_coast_ticks
   claim result.last_sent is none and result.heard_ticks == 0 and result.meter.run == 0
+  claim result.trial is none and result.rejections == 0
   claim never panics
 
   Driver { settings, aim: Aim(satellite), cable: Cable(settings.cable_limit), skyline: known }
@@ -171,6 +176,7 @@ pub fn Driver.point_at(edit self, satellite: Pose) {
   claim @coast_ticks == max_coast_ticks and @outage_ticks == old @outage_ticks
   claim @link == if old @link is :unwinding { :unwinding } else { :searching }
   claim if @link is :searching { @heard_ticks == 0 and @scan == Scan() }
+  claim @trial is none and @rejected == Places() and @given_up == Places() and @rejections == 0
   claim never panics
 
   @aim.face(satellite)
@@ -194,17 +200,31 @@ pub fn Driver.tick(edit self, sensors: Sensors) -> Command {
     is_within_a_step(sensors.dish, result.motors, @settings)
   }
 
-  // The transmitter is on exactly when there's a lock, its error is within the limit, and no known
-  // obstruction is on the dish's way to this command.
+  // The transmitter is on exactly when there's a lock, its error is within the limit, the modem
+  // hears our network if that's checked, and no known obstruction is on the dish's way to this
+  // command.
   claim result.link == @link
   claim (result.pointing_error is not none) == (@link is :locked)
   claim result.may_transmit
     == (result.pointing_error is some(e)
       and e <= @settings.error_limit
+      and (sensors.hears_network or not @settings.checks_network)
       and skyline.is_open_between(@skyline, sensors.dish, result.motors))
   claim if @skyline.blocks(sensors.dish) or @skyline.blocks(result.motors) {
     not result.may_transmit
   }
+
+  // With the check on, nothing is transmitted without a yes, each lock begins with one, and no
+  // signal moves the aim until then.
+  claim if @settings.checks_network {
+    (sensors.hears_network or not result.may_transmit)
+      and (sensors.hears_network or old @link is :locked or @link is not :locked)
+      and (@link is :locked or @aim == (old @aim).carried(sensors.gyros))
+  } else {
+    @link is not :identifying and @rejections == old @rejections
+  }
+
+  claim result.rejections == @rejections
 
   // Whatever the sensors say, a permanent obstruction stays, and nothing is transmitted into it.
   claim skyline.has_same_permanent_marks(@skyline, old @skyline)
@@ -227,8 +247,8 @@ pub fn Driver.tick(edit self, sensors: Sensors) -> Command {
   // A stuck meter gives no lock, steers nothing, and neither teaches nor reopens anything.
   claim if result.is_meter_stuck {
     not result.may_transmit
-      and @link is not :acquiring | :locked
-      and @aim == (old @aim).carried(sensors.gyros)
+      and @link is not :acquiring | :identifying | :locked
+      and @has_only_coasted_since(old self, sensors.gyros)
       and @scan == Scan()
       and @heard_ticks == 0
       and skyline.has_learned_nothing(@skyline, old @skyline)
@@ -250,7 +270,7 @@ pub fn Driver.tick(edit self, sensors: Sensors) -> Command {
 
   // From the tick that takes a turn off the cable until the swing is over, the link is `unwinding`
   // and muted. It's never `unwinding` otherwise.
-  claim if old @link is :unwinding or @cable.has_lost_a_turn_since(old @cable) {
+  claim if old @link is :unwinding or @has_unwound_since(old self) {
     not result.may_transmit
       and (@link is :unwinding or (@link is :searching and @has_come_round(sensors, result.motors)))
   } else {
@@ -260,7 +280,7 @@ pub fn Driver.tick(edit self, sensors: Sensors) -> Command {
   // In a blocked sector, only the gyros move the aim, no reading is kept for a later fix or counts
   // toward ending a search, and nothing is transmitted.
   claim if (old @skyline).blocks(sensors.dish) {
-    @aim == (old @aim).carried(sensors.gyros)
+    @has_only_coasted_since(old self, sensors.gyros)
       and @scan == Scan()
       and @heard_ticks == 0
       and not result.may_transmit
@@ -312,8 +332,7 @@ fn Driver.take_readings(edit self, sensors: Sensors) {
   spec fix = (old self).fix_from(sensors)
   spec five_minutes = 5 * 60 * ticks_per_second
 
-  claim (@link is :unwinding)
-    == (old @link is :unwinding or @cable.has_lost_a_turn_since(old @cable))
+  claim (@link is :unwinding) == (old @link is :unwinding or @has_unwound_since(old self))
 
   // With traffic, only the cable's limit starts an unwind, until there's been no lock for 2
   // seconds.
@@ -321,21 +340,57 @@ fn Driver.take_readings(edit self, sensors: Sensors) {
   claim @outage_ticks == if @link is :locked { 0 } else { min(old @outage_ticks + 1, two_seconds) }
   claim if sensors.has_traffic
       and old @outage_ticks < two_seconds
-      and @cable.has_lost_a_turn_since(old @cable) {
+      and @has_unwound_since(old self) {
     (old @cable).azimuth_for(@cable.winding).abs() > @settings.cable_limit - degrees(1)
   }
 
   // Only a close fix gives a lock. It's kept until there's an unwind, a reading that can't be
-  // trusted, or a fix that's over a quarter of a beam out.
+  // trusted, or a fix that's over a quarter of a beam out. With the check on, it also takes a yes
+  // to begin one, but not to keep it.
   spec is_scanned = (old self).can_scan(sensors)
-  claim (@link is :locked)
-    == (is_scanned
-      and @link is not :unwinding
-      and if fix is some(off) {
-        4 * angle.hypot(off.right, off.up) <= @settings.beam_width
-      } else {
-        old @link is :locked
-      })
+  spec is_tracked = is_scanned
+    and if fix is some(off) {
+      4 * angle.hypot(off.right, off.up) <= (old @settings).beam_width
+    } else {
+      old @link is :identifying | :locked
+    }
+
+  spec lacks_a_yes =
+    (old @settings).checks_network and old @link is not :locked and not sensors.hears_network
+  claim (@link is :locked) == (is_tracked and not lacks_a_yes and @link is not :unwinding)
+
+  // Until that yes the link is identifying, and the signal is rejected just when the wait is over.
+  // Only one that's been rejected already is left sooner, and that's before its wait begins.
+  spec is_unconfirmed = is_tracked and lacks_a_yes
+  spec waited = (old self).ticks_identifying()
+  spec is_overdue = is_unconfirmed and waited >= (old @settings).identify_wait
+  claim if @link is :identifying {
+    is_unconfirmed and not is_overdue and @ticks_identifying() == waited + 1
+  } else {
+    @ticks_identifying() == 0 or @ticks_identifying() == waited
+  }
+
+  claim if is_unconfirmed and @link is not :identifying | :unwinding {
+    @trial is none and @link is :searching | :blocked and (is_overdue or waited == 0)
+  }
+
+  claim @rejections
+    == if @has_confirmed_since(old self) {
+      0
+    } else if is_overdue and @link is not :unwinding {
+      (old @rejections).saturating_add(1)
+    } else {
+      old @rejections
+    }
+
+  claim if @settings.checks_network and @link is not :locked {
+    @aim == (old @aim).carried(sensors.gyros)
+  }
+
+  // A confirmed signal is kept on the turn of the cable that the dish is on.
+  claim if @has_confirmed_since(old self) and @last_sent is some(sent) {
+    @cable.winding == sent.azimuth
+  }
 
   // The uncertainty is the last fix's error, and just over 0.1 degrees for each second since.
   claim @uncertainty
@@ -345,20 +400,30 @@ fn Driver.take_readings(edit self, sensors: Sensors) {
       min(old @uncertainty + millidegrees(100).ceil_div(ticks_per_second), turn / 2)
     }
 
-  // A search ends on the tenth strong reading in a row, and never sooner.
+  // A search ends on the tenth strong reading in a row, and never sooner. A trial that's given up
+  // may lose its count.
   spec is_heard = (old self).hears_satellite(sensors)
-  claim if @link is not :acquiring | :locked {
-    @heard_ticks == if is_heard and @link is not :unwinding { old @heard_ticks + 1 } else { 0 }
+  spec was_on_trial = old @trial is not none
+  claim if @link is not :acquiring | :identifying | :locked {
+    @heard_ticks == (if is_heard and @link is not :unwinding { old @heard_ticks + 1 } else { 0 })
+      or (was_on_trial and @trial is none and @heard_ticks == 0)
   }
 
-  claim if old @link is not :acquiring | :locked and @link is not :unwinding {
-    (@link is :acquiring) == (is_heard and old @heard_ticks >= 9)
+  claim if old @link is :searching | :blocked and @link is not :unwinding {
+    (@link is :acquiring)
+      == (is_heard and old @heard_ticks >= 9 and not (was_on_trial and @trial is none))
   }
 
   claim if (old @skyline).blocks(sensors.dish) or (old self).finds_meter_stuck(sensors) {
-    @link is not :acquiring | :locked
-      and @aim == (old @aim).carried(sensors.gyros)
+    @link is not :acquiring | :identifying | :locked
+      and @has_only_coasted_since(old self, sensors.gyros)
       and @scan == Scan()
+  }
+
+  // A trial can't hold the search on a stuck meter, or inside a permanent obstruction.
+  claim if (old self).finds_meter_stuck(sensors)
+      or skyline.blocks_permanently(old @skyline, sensors.dish) {
+    @trial is none or @link is :unwinding
   }
 
   // Only silence in the first 5 minutes after a lock teaches the skyline anything, and a gyro at
@@ -426,6 +491,13 @@ fn Driver.unwinding_cost(self, sensors: Sensors, sight: Pose) -> Cost {
   claim if @link is :locked { result is not :nothing }
   claim if @link is :locked and sensors.has_traffic { result is :high }
 
+  // A signal that isn't confirmed doesn't put off an unwind.
+  claim if @settings.checks_network
+      and @link is not :locked | :unwinding
+      and @outage_ticks >= 2 * ticks_per_second {
+    result is :nothing
+  }
+
   is_down = @link.is_looking() or @trial is not none
   if is_down and @outage_ticks >= long_outage_ticks { return :nothing }
   if sensors.has_traffic or @cable.winding.abs() <= cable.worth_unwinding { return :high }
@@ -460,6 +532,8 @@ fn Driver.listen(edit self, sensors: Sensors) {
 }
 
 fn Driver.drop_lock(edit self, link: Link) {
+  proved require not link.is_scanning()
+
   // A search that's under way carries on, or repeated unwinds could keep it from ever finishing.
   if @link.is_scanning() and @trial is none { @search = Search() }
   @link = link
@@ -472,20 +546,24 @@ fn Driver.followed_aim(self) -> edit Aim {
   if edit @trial is some(trial) { trial.aim } else { @aim }
 }
 
-fn Driver.start_trial(edit self) {
+// With the network check on, whatever the scan finds is on trial.
+fn Driver.start_acquiring(edit self) {
+  @link = :acquiring
   if not @settings.checks_network or @trial is not none { return }
   @trial = Trial { aim: @aim }
   @search.pause()
 }
 
 fn Driver.check_network(edit self, sensors: Sensors) {
+  claim (@link is :locked)
+    == (old @link is :locked or (old @link is :identifying and sensors.hears_network))
+  claim (@link is :unwinding) == (old @link is :unwinding)
+
   @rejected.count_tick()
   @given_up.count_tick()
   trial = @trial else return
   if @link is :identifying and sensors.hears_network {
     @confirm(trial.aim)
-  } else if trial.identifying_ticks >= @settings.identify_wait {
-    @reject(trial)
   } else if @link is :identifying {
     @wait_for_modem(trial)
   } else if @link is not :unwinding {
@@ -494,6 +572,10 @@ fn Driver.check_network(edit self, sensors: Sensors) {
 }
 
 fn Driver.wait_for_modem(edit self, trial: Trial) {
+  proved require @trial == trial
+
+  if trial.identifying_ticks >= @settings.identify_wait { return @reject(trial) }
+
   // A rejected signal can stop the search from outside its place, if it's strong or the gyros
   // drift.
   is_new = trial.identifying_ticks == 0
@@ -502,6 +584,8 @@ fn Driver.wait_for_modem(edit self, trial: Trial) {
 }
 
 fn Driver.wait_for_fix(edit self, trial: Trial, sensors: Sensors) {
+  proved require @trial == trial
+
   if @is_meter_stuck() { return @end_trial() }
   if trial.has_taken_too_long(is_heard: @link is :acquiring)
       or skyline.blocks_permanently(@skyline, sensors.dish) {
@@ -619,8 +703,7 @@ fn Driver.try_capture(edit self, sensors: Sensors) {
   @heard_ticks = if @is_worth_stopping(sensors) { min(@heard_ticks + 1, capture_ticks) } else { 0 }
   if @heard_ticks < capture_ticks { return }
 
-  @start_trial()
-  @link = :acquiring
+  @start_acquiring()
 
   // If it was the spiral that found the satellite, the scan has to circle there.
   beam = @settings.beam_width
@@ -631,7 +714,14 @@ fn Driver.try_capture(edit self, sensors: Sensors) {
 fn Driver.apply_fix(edit self, fix: Offset) {
   require fix.right.abs() <= @settings.beam_width, fix.up.abs() <= @settings.beam_width
   claim @uncertainty == angle.hypot(fix.right, fix.up)
-  claim @link == if 4 * @uncertainty <= @settings.beam_width { :locked } else { :acquiring }
+  claim @link
+    == if 4 * @uncertainty > @settings.beam_width {
+      :acquiring
+    } else if old @trial is none {
+      :locked
+    } else {
+      :identifying
+    }
 
   @uncertainty = angle.hypot(fix.right, fix.up)
   is_close = @uncertainty <= @settings.beam_width / 4
@@ -648,8 +738,8 @@ fn Driver.apply_fix(edit self, fix: Offset) {
 
   // A large error under lock is likelier to be a passing shadow than a real jump. So it costs the
   // lock, and only moves the aim if the next fix finds it too.
-  if not is_close { @start_trial() }
-  @link = if not is_close { :acquiring } else if @trial is none { :locked } else { :identifying }
+  if not is_close { return @start_acquiring() }
+  @link = if @trial is none { :locked } else { :identifying }
 }
 
 fn Driver.pointing_error(self, sensors: Sensors, next: Pose, wanted: Pose) -> Int? {
@@ -731,15 +821,48 @@ spec fn Driver.can_trust(self, sensors: Sensors) -> Bool {
 }
 
 spec fn Driver.can_scan(self, sensors: Sensors) -> Bool {
-  @link is :acquiring | :locked and @can_trust(sensors) and sensors.signal >= @settings.lock_level
+  @link is :acquiring | :identifying | :locked
+    and @can_trust(sensors)
+    and sensors.signal >= @settings.lock_level
 }
 
 // A search needs 2 dB more than a scan does, and to be a quarter of a beam from any permanent mark.
+// Unless a trial is under way, it has to be clear of the places that are passed over too.
 spec fn Driver.hears_satellite(self, sensors: Sensors) -> Bool {
   @link is :searching | :blocked
     and @can_trust(sensors)
     and sensors.signal >= Int(@settings.lock_level) + 200
     and not skyline.is_near_permanent(@skyline, sensors.dish, @settings.beam_width / 4)
+    and not (@settings.checks_network and @trial is none and @is_passed_over(sensors))
+}
+
+spec fn Driver.is_passed_over(self, sensors: Sensors) -> Bool {
+  direction = @aim.carried(sensors.gyros).miss_of(sensors.dish).offset
+  @rejected.covers(direction, @settings.beam_width)
+    or @given_up.covers(direction, @settings.beam_width)
+}
+
+spec fn Driver.ticks_identifying(self) -> Int {
+  if @trial is some(trial) { trial.identifying_ticks } else { 0 }
+}
+
+spec fn Driver.has_confirmed_since(self, before: Driver) -> Bool {
+  @settings.checks_network and @link is :locked and before.link is not :locked
+}
+
+// Confirming a signal moves the winding to where the dish is already, which takes no swing.
+spec fn Driver.has_unwound_since(self, before: Driver) -> Bool {
+  @cable.has_lost_a_turn_since(before.cable) and not @has_confirmed_since(before)
+}
+
+// Only the gyros have moved the aim, and that of any trial.
+spec fn Driver.has_only_coasted_since(self, before: Driver, gyros: Gyros) -> Bool {
+  @aim == before.aim.carried(gyros)
+    and if @trial is some(trial) {
+      before.trial is some(earlier) and trial.aim == earlier.aim.carried(gyros)
+    } else {
+      true
+    }
 }
 
 // The fix that this tick's readings would complete, if any.
@@ -748,7 +871,7 @@ spec fn Driver.fix_from(self, sensors: Sensors) -> Offset? {
   var rest = copy @scan
   rest.add(
     sensors.signal,
-    @aim.carried(sensors.gyros).miss_of(sensors.dish).offset,
+    @followed_aim().carried(sensors.gyros).miss_of(sensors.dish).offset,
     @settings.beam_width,
   )
 }
@@ -763,10 +886,15 @@ spec fn Driver.estimated_error(self, sensors: Sensors, command: Pose) -> Int {
     + if is_short { later.miss_of(command).distance } else { 0 }
 }
 
-// The command has reached the bearing that the search will start from, and the counters are within
-// a beam of it. It's on the cable's new turn, unless the limit puts that out of reach.
+// The command has reached the bearing that the search or trial will go on from, and the counters
+// are within a beam of it. It's on the cable's new turn, unless the limit puts that out of reach.
 spec fn Driver.has_come_round(self, sensors: Sensors, command: Pose) -> Bool {
-  goal = @aim.carried(sensors.gyros).pose_at(@search.offset(@settings.beam_width))
+  goal = if @trial is some(trial) {
+    trial.aim.carried(sensors.gyros).pose_at(Offset {})
+  } else {
+    @aim.carried(sensors.gyros).pose_at(@search.offset(@settings.beam_width))
+  }
+
   on_new_turn = @cable.azimuth_for(goal.azimuth)
   (command.azimuth - goal.azimuth) % turn == 0
     and (command.azimuth == on_new_turn or on_new_turn.abs() > @settings.cable_limit)
@@ -781,6 +909,10 @@ spec fn Driver.after_readings(self, sensors: Sensors) -> Driver {
 
 spec fn Driver.has_only_steered_since(self, before: Driver) -> Bool {
   @has_same_correction_as(before)
+    and @trial == before.trial
+    and @rejected == before.rejected
+    and @given_up == before.given_up
+    and @rejections == before.rejections
     and @cable == before.cable
     and @meter == before.meter
     and @skyline == before.skyline
@@ -798,9 +930,11 @@ spec fn Driver.has_searched_on_since(self, before: Driver) -> Bool {
 }
 
 // The pointing correction is the aim, with its gyro biases, its uncertainty, and the readings that
-// are kept toward the next fix or toward ending a search.
+// are kept toward the next fix or toward ending a search. A trial is a part of the search, which
+// may drop it, but its aim counts while it lasts.
 pub spec fn Driver.has_same_correction_as(self, other: Driver) -> Bool {
   @aim == other.aim
+    and (@trial is none or other.trial is none or @followed_aim() == other.followed_aim())
     and @uncertainty == other.uncertainty
     and @scan == other.scan
     and @heard_ticks == other.heard_ticks

@@ -434,3 +434,25 @@ test "a signal that the search reaches on the cable's other turn is locked on th
   command = driver.hear(1500, 100)
   expect command.link == :locked and command.motors.azimuth < degrees(-180)
 }
+
+test "the modem's word changes nothing with the check off, and with it on, only where a yes is locked" (
+  checks_network: Bool,
+  upsets: List<(Upset, u8, Bool)>,
+) {
+  var driver = Driver(Settings { ..noiseless, checks_network, identify_wait: 100 }, pose(30, 40))
+  var dish = pose(30, 40)
+  for (upset, ticks, takes_yes) in upsets {
+    driver.skyline = if upset is :shadow { all_blocked() } else { Skyline() }
+    if upset is :point_at { driver.point_at(pose(30, 40)) }
+    if upset is :slam and driver.last_sent is not none { driver.slam() }
+    for _ in 0..=ticks {
+      sensors = still(dish, if upset is :fade { 0 } else { 1500 })
+      var twin = copy driver
+      on_yes = twin.tick(Sensors { ..sensors, hears_network: true })
+      on_no = driver.tick(sensors)
+      expect (checks_network and on_yes.link is :locked) or (on_yes == on_no and twin == driver)
+      if takes_yes { swap(edit driver, edit twin) }
+      dish = if takes_yes { on_yes.motors } else { on_no.motors }
+    }
+  }
+}

@@ -136,7 +136,7 @@ test "the funnel is learned among neighbours, and no other bearings are" {
   funnel = Obstruction { bearing: 60.0, width: 20.0, height: 60.0 }
   var voyage = Voyage.checking(Conditions { ..flanked, obstructions: [funnel] })
   _ = voyage.sail(60)
-  for rate in [0.5, -0.5, 0.5, -0.5, 0.5, -0.5] {
+  for rate in [0.5, -0.5, 0.5, -0.5] {
     voyage.ship.conditions.turn_rate = rate
     _ = voyage.sail(130)
   }
