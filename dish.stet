@@ -329,95 +329,62 @@ pub fn Driver.tick(edit self, sensors: Sensors) -> Command {
 
 // Brings the meter, the aim, the cable, the link and the skyline up to date.
 fn Driver.take_readings(edit self, sensors: Sensors) {
-  spec fix = (old self).fix_from(sensors)
+  spec heard = (old self).after_following(sensors)
   spec five_minutes = 5 * 60 * ticks_per_second
 
   claim (@link is :unwinding) == (old @link is :unwinding or @has_unwound_since(old self))
+  claim @outage_ticks
+    == if @link is :locked { 0 } else { min(old @outage_ticks + 1, 2 * ticks_per_second) }
 
-  // With traffic, only the cable's limit starts an unwind, until there's been no lock for 2
-  // seconds.
-  spec two_seconds = 2 * ticks_per_second
-  claim @outage_ticks == if @link is :locked { 0 } else { min(old @outage_ticks + 1, two_seconds) }
-  claim if sensors.has_traffic
-      and old @outage_ticks < two_seconds
-      and @has_unwound_since(old self) {
-    (old @cable).azimuth_for(@cable.winding).abs() > @settings.cable_limit - degrees(1)
+  // The modem has its say only on a signal that's being identified. A yes locks it, on the turn of
+  // the cable that the dish is on. It's rejected just when the wait is over. Only one that's been
+  // rejected already is left sooner, and that's before its wait begins.
+  spec is_confirmed = heard.link is :identifying and sensors.hears_network
+  spec is_unconfirmed = heard.link is :identifying and not sensors.hears_network
+  spec waited = heard.ticks_identifying()
+  spec is_rejected = is_unconfirmed and waited >= heard.settings.identify_wait
+  claim (@link is :locked) == (heard.link is :locked or is_confirmed)
+  claim @has_confirmed_since(old self) == is_confirmed
+  claim if @link is :locked { sensors.signal >= @settings.lock_level }
+  claim if @settings.checks_network and @link is not :locked {
+    @aim == (old @aim).carried(sensors.gyros)
   }
 
-  // Only a close fix gives a lock. It's kept until there's an unwind, a reading that can't be
-  // trusted, or a fix that's over a quarter of a beam out. With the check on, it also takes a yes
-  // to begin one, but not to keep it.
-  spec is_scanned = (old self).can_scan(sensors)
-  spec is_tracked = is_scanned
-    and if fix is some(off) {
-      4 * angle.hypot(off.right, off.up) <= (old @settings).beam_width
-    } else {
-      old @link is :identifying | :locked
-    }
-
-  spec lacks_a_yes =
-    (old @settings).checks_network and old @link is not :locked and not sensors.hears_network
-  claim (@link is :locked) == (is_tracked and not lacks_a_yes and @link is not :unwinding)
-
-  // Until that yes the link is identifying, and the signal is rejected just when the wait is over.
-  // Only one that's been rejected already is left sooner, and that's before its wait begins.
-  spec is_unconfirmed = is_tracked and lacks_a_yes
-  spec waited = (old self).ticks_identifying()
-  spec is_overdue = is_unconfirmed and waited >= (old @settings).identify_wait
   claim if @link is :identifying {
-    is_unconfirmed and not is_overdue and @ticks_identifying() == waited + 1
+    is_unconfirmed and not is_rejected and @ticks_identifying() == waited + 1
+  } else if is_unconfirmed {
+    @trial is none and @link is :searching | :blocked and (is_rejected or waited == 0)
   } else {
-    @ticks_identifying() == 0 or @ticks_identifying() == waited
-  }
-
-  claim if is_unconfirmed and @link is not :identifying | :unwinding {
-    @trial is none and @link is :searching | :blocked and (is_overdue or waited == 0)
+    @trial is none or @ticks_identifying() == waited
   }
 
   claim @rejections
-    == if @has_confirmed_since(old self) {
+    == if is_confirmed {
       0
-    } else if is_overdue and @link is not :unwinding {
+    } else if is_rejected {
       (old @rejections).saturating_add(1)
     } else {
       old @rejections
     }
 
-  claim if @settings.checks_network and @link is not :locked {
-    @aim == (old @aim).carried(sensors.gyros)
-  }
+  claim if is_confirmed and @last_sent is some(sent) { @cable.winding == sent.azimuth }
 
-  // A confirmed signal is kept on the turn of the cable that the dish is on.
-  claim if @has_confirmed_since(old self) and @last_sent is some(sent) {
-    @cable.winding == sent.azimuth
-  }
-
-  // The uncertainty is the last fix's error, and just over 0.1 degrees for each second since.
-  claim @uncertainty
-    == if is_scanned and @link is not :unwinding and fix is some(off) {
-      angle.hypot(off.right, off.up)
-    } else {
-      min(old @uncertainty + millidegrees(100).ceil_div(ticks_per_second), turn / 2)
-    }
-
-  // A search ends on the tenth strong reading in a row, and never sooner. A trial that's given up
-  // may lose its count.
-  spec is_heard = (old self).hears_satellite(sensors)
-  spec was_on_trial = old @trial is not none
-  claim if @link is not :acquiring | :identifying | :locked {
-    @heard_ticks == (if is_heard and @link is not :unwinding { old @heard_ticks + 1 } else { 0 })
-      or (was_on_trial and @trial is none and @heard_ticks == 0)
-  }
-
-  claim if old @link is :searching | :blocked and @link is not :unwinding {
-    (@link is :acquiring)
-      == (is_heard and old @heard_ticks >= 9 and not (was_on_trial and @trial is none))
+  // Otherwise it undoes nothing that `follow_signal` claims, except that a trial may be dropped.
+  claim is_confirmed or (@aim == heard.aim and @cable == heard.cable)
+  claim @uncertainty == heard.uncertainty and @meter == (old self).meter_after(sensors)
+  claim if heard.trial is not none and @trial is none and not is_confirmed {
+    @link is :searching | :blocked and (@heard_ticks == 0 or @heard_ticks == heard.heard_ticks)
+  } else {
+    (@link is :acquiring) == (heard.link is :acquiring)
+      and @scan == heard.scan
+      and @heard_ticks == heard.heard_ticks
   }
 
   claim if (old @skyline).blocks(sensors.dish) or (old self).finds_meter_stuck(sensors) {
     @link is not :acquiring | :identifying | :locked
       and @has_only_coasted_since(old self, sensors.gyros)
       and @scan == Scan()
+      and @heard_ticks == 0
   }
 
   // A trial can't hold the search on a stuck meter, or inside a permanent obstruction.
@@ -455,6 +422,89 @@ fn Driver.take_readings(edit self, sensors: Sensors) {
     }
   }
 
+  // Nothing is forgotten but what `follow_signal` forgets.
+  claim skyline.has_same_permanent_marks(@skyline, old @skyline)
+  claim every pose: Pose {
+    if heard.skyline.blocks(pose) { @skyline.blocks(pose) }
+  }
+
+  sight = @follow_signal(sensors)
+  if @settings.checks_network { @check_network(sensors) }
+  @outage_ticks = if @link is :locked { 0 } else { min(@outage_ticks + 1, long_outage_ticks) }
+  @update_skyline(sensors, sight)
+  if @link.is_looking() { @check_shadow(sight) }
+}
+
+// Does all that the gyros, the counters and the signal call for, before the modem is asked. Returns
+// where our satellite is expected.
+fn Driver.follow_signal(edit self, sensors: Sensors) -> Pose {
+  spec fix = (old self).fix_from(sensors)
+
+  claim result.elevation.abs() <= turn / 4
+  claim @meter == (old self).meter_after(sensors)
+  claim (@link is :unwinding)
+    == (old @link is :unwinding or @cable.has_lost_a_turn_since(old @cable))
+
+  // With traffic, only the cable's limit starts an unwind, until there's been no lock for 2
+  // seconds.
+  claim if sensors.has_traffic
+      and old @outage_ticks < 2 * ticks_per_second
+      and @cable.has_lost_a_turn_since(old @cable) {
+    (old @cable).azimuth_for(@cable.winding).abs() > @settings.cable_limit - degrees(1)
+  }
+
+  // Only a close fix gives a lock. It's kept until there's an unwind, a reading that can't be
+  // trusted, or a fix that's over a quarter of a beam out. With the check on, the link is
+  // identifying instead, unless it was locked already, and nothing moves the aim meanwhile.
+  spec is_scanned = (old self).can_scan(sensors)
+  claim (@link is :identifying | :locked)
+    == (is_scanned
+      and @link is not :unwinding
+      and if fix is some(off) {
+        4 * angle.hypot(off.right, off.up) <= @settings.beam_width
+      } else {
+        old @link is :identifying | :locked
+      })
+
+  claim if @settings.checks_network and old @link is not :locked {
+    @link is not :locked
+  } else {
+    @link is not :identifying
+  }
+
+  claim if @settings.checks_network and @link is not :locked {
+    @aim == (old @aim).carried(sensors.gyros)
+  }
+
+  claim @ticks_identifying() == (old self).ticks_identifying()
+    or (@link is :acquiring and @ticks_identifying() == 0)
+
+  // The uncertainty is the last fix's error, and just over 0.1 degrees for each second since.
+  claim @uncertainty
+    == if is_scanned and @link is not :unwinding and fix is some(off) {
+      angle.hypot(off.right, off.up)
+    } else {
+      min(old @uncertainty + millidegrees(100).ceil_div(ticks_per_second), turn / 2)
+    }
+
+  // A search ends on the tenth strong reading in a row, and never sooner.
+  spec is_heard = (old self).hears_satellite(sensors)
+  claim if @link is :searching | :blocked | :unwinding {
+    @heard_ticks == if is_heard and @link is not :unwinding { old @heard_ticks + 1 } else { 0 }
+  }
+
+  claim if old @link is :searching | :blocked and @link is not :unwinding {
+    (@link is :acquiring) == (is_heard and old @heard_ticks >= 9)
+  }
+
+  claim if (old @skyline).blocks(sensors.dish) or (old self).finds_meter_stuck(sensors) {
+    @link is not :acquiring | :identifying | :locked
+      and @has_only_coasted_since(old self, sensors.gyros)
+      and @scan == Scan()
+  }
+
+  claim skyline.has_learned_nothing(@skyline, old @skyline)
+
   // An obstruction is only forgotten on a strong reading from behind it, and over any permanent
   // part. A reading from near its top takes it down to 3 degrees below the dish, and no further.
   claim skyline.has_same_permanent_marks(@skyline, old @skyline)
@@ -481,10 +531,7 @@ fn Driver.take_readings(edit self, sensors: Sensors) {
     @listen(sensors)
   }
 
-  if @settings.checks_network { @check_network(sensors) }
-  @outage_ticks = if @link is :locked { 0 } else { min(@outage_ticks + 1, long_outage_ticks) }
-  @update_skyline(sensors, sight)
-  if @link.is_looking() { @check_shadow(sight) }
+  sight
 }
 
 fn Driver.unwinding_cost(self, sensors: Sensors, sight: Pose) -> Cost {
@@ -510,6 +557,9 @@ fn Driver.unwinding_cost(self, sensors: Sensors, sight: Pose) -> Cost {
 
 fn Driver.listen(edit self, sensors: Sensors) {
   claim skyline.has_learned_nothing(@skyline, old @skyline)
+  claim if @settings.checks_network and @link is not :locked { @aim == old @aim }
+  claim @ticks_identifying() == (old self).ticks_identifying()
+    or (@link is :acquiring and @ticks_identifying() == 0)
 
   if @skyline.blocks(sensors.dish) {
     @drop_lock(:blocked)
@@ -555,9 +605,54 @@ fn Driver.start_acquiring(edit self) {
 }
 
 fn Driver.check_network(edit self, sensors: Sensors) {
-  claim (@link is :locked)
-    == (old @link is :locked or (old @link is :identifying and sensors.hears_network))
-  claim (@link is :unwinding) == (old @link is :unwinding)
+  spec is_confirmed = old @link is :identifying and sensors.hears_network
+  spec is_unconfirmed = old @link is :identifying and not sensors.hears_network
+  spec waited = (old self).ticks_identifying()
+  spec is_rejected = is_unconfirmed and waited >= (old @settings).identify_wait
+
+  claim @link
+    == if is_confirmed {
+      :locked
+    } else if @trial is none and old @trial is not none and (old @link).is_scanning() {
+      :searching
+    } else {
+      old @link
+    }
+
+  claim @rejections
+    == if is_confirmed {
+      0
+    } else if is_rejected {
+      (old @rejections).saturating_add(1)
+    } else {
+      old @rejections
+    }
+
+  claim if is_confirmed {
+    if @last_sent is some(sent) { @cable.winding == sent.azimuth } else { true }
+  } else {
+    @aim == old @aim and @cable == old @cable
+  }
+
+  claim if @trial is not none {
+    old @trial is not none
+      and not is_rejected
+      and @followed_aim() == (old self).followed_aim()
+      and @ticks_identifying() == waited + Int(is_unconfirmed)
+  } else {
+    not is_unconfirmed or is_rejected or waited == 0
+  }
+
+  claim if is_confirmed or @link == old @link {
+    @scan == old @scan and @heard_ticks == old @heard_ticks
+  } else {
+    @scan == Scan() and @heard_ticks == 0
+  }
+
+  claim if (old @link).is_looking()
+      and (@is_meter_stuck() or skyline.blocks_permanently(@skyline, sensors.dish)) {
+    @trial is none
+  }
 
   @rejected.count_tick()
   @given_up.count_tick()
@@ -760,7 +855,17 @@ fn Driver.offset(self) -> Offset {
 
 // The motor angles that point at an offset from the line of sight. They may be out of reach.
 fn Driver.wanted_pose(self, gyros: Gyros, offset: Offset, from: Pose) -> Pose {
+  spec goal = @followed_aim().carried(gyros).pose_at(offset)
+  spec on_this_turn = @cable.azimuth_for(goal.azimuth)
+
   require from.azimuth.abs() <= @cable.limit
+  claim result.elevation == goal.elevation
+  claim if @link is :locked { result.azimuth == on_this_turn }
+  claim if @link is :unwinding {
+    (result.azimuth - goal.azimuth) % turn == 0
+      and result.azimuth.abs() <= @cable.limit
+      and (result.azimuth == on_this_turn or on_this_turn.abs() > @cable.limit)
+  }
 
   // The motors arrive a tick from now, when the deck will have turned about as far again.
   ahead = @followed_aim().carried(gyros).pose_at(offset)
@@ -899,6 +1004,18 @@ spec fn Driver.has_come_round(self, sensors: Sensors, command: Pose) -> Bool {
   (command.azimuth - goal.azimuth) % turn == 0
     and (command.azimuth == on_new_turn or on_new_turn.abs() > @settings.cable_limit)
     and (sensors.dish.azimuth - command.azimuth).abs() <= @settings.beam_width
+}
+
+spec fn Driver.meter_after(self, sensors: Sensors) -> Meter {
+  var after = copy @meter
+  after.read(sensors.signal, @settings.stuck_run)
+  after
+}
+
+spec fn Driver.after_following(self, sensors: Sensors) -> Driver {
+  var after = copy self
+  _ = after.follow_signal(sensors)
+  after
 }
 
 spec fn Driver.after_readings(self, sensors: Sensors) -> Driver {
