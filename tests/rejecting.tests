@@ -75,6 +75,16 @@ test "ours is rejected if the modem is down, and is tried again after two minute
   }
 }
 
+test "a modem that's slower than the wait never gets a link, and a longer wait mends that" {
+  (identify_wait, is_linked) = each((500, false), (10_000, true))
+  var voyage = Voyage.checking(Conditions { ..flanked, modem_delay: 90.0 }, settings: Settings {
+    ..checked,
+    identify_wait,
+  })
+
+  expect voyage.sail(600).links.has(:locked) == is_linked
+}
+
 test "a modem that's down through two outages doesn't make a clear sky look blocked" {
   var voyage = Voyage.checking(alone)
   for rate in [0.2, -0.2] {
