@@ -1,7 +1,8 @@
 # Notes
 
 ## Open questions
-None.
+- **Should the driver distrust a very quick yes?** The ticket locks on the first one. Between ours and a neighbour a fix understates the error, so a modem with no delay can let the ship transmit up to 1° off for about a second. README.md asks the host to pass a yes on only once it has lasted a second. The alternative is for the driver to wait for a second close fix, which would delay every lock.
+- **Does rule 10 cover neighbours that flicker too fast to give a fix?** Their place can't be told from ours beside it, so ours may be passed over with them. With four such, under 1% of simulated searches took up to twice the time allowed. Steady neighbours met the times in every run.
 
 ## Rules that must always hold
 1. The dish is never told to turn past its cable's winding limit.
@@ -41,5 +42,10 @@ With the network check on:
 - A close fix makes the link `identifying`, which is muted, and is lost as a lock would be. The first yes from that tick on locks it. A yes never gives a lock by itself, steers the dish or reopens a sector.
 - A confirmed signal stays locked however long the modem says no. After any loss of lock, it has to be confirmed again.
 - After 5 s of identifying without a yes (the host can set 1 s to 2 minutes), the signal is rejected, and the search goes on from where it stopped. For 2 minutes it passes over the last eight rejected signals, however the ship moves.
+- The wait adds up through a brief loss of the signal, and starts again if a fix moves the dish over a quarter of a beam. A yes on the tick after its last still confirms.
+- Passing over means not stopping within a beam of the place. A rejected signal that's heard from further out is scanned, known by a fix within three quarters of a beam of its place, and left without a wait or a count, unless the modem says yes on that tick. Confirming ours forgets any rejection within a beam of it.
+- An unconfirmed signal is given up, uncounted, once 4 s have gone on homing in or waiting for it (6 s if it's being heard), or if its scan enters a permanent mark. Time for the motors, an unwind or reopening a sector doesn't count. It's then passed over for 55 s, or 2 s if it's within a beam of where ours is expected. A stuck meter just drops it.
+- While a signal within a beam of where ours is expected stands rejected, silence teaches the skyline nothing, since the modem may be at fault.
+- A confirmed signal is kept on whichever turn of the cable the search found it.
 - A signal that's never confirmed doesn't move where ours is expected, end an outage, bear on what's learned to be blocked, or put off an unwind. It can reopen a sector.
-- Each command has the count of rejections since ours was last confirmed. `point_at` forgets the rejections and their count, and calling it every half minute still finds ours among neighbours.
+- Each command has the count of rejections since ours was last confirmed. `point_at` forgets the rejections and their count, and calling it every half minute still finds ours among neighbours: a search that has stopped for a signal waits 3 s at the new direction and goes on from where it was, until it has reached six beams.

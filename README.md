@@ -1,5 +1,5 @@
 # dish
-A driver for a ship's satellite dish. It cancels the ship's roll with gyros, homes in by conical scan, searches in a spiral after a loss, learns which bearings the funnel blocks, and unwinds its cable when that costs the least. It works in integers and tables, has no heap, clock or ports, and takes about 200 ns a tick. Its square roots are exact, but start from a floating-point guess, so it needs a processor that has floating point.
+A driver for a ship's satellite dish. It cancels the ship's roll with gyros, homes in by conical scan, searches in a spiral after a loss, learns which bearings the funnel blocks, and unwinds its cable when that costs the least. It can ask the modem whether a signal is our own satellite's, before it transmits. It works in integers and tables, has no heap, clock or ports, and takes about 200 ns a tick. Its square roots are exact, but start from a floating-point guess, so it needs a processor that has floating point.
 
 ## Using it
 Add the package with `stet add DIR ship/dish`. Call `tick` from your timer 100 times a second, and act on each command. This program does that with the simulated ship that comes with the package:
@@ -27,12 +27,47 @@ For a longer voyage, with a funnel, a squall and an unwind, build the demo with 
 | | |
 |-|-|
 | Angles | Motor counts, 2^20 to a turn. Azimuth is clockwise from the bow, where the cable is slack, and elevation is from the deck. |
-| `Sensors` | The gyros (sixteenths of a count per tick), the motors' counters, the signal (hundredths of a dB), and whether the modem has traffic. |
-| `Command` | Where to send the motors, the link's state, the estimated pointing error, `may_transmit` and `is_meter_stuck`. |
-| `Link` | `searching`, `acquiring`, `locked`, `blocked` or `unwinding`. |
-| `Settings` | The cable's limit, the motors' speed, the beam's width, the lock level, the error limit, and `stuck_run`, the run of equal readings that makes the meter stuck. |
+| `Sensors` | The gyros (sixteenths of a count per tick), the motors' counters, the signal (hundredths of a dB), whether the modem has traffic, and whether it hears our network. |
+| `Command` | Where to send the motors, the link's state, the estimated pointing error, `may_transmit`, `is_meter_stuck` and the count of `rejections`. |
+| `Link` | `searching`, `acquiring`, `identifying`, `locked`, `blocked` or `unwinding`. |
+| `Settings` | The cable's limit, the motors' speed, the beam's width, the lock level, the error limit, `stuck_run` (the run of equal readings that makes the meter stuck), `checks_network` and `identify_wait`. |
 | `driver.skyline` | What's known to be blocked. Read it with `height_at(bearing)`. To start from a survey or a saved copy, mark a `Skyline` as below, and pass it to `Driver.new`. |
-| `driver.point_at(pose)` | Starts the search again from a new direction. |
+| `driver.point_at(pose)` | Starts the search again from a new direction, and forgets the rejections. |
+
+## Transmitting only at our own satellite
+**By default the driver takes any strong signal for ours,** and will stay on a neighbour and jam it. Set `checks_network`, and put the modem's word in each tick's `Sensors.hears_network`. The simulated ship does that for you, and has neighbours, a `modem_delay`, and an `own_fade` that hides ours alone:
+
+```stet
+import ship/dish { Driver, Pose, Settings, degrees, ticks_per_second }
+import ship/dish/simulator { Conditions, Neighbour, Ship }
+
+fn main() {
+  var ship = Ship(Conditions { neighbours: [Neighbour { bearing: 94.0, elevation: 35.0 }] })
+  wrong = Pose { azimuth: degrees(94), elevation: degrees(35) }
+  var driver = Driver(Settings { checks_network: true }, wrong)
+  for tick in 0..15 * ticks_per_second {
+    command = driver.tick(ship.read_sensors())
+    ship.advance(command.motors)
+    if tick % ticks_per_second == 0 {
+      Console.print("{command.link.name}, rejections: {command.rejections}")
+    }
+  }
+}
+```
+
+- Where a signal would give a lock, the link is `identifying`, and muted. The first yes locks it, at once if the modem is saying yes already.
+- Transmitting needs a yes on that very tick. A no mutes the ship but keeps the lock, since modems restart. After any loss of lock, the signal has to be confirmed again.
+- After `identify_wait` ticks without a yes (5 seconds, or from 1 second to 2 minutes), the signal is rejected. For 2 minutes the search passes over everything within a beam of it. It remembers the last eight.
+- `rejections` counts those since ours was last confirmed, or `point_at` was called. If it's rising, signals are there and the modem accepts none, so suspect the modem, or that ours alone is hidden. If it stays 0, nothing steady is being heard.
+- A signal that's never confirmed doesn't move where ours is expected, end an outage or put off an unwind. If it's lost, the dish waits for it for up to 4 seconds.
+
+The check has limits:
+
+- **It trusts the modem's yes.** A wrong yes on a neighbour confirms it, and the ship transmits there for as long as the modem goes on saying so. That includes a stale yes, about where the dish was pointing earlier, so the modem must say no within half a second of losing our network.
+- **A yes that comes after the wait is too late.** Ours is then rejected like any other, for 2 minutes or until `point_at`, and a modem that's always that slow never gets a link. Set the wait a few seconds over the modem's worst delay. Each neighbour costs the whole wait, so a longer one stretches the times below.
+- **A yes that comes very quickly can be early.** Between ours and a neighbour the signal is nearly level, so a fix there understates the error. A modem that says yes at once, half a beam from ours, can have the ship transmit from there for about a second. So pass a yes on only once it has lasted a second. With that, a few simulated starts in 10,000 still transmitted briefly at up to 0.56° off, and with 2 seconds none passed 0.5°.
+- **Neighbours have to be a beam and a half from ours,** which is 3° by default. Closer signals merge. At 2.5°, up to a tenth of simulated starts transmitted as much as 1° off, or took over 2 minutes. At 2°, a third did, and ours may be passed over along with a neighbour for good. Even at 3°, about one start in a thousand that's aimed between the two rejects that place, and loses 2 minutes.
+- **The gyros remember where a rejected signal is.** If they drift, it may be counted again, or ours may be passed over in its place, until its 2 minutes are up. The simulated ship's usual 0.05° a second seldom matters. At 0.15°, up to one start in twenty took over 2 minutes, and some found nothing in 8, so use a compass.
 
 ## Marking obstructions
 Both kinds of mark go clockwise, and take in every 1.4° sector that the arc touches. An arc that ends a turn or more after it starts blocks every bearing. Where the two overlap, `height_at` gives the higher.
@@ -76,18 +111,21 @@ The 5 minutes can stretch to about 6 if the satellite is expected within 5° of 
 
 With permanent marks, the times hold for a satellite that's half a beam or more outside the marked sectors. A closer one is usually found too, but the scan needs room to circle.
 
-The driver has no compass, so drifting gyros go on moving its aim while it searches. The 15° and 30° limits hold only while that drift leaves the satellite within their angle, though there's usually room for about 0.03° a second with the satellite up to 55° high. So if you have a compass, call `point_at` every half minute once the link has been down for five. Each call starts the search again, so the direction has to be right to about 10°, or the satellite is never found.
+With the network check on, the default wait and a modem that answers within 2 seconds, the times grow by the modem's delay. With up to four neighbours, each 3° or more from ours and from one another and at most 3 dB stronger, the 10 seconds may become a minute, and the other times may double. Neighbours that flicker too fast to give a fix can take longer: with four of them, under 1% of simulated searches were late.
+
+The driver has no compass, so drifting gyros go on moving its aim while it searches. The 15° and 30° limits hold only while that drift leaves the satellite within their angle, though there's usually room for about 0.03° a second with the satellite up to 55° high. So if you have a compass, call `point_at` every half minute once the link has been down for five. Each call starts the search again, so the direction has to be right to about 10°, or the satellite is never found. That works among neighbours too, usually in a minute or two and within ten, though each call forgets the rejections. A search that they've held up looks at the new direction, and then goes on from where it had got to. If you lengthen the modem's wait, leave at least six waits between calls.
 
 ## What's proved
 These hold on every tick, for any settings and any readings. Each says where its proof stops.
 
 - **The cable and the motors.** No command passes the cable's limit or the elevation stops, or is more than one step from the last. The first is within a step of the counters, unless they're past a limit, and then the limit wins.
-- **Blocked readings.** While the counters put the dish in a known blocked sector, the signal makes no difference to the pointing correction. Only the gyros move the aim, no reading is kept for a later fix, and none counts toward ending a search. The proof stops at the correction: a strong signal there does hold the spiral still, so that it can reopen the sector, unless it's permanent.
+- **Blocked readings.** While the counters put the dish in a known blocked sector, the signal makes no difference to the pointing correction. Only the gyros move the aim, or that of a signal that's yet to be confirmed, no reading is kept for a later fix, and none counts toward ending a search. The proof stops at the correction: a strong signal there does hold the search still, so that it can reopen the sector, unless it's permanent.
 - **Permanent marks.** No tick or `point_at` changes a permanent height, and everything under one is a known obstruction for the rules here. A reading from inside one reopens nothing, and doesn't stop the spiral.
 - **A stuck meter.** It's reported on just the readings that the rule above says. On those there's no lock and no transmitting, only the gyros move the aim, the spiral doesn't stop, and nothing is learned or reopened.
-- **Muting.** The transmitter is allowed on exactly when the link is `locked`, the estimated error is within its limit, and no known obstruction lies between the counters and this tick's command, or at either. That goes by the middle of the beam, with no margin for its width or the motors' overshoot.
-- **Unwinding.** From the tick that takes a turn off the cable, the link is `unwinding` and muted, until the command has come round and the azimuth counter is within a beam of it. `point_at` can't cut that short. That it then ends is only tested. While there's traffic, an unwind only starts within 1° of the cable's limit, or after 2 seconds without a lock.
-- **The lock.** Only a fix within a quarter of a beam gives a lock. It's lost on just these: a reading below the lock level, a stuck meter, a blocked sector, any gyro at full scale, an unwind, a fix that's further out, or `point_at`. A search only hands over to the scan after ten readings in a row that are 2 dB over the level.
+- **Muting.** The transmitter is allowed on exactly when the link is `locked`, the estimated error is within its limit, the modem says yes if the check is on, and no known obstruction lies between the counters and this tick's command, or at either. That goes by the middle of the beam, with no margin for its width or the motors' overshoot.
+- **The network check.** With it on, a lock begins just when a signal that would give one gets a yes, and a no never ends it. Without a lock, only the gyros and `point_at` move where ours is expected. A signal is rejected only after the whole wait, and the link is never `identifying` for longer than that at a stretch. The count goes up by one for each rejection, and only a confirmation or `point_at` clears it. With the check off, the link is never `identifying`, and the modem has no say in locking or muting. Which places the search passes over, and for how long, is only tested.
+- **Unwinding.** From the tick that takes a turn off the cable, the link is `unwinding` and muted, until the command has come round and the azimuth counter is within a beam of it. `point_at` can't cut that short. That it then ends is only tested. Confirming a signal takes it up on the turn that the dish is already on, which isn't an unwind. While there's traffic, an unwind only starts within 1° of the cable's limit, or after 2 seconds without a lock.
+- **The lock.** Only a fix within a quarter of a beam gives a lock. It's lost on just these: a reading below the lock level, a stuck meter, a blocked sector, any gyro at full scale, an unwind, a fix that's further out, or `point_at`. With the check on, the same goes for `identifying`, which a rejection also ends. A search only hands over to the scan after ten readings in a row that are 2 dB over the level.
 - **The estimate.** It's the sum of the counters' distance from the aim, the last fix's error, 0.1° for each second since, and the command's distance from the aim if the motors' speed or a stop holds it back. That the distances and the fix are right is only tested.
 - **The skyline.** Either kind of mark covers its whole arc, however long. Nothing is learned except from a reading below the lock level in the 5 minutes after a lock, and not once `point_at` or a gyro at full scale has spoiled the aim. A place is only blocked if it was also dark in an earlier outage, which a lock ended. An obstruction is only forgotten on a strong reading from behind it. If that's within 10° of its top, everything over 3° below the dish stays blocked. That a mark covers no more than its arc's sectors is only tested.
 - **No crashes.** A tick ends, doesn't allocate, and can't panic. Nor can `Driver.new` or `point_at` panic. Looking along the dish's way visits 256 sectors at most, however far out the counters are, but a whole tick's time is only measured.
@@ -101,3 +139,4 @@ No rule rests on a check at run time. All of them trust the counters to say wher
 - That a funnel is learned after two outages and a shower isn't, and that a sector reopens after a second of signal.
 - Which good meters are taken for stuck, and how near a search comes to a permanent mark before it ignores what it hears.
 - The spiral's coverage, the times in which a lost link comes back, and the rest of the choice of when to unwind.
+- With the network check on: the times among neighbours, the advice on a compass, that eight rejected signals are each passed over for 2 minutes, and that a modem's fault doesn't teach the skyline. That a yes changes nothing unless it leaves the link locked, and that with the check off, a voyage has the commands that it had before there was one.
