@@ -228,19 +228,29 @@ type Upset = fade | slam | point_at | shadow | clear
 test "whatever upsets a busy link, a wound cable is unwound just when it has been down for 2 seconds" (
   upsets: List<(Upset, u8)>,
 ) {
+  expect_timely_unwind(upsets)
+}
+
+test "slams that roll the cable back under 200 degrees leave nothing to unwind" {
+  expect_timely_unwind(List.filled(210, (Upset.slam, u8(0))))
+}
+
+fn expect_timely_unwind(upsets: [(Upset, u8)]) {
   var driver = wound_driver(), ticks_down = 0
   for (upset, ticks) in upsets {
     driver.skyline = if upset is :shadow { all_blocked() } else { Skyline() }
     if upset is :point_at { driver.point_at(driver.aim.pose_at(Offset {})) }
     for tick in 0..=ticks {
       was_looking = driver.link is :searching | :blocked
+      before = driver.cable
       if upset is :slam and tick == 0 {
         driver.slam()
       } else {
         _ = driver.hear(if upset is :fade { 0 } else { 1500 }, 1)
       }
 
-      expect (driver.link is :unwinding) == (was_looking and ticks_down >= 200)
+      is_wound = before.azimuth_for(driver.cable.winding).abs() > degrees(200)
+      expect (driver.link is :unwinding) == (was_looking and ticks_down >= 200 and is_wound)
       if driver.link is :unwinding { return }
       ticks_down = if driver.link is :locked { 0 } else { ticks_down + 1 }
     }
