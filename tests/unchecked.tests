@@ -1,15 +1,16 @@
 import dish { Driver, Sensors, Settings, ticks_per_second }
-import dish/simulator { Conditions, Direction, Obstruction, Ship }
+import dish/simulator { Conditions, Direction, Neighbour, Obstruction, Ship }
 
 // A checksum of every command in a voyage with a search, a funnel, a squall, a new direction and
-// an unwind.
-fn checksum_of_voyage(hears_network: Bool) -> Int {
+// an unwind. `modem` is what the modem always says, if it doesn't tell the truth.
+fn checksum_of_voyage(settings: Settings, neighbours: [Neighbour], modem: Bool?) -> Int {
   var ship = Ship(Conditions {
     satellite_bearing: 150.0,
     obstructions: [Obstruction { bearing: 180.0, width: 20.0, height: 55.0 }],
+    neighbours: copy neighbours,
   })
 
-  var driver = Driver(Settings {}, Direction { azimuth: 145.0, elevation: 41.0 }.pose())
+  var driver = Driver(settings, Direction { azimuth: 145.0, elevation: 41.0 }.pose())
   var checksum = 0
   for (seconds, turn_rate, rain_fade) in [
     (90, 0.0, 0.0),
@@ -23,7 +24,8 @@ fn checksum_of_voyage(hears_network: Bool) -> Int {
     ship.conditions.turn_rate = turn_rate
     ship.conditions.rain_fade = rain_fade
     for _ in 0..seconds * ticks_per_second {
-      command = driver.tick(Sensors { ..ship.read_sensors(), hears_network })
+      real = ship.read_sensors()
+      command = driver.tick(Sensors { ..real, hears_network: modem else real.hears_network })
       ship.advance(command.motors)
       for part in [
         command.motors.azimuth,
@@ -41,5 +43,11 @@ fn checksum_of_voyage(hears_network: Bool) -> Int {
 
 // The number comes from the driver as it was before it had a network check.
 test "with the check off, a voyage has the commands that it always had, whatever the modem says" {
-  expect checksum_of_voyage(each(false, true)) == 959_612_364
+  expect checksum_of_voyage(Settings {}, [], each(false, true)) == 959_612_364
+}
+
+// The number comes from the driver as it was before it could park.
+test "with the check on, a voyage among neighbours that never parks has the commands that it had" {
+  neighbours = [146.3, 153.7].map(bearing => Neighbour { bearing, elevation: 35.0 })
+  expect checksum_of_voyage(Settings { checks_network: true }, neighbours, none) == 749_317_937
 }
