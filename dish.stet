@@ -55,6 +55,9 @@ const rejection_ticks = 2 * 60 * ticks_per_second
 const given_up_ticks = 55 * ticks_per_second
 const given_up_at_aim_ticks = 2 * ticks_per_second
 
+// A parked dish has arrived when each counter is this close to its place.
+const arrival_tolerance = millidegrees(100)
+
 pub fn degrees(whole: i16) -> Angle { angle.degrees(whole) }
 
 pub fn millidegrees(thousandths: Millidegrees) -> Angle { angle.millidegrees(thousandths) }
@@ -101,6 +104,7 @@ pub type Link =
   | blocked      // The satellite is behind a known obstruction.
   | unwinding    // The dish is swinging a whole turn back.
   | identifying  // The dish is tracking a signal, and the modem has yet to confirm it.
+  | parked       // The host has sent the dish to a fixed place on the deck.
 
 fn Link.is_scanning(self) -> Bool { self is :acquiring | :identifying | :locked }
 
@@ -117,6 +121,8 @@ pub data Command {
   is_meter_stuck: Bool,
   // How many signals have been rejected since ours was last confirmed, or `point_at` was called.
   rejections: Int,
+  // Whether the dish is parked, and both counters show it within 0.1 degrees of its place.
+  has_arrived: Bool,
 }
 
 pub type Driver {
@@ -148,6 +154,8 @@ pub type Driver {
   pub readonly last_sent: Pose? = none,
   // Whether that was as near to their target as they can get, and not just a step on the way.
   is_keeping_up: Bool = false,
+  // Where the dish belongs while the link is `parked`, as the host gave it.
+  parking_place: Pose = Pose { azimuth: 0, elevation: 0 },
 }
   claim @cable.limit == @settings.cable_limit
   claim if @last_sent is some(pose) { is_within_travel(pose, @settings) }
@@ -169,7 +177,8 @@ pub fn Driver.new(settings: Settings, satellite: Pose, known: Skyline = Skyline(
 }
 
 // Drops any lock, and searches round a new direction, such as one from the ship's compass. It
-// forgets the rejected signals, since the host may have changed satellites.
+// forgets the rejected signals, since the host may have changed satellites. A parked dish stays
+// parked.
 pub fn Driver.point_at(edit self, satellite: Pose) {
   claim @settings == old @settings and @last_sent == old @last_sent
   claim @cable == old @cable and @skyline == old @skyline and @meter == old @meter
@@ -182,11 +191,20 @@ pub fn Driver.point_at(edit self, satellite: Pose) {
   @aim.face(satellite)
   @coast_ticks = max_coast_ticks
   @search.restart()
-  if @link is not :unwinding { @drop_lock(:searching) }
+  if @link is not :unwinding | :parked { @drop_lock(:searching) }
   @trial = none
   @rejected = Places()
   @given_up = Places()
   @rejections = 0
+}
+
+// Drops any lock, and sends the dish to a place on the deck, where it stays. Any bearing will do,
+// and an elevation past a stop means that stop.
+pub fn Driver.park(edit self, place: Pose) {
+  @drop_lock(:searching)
+  @trial = none
+  @link = :parked
+  @parking_place = place
 }
 
 pub fn Driver.tick(edit self, sensors: Sensors) -> Command {
@@ -297,7 +315,12 @@ pub fn Driver.tick(edit self, sensors: Sensors) -> Command {
 
   beam = @settings.beam_width
   from = @last_sent else motors.within_travel(sensors.dish, @settings.cable_limit)
-  wanted = @wanted_pose(sensors.gyros, @offset(), from)
+  wanted = if @link is :parked {
+    @parked_pose(from)
+  } else {
+    @wanted_pose(sensors.gyros, @offset(), from)
+  }
+
   next = @steer(from, wanted)
 
   // The spiral waits for the motors, and stands still while it hears something.
@@ -324,6 +347,7 @@ pub fn Driver.tick(edit self, sensors: Sensors) -> Command {
     may_transmit,
     is_meter_stuck: @is_meter_stuck(),
     rejections: @rejections,
+    has_arrived: @link is :parked and motors.is_near(sensors.dish, wanted, arrival_tolerance),
   }
 }
 
@@ -525,6 +549,7 @@ fn Driver.follow_signal(edit self, sensors: Sensors) -> Pose {
   if edit @trial is some(trial) { trial.aim = trial.aim.carried(sensors.gyros) }
   @uncertainty = min(@uncertainty + drift_allowance, turn / 2)
   sight = @aim.pose_at(Offset {})
+  if @link is :parked { return sight }
   if @cable.follow(sight.azimuth, @unwinding_cost(sensors, sight)) or @link is :unwinding {
     @drop_lock(:unwinding)
   } else {
@@ -883,6 +908,14 @@ fn Driver.wanted_pose(self, gyros: Gyros, offset: Offset, from: Pose) -> Pose {
   }
 
   Pose { azimuth, elevation: ahead.elevation }
+}
+
+// The motor angles of the parking place, the shorter way round unless the cable's limit is there.
+fn Driver.parked_pose(self, from: Pose) -> Pose {
+  require from.azimuth.abs() <= @cable.limit
+
+  azimuth = @cable.reachable_azimuth_for(@parking_place.azimuth, from.azimuth)
+  motors.within_travel(Pose { ..@parking_place, azimuth }, @settings.cable_limit)
 }
 
 // Moves the motors as far toward a pose as their speed and travel allow, and returns their command.

@@ -466,3 +466,24 @@ test "the modem's word changes nothing with the check off, and with it on, only 
     }
   }
 }
+
+test "a parked dish has arrived just when both counters are within a tenth of a degree" {
+  var driver = locked_driver()
+  driver.park(pose(350, 100))
+  _ = driver.hear(0, each(1, 100))
+  (right, up) = (each(-292, -291, 0, 291, 292, turn), each(-292, -291, 0, 291, 292))
+  dish = Pose { azimuth: degrees(-10) + right, elevation: degrees(90) + up }
+  is_close = F64(max(right.abs(), up.abs())) * 360.0 / F64(turn) <= 0.1
+  expect driver.tick(still(dish, 0)).has_arrived == is_close
+}
+
+test "no reading steers a parked dish, or changes anything that's known of the skyline" {
+  var driver = driver_with_suspect()
+  driver.skyline.block(degrees(20), degrees(40), degrees(60))
+  before = copy driver
+  driver.park(each(pose(30, 40), pose(60, 40)))
+  _ = driver.hear(0, 100)
+  driver.turn_to_port(40, each(0, 1500))
+  expect driver.skyline == before.skyline
+  expect driver.aim.miss_of(pose(70, 40)).distance <= millidegrees(50)
+}

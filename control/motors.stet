@@ -25,3 +25,9 @@ pub fn step_toward(from: Pose, to: Pose, step: Step) -> Pose {
     elevation: to.elevation.clamp(from.elevation - step, from.elevation + step),
   }
 }
+
+// Whether each motor is within a distance of where it belongs. A whole turn of the cable counts.
+pub fn is_near(dish: Pose, to: Pose, distance: Angle) -> Bool {
+  (dish.azimuth - to.azimuth).abs() <= distance
+    and (dish.elevation - to.elevation).abs() <= distance
+}

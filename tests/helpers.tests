@@ -1,7 +1,12 @@
 import dish {
-  Command, Driver, Level, Link, Sensors, Settings, Skyline, millidegrees, ticks_per_second,
+  Command, Driver, Level, Link, Pose, Sensors, Settings, Skyline, degrees, millidegrees,
+  ticks_per_second,
 }
 import dish/simulator { Conditions, Direction, Neighbour, Ship, Swing }
+
+pub fn pose(azimuth: i16, elevation: i16) -> Pose {
+  Pose { azimuth: degrees(azimuth), elevation: degrees(elevation) }
+}
 
 pub const calm = Swing { degrees: 0.0, seconds: 1.0 }
 
@@ -54,6 +59,14 @@ pub fn Voyage.checking(
 ) -> Voyage {
   told = Direction { azimuth: bearing, elevation: 35.0 }
   Voyage { ship: Ship(conditions), driver: Driver(settings, told.pose()) }
+}
+
+// The driver is told just where the satellite is, and has had a minute on it.
+pub fn Voyage.settled(conditions: Conditions, settings: Settings = Settings {}) -> Voyage {
+  ship = Ship(conditions)
+  var voyage = Voyage { ship, driver: Driver(settings, ship.satellite().pose()) }
+  expect voyage.sail(60).links.last() == :locked
+  voyage
 }
 
 // What happened during part of a voyage. Angles are in degrees.

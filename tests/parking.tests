@@ -1,0 +1,141 @@
+import dish { Command, Driver, Link, Pose, Settings, Skyline, degrees, ticks_per_second }
+import dish/simulator { Conditions, Obstruction, Ship }
+import ./helpers { Voyage, alone, checked, flanked, flat_calm, pose }
+
+const stowed = pose(0, 90)
+
+fn Voyage.tick_parked(edit self) -> Command {
+  command = @tick()
+  expect command.link == :parked and not command.may_transmit and command.pointing_error is none
+  command
+}
+
+// The dish has to arrive in time, and each motor's command has to go straight to its end at
+// full speed.
+fn Voyage.expect_arrival(edit self, end: Pose, seconds: Int) {
+  step = @driver.settings.max_step
+  var sent = copy @driver.last_sent else @ship.dish.pose(), has_arrived = false
+  for _ in 0..seconds * ticks_per_second {
+    sent.azimuth += (end.azimuth - sent.azimuth).clamp(-step, step)
+    sent.elevation += (end.elevation - sent.elevation).clamp(-step, step)
+    command = @tick_parked()
+    expect command.motors == sent
+    has_arrived = command.has_arrived
+  }
+
+  expect has_arrived and sent == end
+}
+
+fn Voyage.expect_to_stay(edit self, place: Pose, seconds: Int) {
+  for _ in 0..seconds * ticks_per_second {
+    command = @tick_parked()
+    expect command.motors == place and command.has_arrived
+  }
+}
+
+test "a parked dish is muted at once, arrives in 2 seconds, and stays there as the ship turns" {
+  var voyage = Voyage.settled(alone)
+  voyage.driver.park(stowed)
+  var next = copy voyage
+  expect not next.tick_parked().has_arrived
+  voyage.expect_arrival(stowed, 2)
+  voyage.ship.conditions.turn_rate = 1.0
+  voyage.expect_to_stay(stowed, 600)
+}
+
+test "the dish goes the shorter way round, whichever turn the bearing is given on" {
+  var voyage = Voyage.settled(Conditions { ..flat_calm, satellite_bearing: 170.0 })
+  voyage.driver.park(pose(each(-170, 190, 550), 10))
+  voyage.expect_arrival(pose(190, 10), 1)
+  voyage.expect_to_stay(pose(190, 10), 10)
+}
+
+test "an elevation past a stop means that stop, and parking again changes the place" {
+  var voyage = Voyage.settled(alone)
+  voyage.driver.park(pose(350, 100))
+  voyage.expect_arrival(pose(-10, 90), 2)
+  voyage.driver.park(pose(30, -40))
+  var next = copy voyage
+  expect not next.tick_parked().has_arrived
+  voyage.expect_arrival(pose(30, -25), 2)
+}
+
+test "a tie goes clockwise, the cable's limit makes it go the long way, and it never unwinds" {
+  var voyage = Voyage.settled(alone)
+  for (bearing, end) in [
+    (0, 0),
+    (-180, 180),
+    (270, 270),
+    (-90, 270),
+    (271, -89),
+    (91, 91),
+    (-89, -89),
+    (-260, -260),
+    (80, 80),
+  ] {
+    voyage.driver.park(pose(i16(bearing), 45))
+    voyage.expect_arrival(pose(i16(end), 45), 5)
+    voyage.expect_to_stay(pose(i16(end), 45), 5)
+  }
+}
+
+test "a dish that's parked straight at ours doesn't transmit" {
+  var voyage = Voyage.settled(flat_calm, each(Settings {}, checked))
+  voyage.driver.park(pose(90, 35))
+  voyage.expect_arrival(pose(90, 35), 1)
+  voyage.expect_to_stay(pose(90, 35), 300)
+}
+
+test "a dish that's parked before its first tick doesn't reopen the sector that it hears ours in" {
+  var known = Skyline()
+  known.block(degrees(80), degrees(100), degrees(60))
+  var voyage = Voyage.knowing(known, flat_calm)
+  voyage.driver.park(pose(90, 35))
+  voyage.expect_arrival(pose(90, 35), 2)
+  voyage.expect_to_stay(pose(90, 35), 300)
+  expect voyage.driver.skyline == known
+}
+
+test "a dish with a jammed motor doesn't arrive until it's freed" {
+  var voyage = Voyage.settled(alone)
+  jammed = voyage.ship.dish.pose().azimuth
+  voyage.driver.park(stowed)
+  for _ in 0..60 * ticks_per_second {
+    command = voyage.driver.tick(voyage.read_sensors())
+    voyage.ship.advance(Pose { ..command.motors, azimuth: jammed })
+    expect command.link == :parked and not command.has_arrived
+  }
+
+  voyage.expect_arrival(stowed, 2)
+}
+
+// In time, this voyage goes through every other state of the link.
+fn voyage_at(link: Link) -> Voyage {
+  var known = Skyline()
+  known.block_permanently(degrees(140), degrees(160), degrees(70))
+  ship = Ship(Conditions {
+    ..flanked,
+    turn_rate: -3.0,
+    obstructions: [Obstruction { bearing: 150.0, width: 20.0, height: 70.0 }],
+  })
+
+  var voyage = Voyage { ship, driver: Driver(checked, ship.satellite().pose(), known) }
+  while voyage.tick().link != link { expect voyage.ship.seconds() < 120.0 }
+  voyage
+}
+
+test "the dish parks whatever the link was doing, and a new direction doesn't move it" {
+  var voyage = voyage_at(each(Link.all.filter(link => link is not :parked)))
+  voyage.driver.park(pose(120, 90))
+  voyage.expect_arrival(pose(120, 90), 3)
+  voyage.driver.point_at(pose(-60, 35))
+  voyage.expect_to_stay(pose(120, 90), 20)
+}
+
+test "a stuck meter is reported while the dish is parked" {
+  var voyage = Voyage.settled(alone)
+  voyage.driver.park(stowed)
+  voyage.meter = :stuck_at(1500)
+  leg = voyage.sail(1)
+  expect leg.links == [:parked] and leg.stuck_ticks == 51
+}
