@@ -198,13 +198,26 @@ pub fn Driver.point_at(edit self, satellite: Pose) {
   @rejections = 0
 }
 
-// Drops any lock, and sends the dish to a place on the deck, where it stays. Any bearing will do,
-// and an elevation past a stop means that stop.
+// Drops any lock, and sends the dish to a place on the deck, where it stays until it's released.
+// Any bearing will do, and an elevation past a stop means that stop.
 pub fn Driver.park(edit self, place: Pose) {
   @drop_lock(:searching)
   @trial = none
   @link = :parked
   @parking_place = place
+}
+
+// Sends a parked dish back to where our satellite is expected, to start a fresh search. It does
+// nothing unless the dish is parked.
+pub fn Driver.release(edit self) {
+  if @link is not :parked { return }
+  @link = :searching
+  @search = Search()
+
+  // The dish sets out from the turn of the cable that it was parked on, and is free to unwind.
+  @cable = Cable(@settings.cable_limit)
+  if @last_sent is some(sent) { @cable.take_up(sent.azimuth) }
+  @is_keeping_up = false
 }
 
 pub fn Driver.tick(edit self, sensors: Sensors) -> Command {

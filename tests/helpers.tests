@@ -8,6 +8,8 @@ pub fn pose(azimuth: i16, elevation: i16) -> Pose {
   Pose { azimuth: degrees(azimuth), elevation: degrees(elevation) }
 }
 
+pub const stowed = pose(0, 90)
+
 pub const calm = Swing { degrees: 0.0, seconds: 1.0 }
 
 // A level ship whose gyros don't drift.

@@ -1,8 +1,6 @@
 import dish { Command, Driver, Link, Pose, Settings, Skyline, degrees, ticks_per_second }
 import dish/simulator { Conditions, Obstruction, Ship }
-import ./helpers { Voyage, alone, checked, flanked, flat_calm, pose }
-
-const stowed = pose(0, 90)
+import ./helpers { Voyage, alone, checked, flanked, flat_calm, pose, stowed }
 
 fn Voyage.tick_parked(edit self) -> Command {
   command = @tick()
