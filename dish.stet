@@ -156,6 +156,9 @@ pub type Driver {
   is_keeping_up: Bool = false,
   // Where the dish belongs while the link is `parked`, as the host gave it.
   parking_place: Pose = Pose { azimuth: 0, elevation: 0 },
+  // Whether a released dish has yet to get back to where our satellite is expected. Until then,
+  // the search hasn't begun, and neither a signal nor silence says anything about ours.
+  is_returning: Bool = false,
 }
   claim @cable.limit == @settings.cable_limit
   claim if @last_sent is some(pose) { is_within_travel(pose, @settings) }
@@ -205,6 +208,7 @@ pub fn Driver.park(edit self, place: Pose) {
   @trial = none
   @link = :parked
   @parking_place = place
+  @is_returning = false
 }
 
 // Sends a parked dish back to where our satellite is expected, to start a fresh search. It does
@@ -213,11 +217,11 @@ pub fn Driver.release(edit self) {
   if @link is not :parked { return }
   @link = :searching
   @search = Search()
+  @is_returning = true
 
   // The dish sets out from the turn of the cable that it was parked on, and is free to unwind.
   @cable = Cable(@settings.cable_limit)
   if @last_sent is some(sent) { @cable.take_up(sent.azimuth) }
-  @is_keeping_up = false
 }
 
 pub fn Driver.tick(edit self, sensors: Sensors) -> Command {
@@ -336,8 +340,10 @@ pub fn Driver.tick(edit self, sensors: Sensors) -> Command {
 
   next = @steer(from, wanted)
 
-  // The spiral waits for the motors, and stands still while it hears something.
-  if @link.is_looking() and @trial is none and not @is_worth_stopping(sensors) {
+  if @is_returning {
+    @is_returning = not (@is_keeping_up and motors.is_near(sensors.dish, next, beam / 2))
+  } else if @link.is_looking() and @trial is none and not @is_worth_stopping(sensors) {
+    // The spiral waits for the motors, and stands still while it hears something.
     if @is_keeping_up { @search.advance(beam) } else { @search.wait_for_motors() }
   }
 
@@ -793,7 +799,8 @@ fn Driver.update_skyline(edit self, sensors: Sensors, sight: Pose) {
 
   // Silence only says something about the ship if the aim is good and the motors are keeping up.
   // It says nothing if a signal at the aim is being passed over, since the modem may be at fault.
-  is_telling = @link.is_looking() and @coast_ticks < max_coast_ticks and @is_keeping_up
+  is_telling =
+    @link.is_looking() and @coast_ticks < max_coast_ticks and @is_keeping_up and not @is_returning
   if is_telling and sensors.signal < @settings.lock_level and not @is_aim_rejected() {
     skyline.note_dark(edit @skyline, sight)
   }
@@ -821,6 +828,7 @@ fn Driver.is_strong(self, signal: Level) -> Bool {
 // end in the same place.
 fn Driver.is_worth_stopping(self, sensors: Sensors) -> Bool {
   @is_strong(sensors.signal)
+    and not @is_returning
     and not skyline.is_near_permanent(@skyline, sensors.dish, @settings.beam_width / 4)
     and not @passes_over(sensors.dish)
 }

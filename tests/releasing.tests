@@ -1,5 +1,5 @@
-import dish { Driver, Settings, degrees, ticks_per_second }
-import dish/simulator { Conditions, Ship }
+import dish { Driver, Settings, degrees, millidegrees, ticks_per_second }
+import dish/simulator { Conditions, Neighbour, Ship }
 import ./helpers { Voyage, alone, checked, flanked, flat_calm, pose, stowed }
 
 fn Voyage.knows_no_obstruction(self) -> Bool {
@@ -116,4 +116,58 @@ test "a signal that was being identified is dropped uncounted, and identified an
   voyage.driver.release()
   leg = voyage.sail(6)
   expect leg.links == [:searching, :acquiring, :identifying] and leg.rejections == 0
+}
+
+// The counters lag the command, so the dish is still far off when that has got back. The ship
+// turns meanwhile, so that no later lock clears the bearings that ours passes through.
+test "silence on the way back blocks no bearing, even if a motor is slow or jammed" {
+  var voyage = Voyage.settled(flat_calm)
+  motor_speed = each(0.0, 5.0)
+  for _ in 0..3 {
+    voyage.driver.park(stowed)
+    _ = voyage.sail(5)
+    voyage.ship.conditions.turn_rate = 1.0
+    voyage.ship.conditions.motor_speed = motor_speed
+    voyage.driver.release()
+    expect voyage.sail(10).links == [:searching]
+    voyage.ship.conditions.turn_rate = -10.0
+    voyage.ship.conditions.motor_speed = 100.0
+    voyage.driver.park(stowed)
+    _ = voyage.sail(1)
+    voyage.ship.conditions.turn_rate = 0.0
+    voyage.driver.release()
+    expect voyage.seconds_to_transmit() <= 15 and voyage.knows_no_obstruction()
+  }
+}
+
+test "a slow dish goes all the way back, past a neighbour that it was parked at or has to cross" {
+  sea = Conditions { ..flat_calm, neighbours: [Neighbour { bearing: 110.0, elevation: 35.0 }] }
+  (max_step, motor_speed) = each((millidegrees(100), 100.0), (millidegrees(900), 10.0))
+  var voyage = Voyage.settled(sea, Settings { max_step, checks_network: each(false, true) })
+  voyage.driver.park(pose(each(110, 120), 35))
+  _ = voyage.sail(5)
+  voyage.ship.conditions.motor_speed = motor_speed
+  voyage.driver.release()
+  leg = voyage.sail(6)
+  expect leg.links.last() == :locked and leg.rejections == 0 and voyage.ship.pointing_error() < 0.5
+}
+
+test "the search waits until the dish is back, however long that takes" {
+  var voyage = Voyage.settled(Conditions { ..flat_calm, gyro_noise: 0.0 })
+  voyage.driver.park(each(pose(0, 35), pose(90, 90)))
+  _ = voyage.sail(5)
+  voyage.ship.conditions.motor_speed = 0.0
+  voyage.driver.release()
+  _ = voyage.sail(100)
+  voyage.ship.conditions.motor_speed = 100.0
+  expect voyage.seconds_to_transmit() <= 2
+}
+
+test "a released dish searches even if ours is expected below its reach" {
+  var voyage = Voyage.settled(Conditions { ..flat_calm, satellite_elevation: -20.0 })
+  voyage.driver.park(stowed)
+  voyage.driver.point_at(pose(90, -28))
+  _ = voyage.sail(5)
+  voyage.driver.release()
+  expect voyage.seconds_to_transmit() <= 60
 }
