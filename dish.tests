@@ -1,3 +1,5 @@
+import ./simulator { Conditions, Ship, Swing }
+
 fn pose(azimuth: i16, elevation: i16) -> Pose {
   Pose { azimuth: degrees(azimuth), elevation: degrees(elevation) }
 }
@@ -486,4 +488,79 @@ test "no reading steers a parked dish, or changes anything that's known of the s
   driver.turn_to_port(40, each(0, 1500))
   expect driver.skyline == before.skyline
   expect driver.aim.miss_of(pose(70, 40)).distance <= millidegrees(50)
+}
+
+// Tries the place on every turn of the cable, clockwise ones first.
+fn nearest_in_reach(place: Pose, from: Pose, limit: CableLimit) -> Pose {
+  var azimuths = List<Angle>()
+  for turns in reverse -9..=9 { azimuths.push(place.azimuth.floor_mod(turn) + turns * turn) }
+  azimuths.retain(azimuth => azimuth.abs() <= limit)
+  Pose {
+    azimuth: azimuths.min_by(azimuth => (azimuth - from.azimuth).abs()) else panic("out of reach"),
+    elevation: place.elevation.clamp(degrees(-25), degrees(90)),
+  }
+}
+
+type Call = park(Pose) | release | point_at(Pose) | nothing
+
+// The motors either go where they're sent, or their counters are stuck at any reading.
+test "whatever the host and the sensors do, parking agrees with a plain model" (
+  settings: Settings,
+  calls: List<(Call, Sensors, Bool, u8)>,
+) {
+  var driver = Driver(settings, pose(30, 40)), end: Pose? = none
+  var sent = driver.tick(still(pose(0, 0), 0)).motors
+  for (call, sensors, is_stuck, repeats) in calls {
+    match call {
+      :park(place) => {
+        driver.park(place)
+        end = nearest_in_reach(place, sent, settings.cable_limit)
+      }
+      :release => {
+        driver.release()
+        end = none
+      }
+      :point_at(satellite) => driver.point_at(satellite)
+      :nothing => {}
+    }
+
+    known = copy driver.skyline
+    for _ in 0..=repeats {
+      dish = if is_stuck { sensors.dish } else { sent }
+      command = driver.tick(Sensors { ..sensors, dish })
+      expect (command.link is :parked) == (end is not none)
+      if end is some(to) {
+        step = settings.max_step
+        expect command.motors.azimuth - sent.azimuth
+          == (to.azimuth - sent.azimuth).clamp(-step, step)
+        expect command.motors.elevation - sent.elevation
+          == (to.elevation - sent.elevation).clamp(-step, step)
+        off = max((dish.azimuth - to.azimuth).abs(), (dish.elevation - to.elevation).abs())
+        expect command.has_arrived == (3600 * off <= turn)
+        expect not command.may_transmit and driver.skyline == known
+      } else {
+        expect not command.has_arrived
+      }
+
+      sent = command.motors
+    }
+  }
+}
+
+test "a released dish gets back in a heavy sea, with the narrowest beam and sluggish motors" {
+  var ship = Ship(Conditions {
+    satellite_bearing: F64(each(0, 45, 90, 180)),
+    satellite_elevation: F64(each(5, 45, 70, 90)),
+    turn_rate: 2.0,
+    roll: Swing { degrees: 25.0, seconds: each(10.0, 25.0) },
+    motor_response: 0.3,
+  })
+
+  var driver = Driver(Settings { beam_width: millidegrees(250) }, ship.satellite().pose())
+  driver.park(pose(-100, 0))
+  driver.release()
+  while driver.is_returning {
+    expect ship.seconds() < 20.0
+    ship.advance(driver.tick(ship.read_sensors()).motors)
+  }
 }
