@@ -162,9 +162,13 @@ pub type Driver {
 }
   claim @cable.limit == @settings.cable_limit
   claim if @last_sent is some(pose) { is_within_travel(pose, @settings) }
-  claim if @trial is not none { @settings.checks_network and @link is not :locked }
+  claim if @trial is not none { @settings.checks_network and @link is not :locked | :parked }
   claim if @link is :identifying or (@link is :acquiring and @settings.checks_network) {
     @trial is not none
+  }
+  claim if @link is :parked { @scan == Scan() and @heard_ticks == 0 }
+  claim if @is_returning {
+    @link is :searching | :blocked | :unwinding and @trial is none
   }
 
 // `satellite` is roughly where to look, from the deck as it lies now. `known` has any
@@ -173,7 +177,7 @@ pub fn Driver.new(settings: Settings, satellite: Pose, known: Skyline = Skyline(
   claim result.settings == settings and result.skyline == known
   claim result.link is :searching and result.coast_ticks == max_coast_ticks
   claim result.last_sent is none and result.heard_ticks == 0 and result.meter.run == 0
-  claim result.trial is none and result.rejections == 0
+  claim result.trial is none and result.rejections == 0 and not result.is_returning
   claim never panics
 
   Driver { settings, aim: Aim(satellite), cable: Cable(settings.cable_limit), skyline: known }
@@ -186,7 +190,8 @@ pub fn Driver.point_at(edit self, satellite: Pose) {
   claim @settings == old @settings and @last_sent == old @last_sent
   claim @cable == old @cable and @skyline == old @skyline and @meter == old @meter
   claim @coast_ticks == max_coast_ticks and @outage_ticks == old @outage_ticks
-  claim @link == if old @link is :unwinding { :unwinding } else { :searching }
+  claim @link == if old @link is :unwinding | :parked { old @link } else { :searching }
+  claim @parking_place == old @parking_place and @is_returning == old @is_returning
   claim if @link is :searching { @heard_ticks == 0 and @scan == Scan() }
   claim @trial is none and @rejected == Places() and @given_up == Places() and @rejections == 0
   claim never panics
@@ -204,16 +209,29 @@ pub fn Driver.point_at(edit self, satellite: Pose) {
 // Drops any lock, and sends the dish to a place on the deck, where it stays until it's released.
 // Any bearing will do, and an elevation past a stop means that stop.
 pub fn Driver.park(edit self, place: Pose) {
+  claim @link is :parked and @parking_place == place
+  claim @has_kept_what_it_knows_since(old self)
+  claim never panics
+
   @drop_lock(:searching)
   @trial = none
+  @is_returning = false
   @link = :parked
   @parking_place = place
-  @is_returning = false
 }
 
 // Sends a parked dish back to where our satellite is expected, to start a fresh search. It does
 // nothing unless the dish is parked.
 pub fn Driver.release(edit self) {
+  claim if old @link is :parked {
+    @link is :searching and @is_returning and @search == Search() and @heard_ticks == 0
+  } else {
+    self == old self
+  }
+
+  claim @has_kept_what_it_knows_since(old self)
+  claim never panics
+
   if @link is not :parked { return }
   @link = :searching
   @search = Search()
@@ -290,8 +308,10 @@ pub fn Driver.tick(edit self, sensors: Sensors) -> Command {
       and every pose: Pose { @skyline.blocks(pose) == (old @skyline).blocks(pose) }
   }
 
-  // Neither a stuck meter nor a signal from inside a permanent obstruction holds up the search.
-  claim if result.is_meter_stuck or skyline.blocks_permanently(old @skyline, sensors.dish) {
+  // Neither a stuck meter nor a signal from inside a permanent obstruction holds up a search that
+  // has begun.
+  claim if (result.is_meter_stuck or skyline.blocks_permanently(old @skyline, sensors.dish))
+      and not old @is_returning {
     @has_searched_on_since((old self).after_readings(sensors))
   }
 
@@ -320,6 +340,45 @@ pub fn Driver.tick(edit self, sensors: Sensors) -> Command {
       and @heard_ticks == 0
       and not result.may_transmit
   }
+
+  // Only the host parks or releases the dish. While it's parked, it's muted, it goes to its place
+  // at full speed, only the gyros move the aim, and nothing is learned or reopened.
+  spec start = (old self).starting_pose(sensors)
+  spec end = parking_pose(old @parking_place, start, old @settings)
+  claim (@link is :parked) == (old @link is :parked) and @parking_place == old @parking_place
+  claim if @link is :parked {
+    not result.may_transmit
+      and is_a_full_step(start, result.motors, end, @settings)
+      and @aim == (old @aim).carried(sensors.gyros)
+      and @skyline == old @skyline
+  }
+
+  claim result.has_arrived
+    == (@link is :parked
+      and 3600 * (sensors.dish.azimuth - end.azimuth).abs() <= turn
+      and 3600 * (sensors.dish.elevation - end.elevation).abs() <= turn)
+
+  // The crew may have their hands on a dish that has been sent to its place, or is said to be
+  // there.
+  claim if @link is :parked and old @last_sent is some(last) and is_at(last, @parking_place, 0) {
+    result.motors == last
+  }
+
+  claim if result.has_arrived { is_at(sensors.dish, @parking_place, turn / 3600) }
+
+  // On its way back, a released dish is muted, its search waits, and it learns nothing.
+  claim if old @is_returning {
+    not result.may_transmit
+      and @aim == (old @aim).carried(sensors.gyros)
+      and (@search == old @search or @search == Search())
+      and skyline.has_learned_nothing(@skyline, old @skyline)
+  }
+
+  claim @is_returning
+    == (old @is_returning
+      and not (@is_keeping_up
+        and 2 * (sensors.dish.azimuth - result.motors.azimuth).abs() <= @settings.beam_width
+        and 2 * (sensors.dish.elevation - result.motors.elevation).abs() <= @settings.beam_width))
 
   // Steering undoes nothing that `take_readings` claims.
   claim @has_only_steered_since((old self).after_readings(sensors))
@@ -378,6 +437,12 @@ fn Driver.take_readings(edit self, sensors: Sensors) {
   claim (@link is :unwinding) == (old @link is :unwinding or @has_unwound_since(old self))
   claim @outage_ticks
     == if @link is :locked { 0 } else { min(old @outage_ticks + 1, 2 * ticks_per_second) }
+
+  // No signal steers a dish that's parked or on its way back.
+  claim (@link is :parked) == (old @link is :parked)
+  claim if @link is :parked { @skyline == old @skyline }
+  claim if @link is :parked or @is_returning { @aim == (old @aim).carried(sensors.gyros) }
+  claim if @is_returning { @search == heard.search or @search == Search() }
 
   // The modem has its say only on a signal that's being identified. A yes locks it, on the turn of
   // the cable that the dish is on. It's rejected just when the wait is over. Only one that's been
@@ -447,7 +512,7 @@ fn Driver.take_readings(edit self, sensors: Sensors) {
       min(old @coast_ticks + 1, five_minutes)
     }
 
-  claim if @coast_ticks >= five_minutes or sensors.signal >= @settings.lock_level {
+  claim if @coast_ticks >= five_minutes or sensors.signal >= @settings.lock_level or @is_returning {
     skyline.has_learned_nothing(@skyline, old @skyline)
   }
 
@@ -487,6 +552,12 @@ fn Driver.follow_signal(edit self, sensors: Sensors) -> Pose {
   claim @meter == (old self).meter_after(sensors)
   claim (@link is :unwinding)
     == (old @link is :unwinding or @cable.has_lost_a_turn_since(old @cable))
+
+  claim (@link is :parked) == (old @link is :parked)
+  claim if @link is :parked { @skyline == old @skyline and @cable == old @cable }
+  claim if @link is :parked or @is_returning {
+    @aim == (old @aim).carried(sensors.gyros) and @search == old @search
+  }
 
   // With traffic, only the cable's limit starts an unwind, until there's been no lock for 2
   // seconds.
@@ -547,6 +618,9 @@ fn Driver.follow_signal(edit self, sensors: Sensors) -> Pose {
   }
 
   claim skyline.has_learned_nothing(@skyline, old @skyline)
+  claim every pose: Pose {
+    if skyline.was_dark_before(@skyline, pose) { skyline.was_dark_before(old @skyline, pose) }
+  }
 
   // An obstruction is only forgotten on a strong reading from behind it, and over any permanent
   // part. A reading from near its top takes it down to 3 degrees below the dish, and no further.
@@ -579,6 +653,7 @@ fn Driver.follow_signal(edit self, sensors: Sensors) -> Pose {
 }
 
 fn Driver.unwinding_cost(self, sensors: Sensors, sight: Pose) -> Cost {
+  proved require @link is not :parked
   claim if @link is :locked { result is not :nothing }
   claim if @link is :locked and sensors.has_traffic { result is :high }
 
@@ -600,6 +675,7 @@ fn Driver.unwinding_cost(self, sensors: Sensors, sight: Pose) -> Cost {
 }
 
 fn Driver.listen(edit self, sensors: Sensors) {
+  proved require @link is not :parked
   claim skyline.has_learned_nothing(@skyline, old @skyline)
   claim if @settings.checks_network and @link is not :locked { @aim == old @aim }
   claim @ticks_identifying() == (old self).ticks_identifying()
@@ -626,7 +702,7 @@ fn Driver.listen(edit self, sensors: Sensors) {
 }
 
 fn Driver.drop_lock(edit self, link: Link) {
-  proved require not link.is_scanning()
+  proved require link is :searching | :blocked | :unwinding
 
   // A search that's under way carries on, or repeated unwinds could keep it from ever finishing.
   if @link.is_scanning() and @trial is none { @search = Search() }
@@ -642,6 +718,8 @@ fn Driver.followed_aim(self) -> edit Aim {
 
 // With the network check on, whatever the scan finds is on trial.
 fn Driver.start_acquiring(edit self) {
+  proved require not @is_returning
+
   @link = :acquiring
   if not @settings.checks_network or @trial is not none { return }
   @trial = Trial { aim: @aim }
@@ -693,6 +771,7 @@ fn Driver.check_network(edit self, sensors: Sensors) {
     @scan == Scan() and @heard_ticks == 0
   }
 
+  claim if old @trial is none { @search == old @search }
   claim if (old @link).is_looking()
       and (@is_meter_stuck() or skyline.blocks_permanently(@skyline, sensors.dish)) {
     @trial is none
@@ -761,6 +840,8 @@ fn Driver.end_trial(edit self) {
 }
 
 fn Driver.confirm(edit self, found: Aim) {
+  proved require not @is_returning
+
   @link = :locked
   @rejected.move_aim(@aim, found, @settings.beam_width)
   @given_up = Places()
@@ -780,9 +861,29 @@ fn Driver.update_skyline(edit self, sensors: Sensors, sight: Pose) {
   claim if @coast_ticks >= max_coast_ticks
       or sensors.signal >= @settings.lock_level
       or not @is_keeping_up
+      or @is_returning
       or @link is :unwinding {
     skyline.has_learned_nothing(@skyline, old @skyline)
   }
+
+  // It reopens nothing, and only a lock ends an outage.
+  claim every pose: Pose {
+    if (old @skyline).blocks(pose) { @skyline.blocks(pose) }
+  }
+
+  claim every pose: Pose {
+    @link is :locked
+      or skyline.was_dark_before(@skyline, pose) == skyline.was_dark_before(old @skyline, pose)
+  }
+
+  claim @coast_ticks
+    == if @link is :locked {
+      0
+    } else if is_at_full_scale(sensors.gyros) {
+      max_coast_ticks
+    } else {
+      min(old @coast_ticks + 1, max_coast_ticks)
+    }
 
   if @link is :locked {
     if @coast_ticks > 0 { skyline.end_outage(edit @skyline) }
@@ -841,6 +942,8 @@ fn Driver.passes_over(self, dish: Pose) -> Bool {
 }
 
 fn Driver.try_capture(edit self, sensors: Sensors) {
+  proved require @link is not :parked
+
   @heard_ticks = if @is_worth_stopping(sensors) { min(@heard_ticks + 1, capture_ticks) } else { 0 }
   if @heard_ticks < capture_ticks { return }
 
@@ -853,6 +956,7 @@ fn Driver.try_capture(edit self, sensors: Sensors) {
 }
 
 fn Driver.apply_fix(edit self, fix: Offset) {
+  proved require not @is_returning
   require fix.right.abs() <= @settings.beam_width, fix.up.abs() <= @settings.beam_width
   claim @uncertainty == angle.hypot(fix.right, fix.up)
   claim @link
@@ -933,7 +1037,8 @@ fn Driver.wanted_pose(self, gyros: Gyros, offset: Offset, from: Pose) -> Pose {
 
 // The motor angles of the parking place, the shorter way round unless the cable's limit is there.
 fn Driver.parked_pose(self, from: Pose) -> Pose {
-  require from.azimuth.abs() <= @cable.limit
+  proved require is_within_travel(from, @settings)
+  claim result == parking_pose(@parking_place, from, @settings)
 
   azimuth = @cable.reachable_azimuth_for(@parking_place.azimuth, from.azimuth)
   motors.within_travel(Pose { ..@parking_place, azimuth }, @settings.cable_limit)
@@ -958,6 +1063,49 @@ spec fn is_within_travel(pose: Pose, settings: Settings) -> Bool {
 spec fn is_within_a_step(from: Pose, to: Pose, settings: Settings) -> Bool {
   -settings.max_step <= to.azimuth - from.azimuth <= settings.max_step
     and -settings.max_step <= to.elevation - from.elevation <= settings.max_step
+}
+
+// Each motor has gone a whole step toward the end, or has reached it.
+spec fn is_a_full_step(from: Pose, to: Pose, end: Pose, settings: Settings) -> Bool {
+  step = settings.max_step
+  to.azimuth - from.azimuth == max(-step, min(end.azimuth - from.azimuth, step))
+    and to.elevation - from.elevation == max(-step, min(end.elevation - from.elevation, step))
+}
+
+spec fn Driver.starting_pose(self, sensors: Sensors) -> Pose {
+  @last_sent else motors.within_travel(sensors.dish, @settings.cable_limit)
+}
+
+// The dish goes the shorter way round, or clockwise on a tie, unless that passes the cable's limit.
+spec fn parking_pose(place: Pose, from: Pose, settings: Settings) -> Pose {
+  require is_within_travel(from, settings)
+
+  ahead = (place.azimuth - from.azimuth).floor_mod(turn)
+  (clockwise, anticlockwise) = (from.azimuth + ahead, from.azimuth + ahead - turn)
+  goes_clockwise = clockwise <= settings.cable_limit
+    and (2 * ahead <= turn or anticlockwise < -settings.cable_limit)
+  Pose {
+    azimuth: if goes_clockwise { clockwise } else { anticlockwise },
+    elevation: max(degrees(-25), min(place.elevation, degrees(90))),
+  }
+}
+
+// The pose is this close to a place's bearing, on some turn, and to its elevation or the stop.
+spec fn is_at(pose: Pose, place: Pose, distance: Int) -> Bool {
+  (pose.azimuth - place.azimuth + distance).floor_mod(turn) <= 2 * distance
+    and (pose.elevation - max(degrees(-25), min(place.elevation, degrees(90)))).abs() <= distance
+}
+
+spec fn Driver.has_kept_what_it_knows_since(self, before: Driver) -> Bool {
+  @settings == before.settings
+    and @last_sent == before.last_sent
+    and @aim == before.aim
+    and @skyline == before.skyline
+    and @meter == before.meter
+    and @rejected == before.rejected
+    and @rejections == before.rejections
+    and @coast_ticks == before.coast_ticks
+    and @outage_ticks == before.outage_ticks
 }
 
 spec fn is_at_full_scale(gyros: Gyros) -> Bool {
@@ -986,9 +1134,11 @@ spec fn Driver.can_scan(self, sensors: Sensors) -> Bool {
 }
 
 // A search needs 2 dB more than a scan does, and to be a quarter of a beam from any permanent mark.
-// Unless a trial is under way, it has to be clear of the places that are passed over too.
+// Unless a trial is under way, it has to be clear of the places that are passed over too. A
+// released dish hears nothing until it's back.
 spec fn Driver.hears_satellite(self, sensors: Sensors) -> Bool {
   @link is :searching | :blocked
+    and not @is_returning
     and @can_trust(sensors)
     and sensors.signal >= Int(@settings.lock_level) + 200
     and not skyline.is_near_permanent(@skyline, sensors.dish, @settings.beam_width / 4)
