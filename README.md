@@ -1,5 +1,5 @@
 # dish
-A driver for a ship's satellite dish. It cancels the ship's roll with gyros, homes in by conical scan, searches in a spiral after a loss, learns which bearings the funnel blocks, and unwinds its cable when that costs the least. It can ask the modem whether a signal is our own satellite's, before it transmits. It works in integers and tables, has no heap, clock or ports, and takes about 200 ns a tick. Its square roots are exact, but start from a floating-point guess, so it needs a processor that has floating point.
+A driver for a ship's satellite dish. It cancels the ship's roll with gyros, homes in by conical scan, searches in a spiral after a loss, learns which bearings the funnel blocks, and unwinds its cable when that costs the least. It can ask the modem whether a signal is our own satellite's, before it transmits, and the host can park it. It works in integers and tables, has no heap, clock or ports, and takes about 200 ns a tick. Its square roots are exact, but start from a floating-point guess, so it needs a processor that has floating point.
 
 ## Using it
 Add the package with `stet add DIR ship/dish`. Call `tick` from your timer 100 times a second, and act on each command. This program does that with the simulated ship that comes with the package:
@@ -28,11 +28,45 @@ For a longer voyage, with a funnel, a squall and an unwind, build the demo with 
 |-|-|
 | Angles | Motor counts, 2^20 to a turn. Azimuth is clockwise from the bow, where the cable is slack, and elevation is from the deck. |
 | `Sensors` | The gyros (sixteenths of a count per tick), the motors' counters, the signal (hundredths of a dB), whether the modem has traffic, and whether it hears our network. |
-| `Command` | Where to send the motors, the link's state, the estimated pointing error, `may_transmit`, `is_meter_stuck` and the count of `rejections`. |
-| `Link` | `searching`, `acquiring`, `identifying`, `locked`, `blocked` or `unwinding`. |
+| `Command` | Where to send the motors, the link's state, the estimated pointing error, `may_transmit`, `is_meter_stuck`, the count of `rejections`, and whether a parked dish `has_arrived`. |
+| `Link` | `searching`, `acquiring`, `identifying`, `locked`, `blocked`, `unwinding` or `parked`. |
 | `Settings` | The cable's limit, the motors' speed, the beam's width, the lock level, the error limit, `stuck_run` (the run of equal readings that makes the meter stuck), `checks_network` and `identify_wait`. |
 | `driver.skyline` | What's known to be blocked. Read it with `height_at(bearing)`. To start from a survey or a saved copy, mark a `Skyline` as below, and pass it to `Driver.new`. |
 | `driver.point_at(pose)` | Starts the search again from a new direction, and forgets the rejections. |
+| `driver.park(pose)`, `driver.release()` | Hold the dish at a place on the deck, and let it go again. |
+
+## Parking the dish
+To service the dish or lash it for a storm, call `park` with a bearing and an elevation from the deck. Keep ticking, and wait for `has_arrived`:
+
+```stet
+import ship/dish { Driver, Pose, Settings, degrees, ticks_per_second }
+import ship/dish/simulator { Conditions, Ship }
+
+fn main() {
+  var ship = Ship(Conditions {})
+  var driver = Driver(Settings {}, ship.satellite().pose())
+  for second in 0..20 {
+    if second == 5 { driver.park(Pose { azimuth: degrees(0), elevation: degrees(90) }) }
+    if second == 15 {
+      driver.point_at(ship.satellite().pose())  // On a real ship, this comes from the compass.
+      driver.release()
+    }
+
+    for tick in 0..ticks_per_second {
+      command = driver.tick(ship.read_sensors())
+      ship.advance(command.motors)
+      if tick == 0 { Console.print("{command.link.name}, arrived: {command.has_arrived}") }
+    }
+  }
+}
+```
+
+- From the next tick the link is `parked` and muted, whatever it was doing. Any bearing will do, and an elevation past a stop (-25° or 90°) means that stop. Parking again changes the place.
+- The dish goes at full speed, the shorter way round, or clockwise on a tie. **If the cable's limit is that way, it goes the long way.** Then it stays still on the deck, and doesn't unwind.
+- `has_arrived` is true while the dish is parked and both counters are within 0.1° of the place, on the turn of the cable that it's being sent to.
+- No signal or silence steers a parked dish, or changes the skyline. The gyros go on keeping where our satellite is expected, and `point_at` changes that without moving the dish.
+- **After a long stay, give a direction with `point_at`,** since gyros drift. At 0.05° a second, ten minutes puts them 30° out.
+- `release` sends the dish back to where ours is expected, at full speed, so have the crew stand clear first. It stops for no signal on the way, and starts a fresh search once the counters show it there. Releasing a dish that isn't parked does nothing.
 
 ## Transmitting only at our own satellite
 **By default the driver takes any strong signal for ours,** and will stay on a neighbour and jam it. Set `checks_network`, and put the modem's word in each tick's `Sensors.hears_network`. The simulated ship does that for you, and has neighbours, a `modem_delay`, and an `own_fade` that hides ours alone:
@@ -98,7 +132,7 @@ If you widen the beam, keep `error_limit` over an eighth of it. With the default
 The cable's limit may be as small as 210°. But then a satellite astern at 60° and a roll of 20° lose half of the time to unwinds, which the default of 270° avoids.
 
 ## How soon a lost link comes back
-These limits are for the default settings, with no help from the host, however long the outage has lasted. They run from when the satellite comes into clear view and stays there, to when transmitting is allowed. A narrower beam or slower motors take longer.
+These limits are for the default settings, with no help from the host, however long the outage has lasted. They run from when the satellite comes into clear view and stays there, to when transmitting is allowed. After parking, they run from when the released dish is back where ours is expected. A narrower beam or slower motors take longer.
 
 | The satellite is | It's back within |
 |-|-|
@@ -111,7 +145,7 @@ The 5 minutes can stretch to about 6 if the satellite is expected within 5° of 
 
 With permanent marks, the times hold for a satellite that's half a beam or more outside the marked sectors. A closer one is usually found too, but the scan needs room to circle.
 
-With the network check on, the default wait and a modem that answers within 2 seconds, the times grow by the modem's delay. With up to four neighbours, each 3° or more from ours and from one another and at most 3 dB stronger, the 10 seconds may become a minute, and the other times may double. Neighbours that flicker too fast to give a fix can take longer: with four of them, under 1% of simulated searches were late.
+With the network check on, the default wait and a modem that answers within 2 seconds, the times grow by the modem's delay. With up to four steady neighbours, each 3° or more from ours and from one another and at most 3 dB stronger, the 10 seconds may become a minute, and the other times may double. No time is promised among neighbours that flicker. With four that were too fast to give a fix, under 1% of simulated searches were late.
 
 The driver has no compass, so drifting gyros go on moving its aim while it searches. The 15° and 30° limits hold only while that drift leaves the satellite within their angle, though there's usually room for about 0.03° a second with the satellite up to 55° high. So if you have a compass, call `point_at` every half minute once the link has been down for five. Each call starts the search again, so the direction has to be right to about 10°, or the satellite is never found. That works among neighbours too, usually in a minute or two and within ten, though each call forgets the rejections. A search that they've held up looks at the new direction, and then goes on from where it had got to. If you lengthen the modem's wait, leave at least six waits between calls.
 
@@ -120,15 +154,17 @@ These hold on every tick, for any settings and any readings. Each says where its
 
 - **The cable and the motors.** No command passes the cable's limit or the elevation stops, or is more than one step from the last. The first is within a step of the counters, unless they're past a limit, and then the limit wins.
 - **Blocked readings.** While the counters put the dish in a known blocked sector, the signal makes no difference to the pointing correction. Only the gyros move the aim, or that of a signal that's yet to be confirmed, no reading is kept for a later fix, and none counts toward ending a search. The proof stops at the correction: a strong signal there does hold the search still, so that it can reopen the sector, unless it's permanent.
-- **Permanent marks.** No tick or `point_at` changes a permanent height, and everything under one is a known obstruction for the rules here. A reading from inside one reopens nothing, and doesn't stop the spiral.
+- **Permanent marks.** No tick, `point_at`, `park` or `release` changes a permanent height, and everything under one is a known obstruction for the rules here. A reading from inside one reopens nothing, and doesn't stop the spiral.
 - **A stuck meter.** It's reported on just the readings that the rule above says. On those there's no lock and no transmitting, only the gyros move the aim, the spiral doesn't stop, and nothing is learned or reopened.
 - **Muting.** The transmitter is allowed on exactly when the link is `locked`, the estimated error is within its limit, the modem says yes if the check is on, and no known obstruction lies between the counters and this tick's command, or at either. That goes by the middle of the beam, with no margin for its width or the motors' overshoot.
 - **The network check.** With it on, a lock begins just when a signal that would give one gets a yes, and a no never ends it. Without a lock, only the gyros and `point_at` move where ours is expected. A signal is rejected only after the whole wait, and the link is never `identifying` for longer than that at a stretch. The count goes up by one for each rejection, and only a confirmation or `point_at` clears it. With the check off, the link is never `identifying`, and the modem has no say in locking or muting. Which places the search passes over, and for how long, is only tested.
-- **Unwinding.** From the tick that takes a turn off the cable, the link is `unwinding` and muted, until the command has come round and the azimuth counter is within a beam of it. `point_at` can't cut that short. That it then ends is only tested. Confirming a signal takes it up on the turn that the dish is already on, which isn't an unwind. While there's traffic, an unwind only starts within 1° of the cable's limit, or after 2 seconds without a lock.
-- **The lock.** Only a fix within a quarter of a beam gives a lock. It's lost on just these: a reading below the lock level, a stuck meter, a blocked sector, any gyro at full scale, an unwind, a fix that's further out, or `point_at`. With the check on, the same goes for `identifying`, which a rejection also ends. A search only hands over to the scan after ten readings in a row that are 2 dB over the level.
+- **Unwinding.** From the tick that takes a turn off the cable, the link is `unwinding` and muted, until the command has come round and the azimuth counter is within a beam of it. `point_at` can't cut that short, though parking does. That it then ends is only tested. Confirming a signal takes it up on the turn that the dish is already on, which isn't an unwind. While there's traffic, an unwind only starts within 1° of the cable's limit, or after 2 seconds without a lock.
+- **The lock.** Only a fix within a quarter of a beam gives a lock. It's lost on just these: a reading below the lock level, a stuck meter, a blocked sector, any gyro at full scale, an unwind, a fix that's further out, `point_at` or parking. With the check on, the same goes for `identifying`, which a rejection also ends. A search only hands over to the scan after ten readings in a row that are 2 dB over the level.
+- **Parking.** The link is `parked` from `park` until `release`, and nothing is transmitted. Each command takes both motors a full step toward the place, or onto it, by the way round that's given above. Once the command is at the place, it doesn't change until the host parks the dish elsewhere or releases it. `has_arrived` follows its rule exactly. Only the gyros and `point_at` move where ours is expected, and the skyline doesn't change.
+- **Releasing.** It changes nothing unless the dish is parked, and then it starts a fresh search. Until the command has caught up and both counters are within half a beam of it, the ship is muted, no signal moves the aim, the search waits, and no obstruction is learned. Where the dish goes, which way round, and that it gets there, are only tested.
 - **The estimate.** It's the sum of the counters' distance from the aim, the last fix's error, 0.1° for each second since, and the command's distance from the aim if the motors' speed or a stop holds it back. That the distances and the fix are right is only tested.
 - **The skyline.** Either kind of mark covers its whole arc, however long. Nothing is learned except from a reading below the lock level in the 5 minutes after a lock, and not once `point_at` or a gyro at full scale has spoiled the aim. A place is only blocked if it was also dark in an earlier outage, which a lock ended. An obstruction is only forgotten on a strong reading from behind it. If that's within 10° of its top, everything over 3° below the dish stays blocked. That a mark covers no more than its arc's sectors is only tested.
-- **No crashes.** A tick ends, doesn't allocate, and can't panic. Nor can `Driver.new` or `point_at` panic. Looking along the dish's way visits 256 sectors at most, however far out the counters are, but a whole tick's time is only measured.
+- **No crashes.** A tick ends, doesn't allocate, and can't panic. Nor can `Driver.new`, `point_at`, `park` or `release` panic. Looking along the dish's way visits 256 sectors at most, however far out the counters are, but a whole tick's time is only measured.
 
 No rule rests on a check at run time. All of them trust the counters to say where the dish is.
 
@@ -140,3 +176,4 @@ No rule rests on a check at run time. All of them trust the counters to say wher
 - Which good meters are taken for stuck, and how near a search comes to a permanent mark before it ignores what it hears.
 - The spiral's coverage, the times in which a lost link comes back, and the rest of the choice of when to unwind.
 - With the network check on: the times among neighbours, the advice on a compass, that eight rejected signals are each passed over for 2 minutes, and that a modem's fault doesn't teach the skyline. That a yes changes nothing unless it leaves the link locked, and that with the check off, a voyage has the commands that it had before there was one.
+- That a host that never parks gets the commands that it did before there was parking.
