@@ -150,23 +150,27 @@ With the network check on, the default wait and a modem that answers within 2 se
 The driver has no compass, so drifting gyros go on moving its aim while it searches. The 15° and 30° limits hold only while that drift leaves the satellite within their angle, though there's usually room for about 0.03° a second with the satellite up to 55° high. So if you have a compass, call `point_at` every half minute once the link has been down for five. Each call starts the search again, so the direction has to be right to about 10°, or the satellite is never found. That works among neighbours too, usually in a minute or two and within ten, though each call forgets the rejections. A search that they've held up looks at the new direction, and then goes on from where it had got to. If you lengthen the modem's wait, leave at least six waits between calls.
 
 ## What's proved
-These hold on every tick, for any settings and any readings. Each says where its proof stops.
+These hold on every tick, for any settings and any readings, and none rests on a check at run time. The *aim* is where the driver expects the satellite. A *fix* is the scan's measurement of how far the aim is out.
 
-- **The cable and the motors.** No command passes the cable's limit or the elevation stops, or is more than one step from the last. The first is within a step of the counters, unless they're past a limit, and then the limit wins.
-- **Blocked readings.** While the counters put the dish in a known blocked sector, the signal makes no difference to the pointing correction. Only the gyros move the aim, or that of a signal that's yet to be confirmed, no reading is kept for a later fix, and none counts toward ending a search. The proof stops at the correction: a strong signal there does hold the search still, so that it can reopen the sector, unless it's permanent.
-- **Permanent marks.** No tick, `point_at`, `park` or `release` changes a permanent height, and everything under one is a known obstruction for the rules here. A reading from inside one reopens nothing, and doesn't stop the spiral.
-- **A stuck meter.** It's reported on just the readings that the rule above says. On those there's no lock and no transmitting, only the gyros move the aim, the spiral doesn't stop, and nothing is learned or reopened.
-- **Muting.** The transmitter is allowed on exactly when the link is `locked`, the estimated error is within its limit, the modem says yes if the check is on, and no known obstruction lies between the counters and this tick's command, or at either. That goes by the middle of the beam, with no margin for its width or the motors' overshoot.
-- **The network check.** With it on, a lock begins just when a signal that would give one gets a yes, and a no never ends it. Without a lock, only the gyros and `point_at` move where ours is expected. A signal is rejected only after the whole wait, and the link is never `identifying` for longer than that at a stretch. The count goes up by one for each rejection, and only a confirmation or `point_at` clears it. With the check off, the link is never `identifying`, and the modem has no say in locking or muting. Which places the search passes over, and for how long, is only tested.
-- **Unwinding.** From the tick that takes a turn off the cable, the link is `unwinding` and muted, until the command has come round and the azimuth counter is within a beam of it. `point_at` can't cut that short, though parking does. That it then ends is only tested. Confirming a signal takes it up on the turn that the dish is already on, which isn't an unwind. While there's traffic, an unwind only starts within 1° of the cable's limit, or after 2 seconds without a lock.
-- **The lock.** Only a fix within a quarter of a beam gives a lock. It's lost on just these: a reading below the lock level, a stuck meter, a blocked sector, any gyro at full scale, an unwind, a fix that's further out, `point_at` or parking. With the check on, the same goes for `identifying`, which a rejection also ends. A search only hands over to the scan after ten readings in a row that are 2 dB over the level.
-- **Parking.** The link is `parked` from `park` until `release`, and nothing is transmitted. Each command takes both motors a full step toward the place, or onto it, by the way round that's given above. Once the command is at the place, it doesn't change until the host parks the dish elsewhere or releases it. `has_arrived` follows its rule exactly. Only the gyros and `point_at` move where ours is expected, and the skyline doesn't change.
-- **Releasing.** It changes nothing unless the dish is parked, and then it starts a fresh search. Until the command has caught up and both counters are within half a beam of it, the ship is muted, no signal moves the aim, the search waits, and no obstruction is learned. Where the dish goes, which way round, and that it gets there, are only tested.
-- **The estimate.** It's the sum of the counters' distance from the aim, the last fix's error, 0.1° for each second since, and the command's distance from the aim if the motors' speed or a stop holds it back. That the distances and the fix are right is only tested.
-- **The skyline.** Either kind of mark covers its whole arc, however long. Nothing is learned except from a reading below the lock level in the 5 minutes after a lock, and not once `point_at` or a gyro at full scale has spoiled the aim. A place is only blocked if it was also dark in an earlier outage, which a lock ended. An obstruction is only forgotten on a strong reading from behind it. If that's within 10° of its top, everything over 3° below the dish stays blocked. That a mark covers no more than its arc's sectors is only tested.
-- **No crashes.** A tick ends, doesn't allocate, and can't panic. Nor can `Driver.new`, `point_at`, `park` or `release` panic. Looking along the dish's way visits 256 sectors at most, however far out the counters are, but a whole tick's time is only measured.
+**The proofs are about what the driver believes, and not about where the dish really points.** They trust the counters. The gyro arithmetic, the fixes and the distances across the sky are only tested. So it isn't proved that the ship ever gets a link, or that the real error is within the limit while it transmits.
 
-No rule rests on a check at run time. All of them trust the counters to say where the dish is.
+- **The cable and the motors.** No command passes the cable's limit or the elevation stops, or is more than `max_step` from the last. The first is within a step of the counters, unless they're past a limit, and then the limit wins.
+- **Muting.** Transmitting is allowed exactly when the link is `locked`, the estimated error is within its limit, the modem says yes if the check is on, and no known obstruction is on the dish's way from the counters to this tick's command. That goes by the middle of the beam, with no margin for its width or the motors' overshoot.
+- **The estimated error.** It's the counters' distance from the aim, plus the last fix's error, plus 0.1° for each second since. If the motors' speed or a stop holds the command back, its distance from the aim is added too.
+- **Gaining a lock.** A search only stops to scan after ten readings in a row that are 2 dB over the lock level. Then only a fix within a quarter of a beam gives a lock.
+- **Losing a lock.** Just these lose it: a reading below the lock level, a stuck meter, a blocked sector, a gyro at full scale, an unwind, a fix that's over a quarter of a beam out, `point_at` and parking. They end `identifying` too.
+- **Blocked readings.** While the counters put the dish in a known blocked sector, the signal doesn't move the aim, and isn't kept toward a later fix or toward ending a search. A strong signal there may still hold the search still, and reopen the sector.
+- **Marks.** Either kind covers its whole arc, however long. That it covers no other sectors is only tested.
+- **Permanent marks.** No tick, `point_at`, `park` or `release` changes one, and everything under one counts as a known obstruction. A reading from inside one reopens nothing, and doesn't stop the search.
+- **Learning obstructions.** The driver only learns from a reading below the lock level in the 5 minutes after a lock, and `point_at` or a gyro at full scale ends those early. It only blocks a place that it also noted as dark in an earlier outage, which a lock ended. That it notes the place where the satellite is expected, and no other, is only tested.
+- **Forgetting obstructions.** One is only forgotten on a strong reading from behind it. If that's within 10° of its top, everything over 3° below the dish stays blocked.
+- **A stuck meter.** It's reported exactly as "What the hardware has to do" says. Meanwhile there's no lock and no transmitting, its readings don't move the aim or stop the search, and nothing is learned or reopened.
+- **The network check.** With it on, a lock begins just when a signal that would give one gets a yes, and a no never ends it. Until then, no signal moves where ours is expected. With it off, the link is never `identifying`, and the modem's word has no say in locking or muting.
+- **Rejections.** A signal is rejected only after the whole wait, and the link is never `identifying` for longer than that at a stretch. Each rejection adds one to the count, and only a confirmation or `point_at` clears it. Which places the search then passes over, and for how long, is only tested.
+- **Unwinding.** From the start of an unwind, the link is `unwinding` and muted until the command has come round and the azimuth counter is within a beam of it. Parking cuts that short, but `point_at` can't. That an unwind ends is only tested. While there's traffic, one only starts within 1° of the cable's limit, or after 2 seconds without a lock.
+- **Parking.** From `park` until `release`, the link is `parked`, nothing is transmitted, no signal moves the aim, and the skyline doesn't change. The command goes to the place at full speed, the way round that "Parking the dish" gives, and stays there until the host parks the dish elsewhere or releases it. `has_arrived` follows its rule exactly.
+- **Releasing.** It starts a fresh search if the dish is parked, and otherwise does nothing. Until the driver takes the dish to be back, the ship is muted, no signal moves the aim, the search waits, and no obstruction is learned. Being back needs both counters within half a beam of the command. That the command has by then got to where ours is expected, which way round it goes, and that the dish ever gets back, are only tested.
+- **No crashes.** `tick`, `Driver.new`, `point_at`, `park` and `release` can't panic. A tick always ends and doesn't allocate, but how long it takes is only measured.
 
 ## What's only tested
 - That the link is gained, held and regained, and that the estimated error is honest. Most of the simulated voyages in tests/ check on every tick that, while transmitting, the real error is within the limit and the real dish is clear of known obstructions. Nothing has run on real hardware.
