@@ -37,3 +37,48 @@ These follow README.md or NOTES.md, but could hurt someone.
 
 ### What's called proved
 Two slips, made in a copy, left all 180 claims proved, though the tests caught them. One blames a silence on the dish's bearing instead of the satellite's. The other lets a released dish count as back before its command has got there. README.md now says that those two things are only tested.
+
+## 2027-01-09, a second look, at a98c3b5
+Four more bugs. The first three keep the ship off a satellite that's in clear view, and all need a calm sea or nearly so.
+
+I drove the package from a separate host program, and looked where the review above didn't:
+- About 20,000 searches with marks for cargo that has gone, beside permanent marks, with a compass, or over 30° out among four neighbours. Those beside permanent marks and among neighbours were all in time.
+- 45,000 voyages past the edges of masts and funnels, and 1,300 past interference.
+- 3,500 voyages that mix marked and unmarked obstructions, turns, rain, neighbours, an idle modem and other cable limits. None transmitted over 0.5° off. Of them, 2,500 could also have a stuck meter, which can leave the aim in the wrong place, as README.md warns. The others all got their link back in time.
+- Slow signal meters, a yaw gyro that fails and recovers, and whether a clear sky is ever learned as blocked (it wasn't, in 600 voyages).
+
+As above, the ship is `Ship(conditions)` with seed 0, and `flat` is `Swing { degrees: 0.0, seconds: 1.0 }`. The driver has `Settings {}` and is told just where the satellite is, unless the input says otherwise.
+
+### 1. With the network check on, interference can carry off the lock and keep it for good
+**Input.** `checks_network` is set, and the conditions are `Conditions { roll: flat, pitch: flat, interference: Direction { azimuth: 80.0, elevation: 35.5 } }`. After a minute, the ship turns at 0.05° a second for 400 s, which takes the satellite past the source. Then it holds its course.
+
+**Right answer.** Ours is in clear view, 8° from where the dish points, so the ship transmits within 5 minutes (rule 6 in NOTES.md). NOTES.md lets a confirmed signal stay locked through any number of noes, but this signal was never confirmed.
+
+**What it did.** It followed the source, transmitted for 38 s at 0.5° to 1.0° off, and reported 0.17° at the worst. Then it sent nothing for the 4 hours that I ran it. All that time the link was `locked` and `rejections` was 0, so a host that watches the link wouldn't call `point_at`, which frees it. With the check off, it transmits 8° off for all of those hours.
+
+With 3 dB of rain during the turn, it happened in all 120 runs with a roll of up to 0.5° and a turn of 0.02° to 0.2° a second. With a roll of 3° or more it never did. A permanent mark round the source prevents it.
+
+### 2. With the network check on, a mark for cargo that has gone can hide the satellite for 10 minutes or more
+**Input.** `checks_network` is set, and the skyline has `block(degrees(40), degrees(100), degrees(55))`. Nothing is really there. The conditions are `Conditions { satellite_bearing: 76.0, roll: flat, pitch: flat, gyro_bias: [0.0; 3] }`, as at a berth after unloading.
+
+**Right answer.** A steady signal reopens such a mark, and the satellite is just where it's expected. So the ship transmits in about 10 seconds, and in about 6 minutes at the most, plus the modem's second.
+
+**What it did.** It first transmitted after 620 s, with `rejections` at 0 throughout. With the check off it takes 23 s. Of 200 bearings from 60° to 80°, 17 took over a minute, and with the satellite 70° up, 38 did. The worst drawn start took 25 minutes. It happens with learned cargo and the usual gyros too: 35 of 400 took over a minute. With half a degree of roll, all were in time.
+
+### 3. Following the advice on a compass can lose a high satellite for good
+**Input.** The conditions are `Conditions { satellite_elevation: 80.0, roll: Swing { degrees: 1.0, seconds: 14.0 }, rain_fade: 20.0 }`. The compass is 8° out, so the driver is told 90°, 88° up. After 5 minutes the rain ends, and from then on the host calls `point_at(ship.direction_to(90.0, 88.0).pose())` every 30 s.
+
+**Right answer.** The satellite is found, since README.md only asks that the direction be right to about 10°, at any elevation.
+
+**What it did.** It found nothing in 2 hours. Without the calls, it transmits 8 s after the rain. On a flat sea, 7° out is enough. Each case that I saw had the compass showing about 85° up or more.
+
+### 4. At an obstruction's edge, the ship can briefly transmit over the limit
+**Input.** The conditions are `Conditions { satellite_bearing: 338.0, satellite_elevation: 33.0, turn_rate: 0.1, roll: Swing { degrees: 10.0, seconds: 14.0 }, obstructions: [Obstruction { bearing: 337.0, width: 10.0, height: 34.0 }] }`, for 15 s.
+
+**Right answer.** The real error is at most 0.5° while it transmits. This is the usual hardware, far from the zenith.
+
+**What it did.** It transmitted for 36 ticks at over 0.5° off. At 12.52 s it was 0.64° off, and reported 0.34°. It's rare: 5 of the 45,000 voyages passed the limit, and this was the worst.
+
+### For the owner to decide
+- **A slow signal meter has the ship transmit up to 2° off, with no warning.** With `Conditions {}` and a meter that updates five times a second, it was over the limit for 36 s of the 66 that it transmitted. At three times a second the link looks healthy, and was over for 157 s of 271. Smoothing over half a second is as bad, and ten updates a second were fine. A comment on `Sensors` asks for readings from one moment, but "What the hardware has to do" gives no rate, and calls a meter that holds its values a good one. Should it give one?
+- **A ship that's turning at 1° a second can't reopen a wrongly blocked arc.** On a flat sea, two 2-minute showers, in a turn and the turn back, blocked 59° of open sky. The next turn through it was muted for 58 s under a clear sky, and left it all blocked, though lower. That follows NOTES.md, since each sector needs its own second of signal.
