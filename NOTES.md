@@ -1,8 +1,7 @@
 # Notes
 
 ## Open questions
-- **May a dish be parked the long way round?** The ticket asks for the shorter way, but from 260° to 280° that passes the cable's limit. Rule 1 wins, so the dish goes the long way, to -80°.
-- **Has a dish arrived if its counter is a whole turn from where it's being sent?** A motor that jams in an unwind can leave it so. It faces the right way, but will swing right round once it's freed, so it isn't reported to have arrived.
+None.
 
 ## Rules that must always hold
 1. The dish is never told to turn past its cable's winding limit.

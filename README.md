@@ -63,9 +63,9 @@ fn main() {
 
 - From the next tick the link is `parked` and muted, whatever it was doing. Any bearing will do, and an elevation past a stop (-25° or 90°) means that stop. Parking again changes the place.
 - The dish goes at full speed, the shorter way round, or clockwise on a tie. **If the cable's limit is that way, it goes the long way.** Then it stays still on the deck, and doesn't unwind.
-- `has_arrived` is true while the dish is parked and both counters are within 0.1° of the place, on the turn of the cable that it's being sent to.
+- `has_arrived` is true while the dish is parked and both counters are within 0.1° of the place, on the turn of the cable that it's being sent to. So a dish that jams in an unwind hasn't arrived while its counter is a whole turn from the command, even if it faces the right way. It swings right round once it's freed.
 - No signal or silence steers a parked dish, or changes the skyline. The gyros go on keeping where our satellite is expected, and `point_at` changes that without moving the dish.
-- **After a long stay, give a direction with `point_at`,** since gyros drift. At 0.05° a second, ten minutes puts them 30° out.
+- **After a long stay, give a direction with `point_at`,** since gyros drift. At 0.05° a second, ten minutes puts them 30° out. Even perfect gyros need it, since the drift that the driver has learned is never exactly none. One simulated hour left the dish 4° out, and twelve left it 45° out.
 - `release` sends the dish back to where ours is expected, at full speed, so have the crew stand clear first. It stops for no signal on the way, and starts a fresh search once the counters show it there. Releasing a dish that isn't parked does nothing.
 
 ## Transmitting only at our own satellite
@@ -110,7 +110,7 @@ Both kinds of mark go clockwise, and take in every 1.4° sector that the arc tou
 
 The driver goes by the middle of the beam, so make the margin at least a beam's width, on each side and on top. A bearing is narrower higher up, so at 60° a 2° beam takes 4° of bearing. With less, the beam's edge can reach the obstruction, and interference from it is heard from outside the mark, where it can hold up the search for good. A source that's stronger than the satellite needs more.
 
-**Use `block(from, to, below)` for a saved copy, or for cargo.** A steady signal reopens it, as it does what's learned. After a second of strong readings there, the driver may lock and transmit in that direction. If they come from within 10° of the obstruction's top, it's only lowered, and otherwise that sector of it is forgotten. Any permanent height under it stays. Heights that you saved from `height_at` don't say what was permanent, so mark the survey again each time.
+**Use `block(from, to, below)` for a saved copy, or for cargo.** A steady signal reopens it, as it does what's learned. After a second of strong readings there, the driver may lock and transmit in that direction. If they come from within 10° of the obstruction's top, it's only lowered, and otherwise that sector of it is forgotten. Any permanent height under it stays. Each sector needs its own second, so on a flat sea, a turn of 1° a second is too quick to reopen one. Heights that you saved from `height_at` don't say what was permanent, so mark the survey again each time.
 
 ## What the hardware has to do
 The transmitter is muted on an estimate, and that's only as good as the sensors, since it has no term for poor hardware. With the default settings, simulated voyages keep the real error within the limit with any one of these at its worst:
@@ -118,6 +118,10 @@ The transmitter is muted on an estimate, and that's only as good as the sensors,
 - The signal's noise is up to 0.3 dB in a reading.
 - Each motor covers at least 30% of the way to its command in a tick.
 - The gyros drift by up to 0.15° a second. A narrower beam needs less drift in proportion, or it may never lock.
+
+**The meter must update at least ten times a second,** and not smooth over longer than that. A slower one can have the ship transmit 2° off, with no warning.
+
+At an obstruction's edge, the shadow can mislead a fix, and the real error can briefly pass the limit. In 45,000 simulated voyages past one, five did, and the worst was 0.64° off.
 
 **The driver can't tell that a gyro has failed,** so check those in the host.
 
@@ -141,7 +145,7 @@ These limits are for the default settings, with no help from the host, however l
 | Within 30° | 15 minutes |
 | Anywhere else that the dish can point, if the gyros aren't drifting | 2 hours |
 
-The 5 minutes can stretch to about 6 if the satellite is expected within 5° of the zenith, or is wrongly expected behind a known obstruction in the first minute of an outage, since the dish waits there until 5 minutes after the last lock. Like any two-axis mount, this one also drops the link when a roll carries the satellite over the zenith, or swings its bearing from one end of the cable to the other. Within about 0.3° of the zenith the scan can hardly circle, so even a calm ship is muted for much of the time.
+The 5 minutes can stretch to about 6 if the satellite is expected within 5° of the zenith, or is wrongly expected behind a known obstruction in the first minute of an outage, since the dish waits there until 5 minutes after the last lock. On a flat sea, a long turn can more than double the time of a search from overhead. Like any two-axis mount, this one also drops the link when a roll carries the satellite over the zenith, or swings its bearing from one end of the cable to the other. Within about 0.3° of the zenith the scan can hardly circle, so even a calm ship is muted for much of the time.
 
 With permanent marks, the times hold for a satellite that's half a beam or more outside the marked sectors. A closer one is usually found too, but the scan needs room to circle.
 
