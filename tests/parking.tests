@@ -1,5 +1,5 @@
 import dish { Command, Driver, Link, Pose, Settings, Skyline, degrees, ticks_per_second }
-import dish/simulator { Conditions, Obstruction, Ship }
+import dish/simulator { Conditions, Obstruction, Ship, to_degrees }
 import ./helpers { Voyage, alone, checked, flanked, flat_calm, pose, stowed }
 
 fn Voyage.tick_parked(edit self) -> Command {
@@ -136,4 +136,58 @@ test "a stuck meter is reported while the dish is parked" {
   voyage.meter = :stuck_at(1500)
   leg = voyage.sail(1)
   expect leg.links == [:parked] and leg.stuck_ticks == 51
+}
+
+// A "stop here" button parks the dish just where its counters are. This returns the ticks until
+// it's said to have arrived. From then on, nothing may move it.
+fn Voyage.ticks_to_stop_here(edit self, is_jammed: Bool) -> Int {
+  place = @ship.dish.pose()
+  @driver.park(place)
+  var ticks = 1
+  while not @tick_with_azimuth(is_jammed).has_arrived {
+    ticks += 1
+    expect ticks < 10 * ticks_per_second
+  }
+
+  for _ in 0..10 * ticks_per_second {
+    expect @tick_parked().motors == place
+    expect (@ship.dish.azimuth - to_degrees(place.azimuth)).abs() <= 0.1
+    expect (@ship.dish.elevation - to_degrees(place.elevation)).abs() <= 0.1
+  }
+
+  ticks
+}
+
+fn Voyage.tick_with_azimuth(edit self, is_jammed: Bool) -> Command {
+  sensors = @read_sensors()
+  command = @driver.tick(sensors)
+  @ship.advance(
+    if is_jammed {
+      Pose { ..command.motors, azimuth: sensors.dish.azimuth }
+    } else {
+      command.motors
+    }
+  )
+  command
+}
+
+// The command takes 1.8 seconds to come back from 250 degrees.
+test "a jammed dish that's parked where it stands only arrives once its command is back" {
+  var voyage = Voyage.settled(flat_calm)
+  voyage.driver.park(pose(250, 35))
+  for _ in 0..5 * ticks_per_second { _ = voyage.tick_with_azimuth(is_jammed: true) }
+  expect 175 <= voyage.ticks_to_stop_here(is_jammed: true) <= 200
+}
+
+test "a swinging dish that's parked where it stands stays there from the first report on" {
+  var voyage = Voyage.settled(flat_calm)
+  voyage.ship.conditions = each(
+    flat_calm,
+    Conditions { ..flat_calm, motor_response: 0.3 },
+    Conditions { ..flat_calm, motor_speed: 30.0 },
+  )
+
+  voyage.driver.park(pose(250, 35))
+  for _ in 0..ticks_per_second / 2 { _ = voyage.tick_parked() }
+  expect voyage.ticks_to_stop_here(is_jammed: false) <= 200
 }
