@@ -358,13 +358,13 @@ pub fn Driver.tick(edit self, sensors: Sensors) -> Command {
       and 3600 * (sensors.dish.azimuth - end.azimuth).abs() <= turn
       and 3600 * (sensors.dish.elevation - end.elevation).abs() <= turn)
 
-  // The crew may have their hands on a dish that has been sent to its place, or is said to be
-  // there.
+  // The crew may have their hands on a dish that's said to have arrived. So it's at its place, it
+  // has been sent just there, and no later tick sends it anywhere else.
+  claim if result.has_arrived { is_at(sensors.dish, @parking_place, turn / 3600) }
+  claim if result.has_arrived { is_at(result.motors, @parking_place, 0) }
   claim if @link is :parked and old @last_sent is some(last) and is_at(last, @parking_place, 0) {
     result.motors == last
   }
-
-  claim if result.has_arrived { is_at(sensors.dish, @parking_place, turn / 3600) }
 
   // On its way back, a released dish is muted, its search waits, and it learns nothing.
   claim if old @is_returning {
