@@ -15,7 +15,7 @@ None.
 9. With the network check on, the ship never transmits unless it's locked on a signal that the modem confirmed, and the modem still hears our network.
 10. With the check on, a steady neighbour never keeps the ship from its own satellite for longer than the times in README.md.
 11. With the check off, the modem's word changes nothing.
-12. A parked dish never transmits. Once it has been sent all the way to its place, it isn't moved until the host parks it elsewhere or releases it.
+12. A parked dish never transmits. Once it has been sent all the way to its place, or reported to have arrived, its motors are sent nowhere else until the host parks it elsewhere or releases it.
 13. The dish is never reported to have arrived while its counters show it anywhere else.
 14. For a host that never parks, parking changes nothing.
 

@@ -63,7 +63,8 @@ fn main() {
 
 - From the next tick the link is `parked` and muted, whatever it was doing. Any bearing will do, and an elevation past a stop (-25° or 90°) means that stop. Parking again changes the place.
 - The dish goes at full speed, the shorter way round, or clockwise on a tie. **If the cable's limit is that way, it goes the long way.** Then it stays still on the deck, and doesn't unwind.
-- `has_arrived` is true while the dish is parked and both counters are within 0.1° of the place, on the turn of the cable that it's being sent to. So a dish that jams in an unwind hasn't arrived while its counter is a whole turn from the command, even if it faces the right way. It swings right round once it's freed.
+- `has_arrived` is true while the dish is parked, that tick's command sends both motors exactly to the place, and both counters are within 0.1° of it. From the first report on, the motors are sent nowhere else until you park the dish elsewhere or release it.
+- The turn of the cable counts. So a dish that jams in an unwind hasn't arrived while its counter is a whole turn from the command, even if it faces the right way. It swings right round once it's freed.
 - No signal or silence steers a parked dish, or changes the skyline. The gyros go on keeping where our satellite is expected, and `point_at` changes that without moving the dish.
 - **After a long stay, give a direction with `point_at`,** since gyros drift. At 0.05° a second, ten minutes puts them 30° out. Even perfect gyros need it, since the drift that the driver has learned is never exactly none. One simulated hour left the dish 4° out, and twelve left it 45° out.
 - `release` sends the dish back to where ours is expected, at full speed, so have the crew stand clear first. It stops for no signal on the way, and starts a fresh search once the counters show it there. Releasing a dish that isn't parked does nothing.
@@ -172,7 +173,7 @@ These hold on every tick, for any settings and any readings, and none rests on a
 - **The network check.** With it on, a lock begins just when a signal that would give one gets a yes, and a no never ends it. Until then, no signal moves where ours is expected. With it off, the link is never `identifying`, and the modem's word has no say in locking or muting.
 - **Rejections.** A signal is rejected only after the whole wait, and the link is never `identifying` for longer than that at a stretch. Each rejection adds one to the count, and only a confirmation or `point_at` clears it. Which places the search then passes over, and for how long, is only tested.
 - **Unwinding.** From the start of an unwind, the link is `unwinding` and muted until the command has come round and the azimuth counter is within a beam of it. Parking cuts that short, but `point_at` can't. That an unwind ends is only tested. While there's traffic, one only starts within 1° of the cable's limit, or after 2 seconds without a lock.
-- **Parking.** From `park` until `release`, the link is `parked`, nothing is transmitted, no signal moves the aim, and the skyline doesn't change. The command goes to the place at full speed, the way round that "Parking the dish" gives, and stays there until the host parks the dish elsewhere or releases it. `has_arrived` follows its rule exactly.
+- **Parking.** From `park` until `release`, the link is `parked`, nothing is transmitted, no signal moves the aim, and the skyline doesn't change. The command goes to the place at full speed, the way round that "Parking the dish" gives, and stays there until the host parks the dish elsewhere or releases it. `has_arrived` follows its rule exactly, so it's never true while the command is still on its way.
 - **Releasing.** It starts a fresh search if the dish is parked, and otherwise does nothing. Until the driver takes the dish to be back, the ship is muted, no signal moves the aim, the search waits, and no obstruction is learned. Being back needs both counters within half a beam of the command. That the command has by then got to where ours is expected, which way round it goes, and that the dish ever gets back, are only tested.
 - **No crashes.** `tick`, `Driver.new`, `point_at`, `park` and `release` can't panic. A tick always ends and doesn't allocate, but how long it takes is only measured.
 

@@ -55,7 +55,7 @@ const rejection_ticks = 2 * 60 * ticks_per_second
 const given_up_ticks = 55 * ticks_per_second
 const given_up_at_aim_ticks = 2 * ticks_per_second
 
-// A parked dish has arrived when each counter is this close to its place.
+// A parked dish hasn't arrived until each counter is this close to its place.
 const arrival_tolerance = millidegrees(100)
 
 pub fn degrees(whole: i16) -> Angle { angle.degrees(whole) }
@@ -121,7 +121,8 @@ pub data Command {
   is_meter_stuck: Bool,
   // How many signals have been rejected since ours was last confirmed, or `point_at` was called.
   rejections: Int,
-  // Whether the dish is parked, and both counters show it within 0.1 degrees of its place.
+  // Whether the dish is parked, this command sends it just to its place, and both counters show it
+  // within 0.1 degrees of there.
   has_arrived: Bool,
 }
 
@@ -355,6 +356,7 @@ pub fn Driver.tick(edit self, sensors: Sensors) -> Command {
 
   claim result.has_arrived
     == (@link is :parked
+      and result.motors == end
       and 3600 * (sensors.dish.azimuth - end.azimuth).abs() <= turn
       and 3600 * (sensors.dish.elevation - end.elevation).abs() <= turn)
 
@@ -425,7 +427,9 @@ pub fn Driver.tick(edit self, sensors: Sensors) -> Command {
     may_transmit,
     is_meter_stuck: @is_meter_stuck(),
     rejections: @rejections,
-    has_arrived: @link is :parked and motors.is_near(sensors.dish, wanted, arrival_tolerance),
+    has_arrived: @link is :parked
+      and next == wanted
+      and motors.is_near(sensors.dish, wanted, arrival_tolerance),
   }
 }
 

@@ -469,14 +469,15 @@ test "the modem's word changes nothing with the check off, and with it on, only 
   }
 }
 
-test "a parked dish has arrived just when both counters are within a tenth of a degree" {
+test "a parked dish has arrived just when its command is there, and both counters are within 0.1 degrees" {
   var driver = locked_driver()
   driver.park(pose(350, 100))
-  _ = driver.hear(0, each(1, 100))
+  (ticks, is_sent_there) = each((1, false), (100, true))
+  _ = driver.hear(0, ticks)
   (right, up) = (each(-292, -291, 0, 291, 292, turn), each(-292, -291, 0, 291, 292))
   dish = Pose { azimuth: degrees(-10) + right, elevation: degrees(90) + up }
   is_close = F64(max(right.abs(), up.abs())) * 360.0 / F64(turn) <= 0.1
-  expect driver.tick(still(dish, 0)).has_arrived == is_close
+  expect driver.tick(still(dish, 0)).has_arrived == (is_sent_there and is_close)
 }
 
 test "no reading steers a parked dish, or changes anything that's known of the skyline" {
@@ -536,7 +537,7 @@ test "whatever the host and the sensors do, parking agrees with a plain model" (
         expect command.motors.elevation - sent.elevation
           == (to.elevation - sent.elevation).clamp(-step, step)
         off = max((dish.azimuth - to.azimuth).abs(), (dish.elevation - to.elevation).abs())
-        expect command.has_arrived == (3600 * off <= turn)
+        expect command.has_arrived == (command.motors == to and 3600 * off <= turn)
         expect not command.may_transmit and driver.skyline == known
       } else {
         expect not command.has_arrived
