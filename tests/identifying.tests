@@ -1,6 +1,6 @@
-import dish { Driver, Link, Settings, Skyline, degrees }
-import dish/simulator { Conditions }
-import ./helpers { Voyage, alone, checked, flanked, flat_calm }
+import dish { Driver, Link, Settings, Skyline, degrees, ticks_per_second }
+import dish/simulator { Conditions, Direction, Ship }
+import ./helpers { Voyage, alone, calm, checked, flanked, flat_calm }
 
 test "a signal is tracked, muted, until the modem's first yes, and is locked from that tick" {
   var voyage = Voyage.checking(Conditions { ..alone, modem_delay: 3.0 }), links = List<Link>()
@@ -73,4 +73,33 @@ test "a signal that's being identified doesn't put off an unwind" {
   voyage.driver.point_at(voyage.ship.satellite().pose())
   expect voyage.sail(2).links == [:searching, :acquiring, :identifying]
   expect voyage.tick().link == :unwinding
+}
+
+// The turn takes ours behind the source, which the dish then follows.
+fn Voyage.seconds_after_passing_a_source(edit self, rain_fade: F64) -> Int {
+  for (seconds, turn_rate, fade) in [(60, 0.0, 0.0), (400, 0.05, rain_fade), (3600, 0.0, 0.0)] {
+    @ship.conditions.turn_rate = turn_rate
+    @ship.conditions.rain_fade = fade
+    for tick in 0..seconds * ticks_per_second {
+      command = @driver.tick(@read_sensors())
+      @ship.advance(command.motors)
+
+      // As README.md says, the source can pull the dish half a beam off while the modem says yes.
+      if command.may_transmit { expect @ship.pointing_error() <= 1.01 }
+      if command.may_transmit and @ship.seconds() > 460.0 {
+        expect @ship.pointing_error() <= 0.5
+        return tick / ticks_per_second + 1
+      }
+    }
+  }
+
+  panic("never transmitted again")
+}
+
+test "a source on deck that carries off the lock doesn't keep the ship off the air" {
+  source = Direction { azimuth: 80.0, elevation: 35.5 }
+  ship = Ship(Conditions { roll: calm, pitch: calm, interference: source }, each(0..20))
+  var voyage = Voyage { ship, driver: Driver(checked, ship.satellite().pose()) }
+  expect voyage.seconds_after_passing_a_source(each(0.0, 3.0)) <= 600
+  expect voyage.sail(60).muted_ticks == 0
 }
