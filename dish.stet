@@ -30,6 +30,7 @@ pub type Level = scan.Level
 pub type StuckRun = meter.StuckRun
 pub type Skyline = skyline.Skyline
 pub type IdentifyWait = Int where ticks_per_second <= it <= 2 * 60 * ticks_per_second
+pub type RestartWait = Int where 10 * ticks_per_second <= it <= 60 * 60 * ticks_per_second
 
 // Until a fix says otherwise, the aim is assumed to wander this far in a tick, which is a tenth of
 // a degree a second.
@@ -82,6 +83,9 @@ pub data Settings {
   checks_network: Bool = false,
   // The ticks that the modem has to confirm a signal, before that's rejected.
   identify_wait: IdentifyWait = 5 * ticks_per_second,
+  // A lock ends when the modem has said no for this many ticks in a row. Keep it over the time that
+  // the modem takes to restart.
+  restart_wait: RestartWait = 5 * 60 * ticks_per_second,
 }
 
 // One tick's readings, all taken at the same moment.
@@ -136,6 +140,8 @@ pub type Driver {
   rejected: Places = Places(),
   rejections: Int = 0,
   given_up: Places = Places(),
+  // With the check on, the ticks of this lock since the modem last said yes.
+  denied_ticks: Size = 0,
   cable: Cable,
   meter: Meter = Meter(),
   scan: Scan = Scan(),
@@ -277,6 +283,17 @@ pub fn Driver.tick(edit self, sensors: Sensors) -> Command {
   } else {
     @link is not :identifying and @rejections == old @rejections
   }
+
+  // Nor is the link ever locked once the modem has said no for the whole of `restart_wait`. A lock
+  // begins with a yes, so this count misses none of the noes.
+  claim @denied_ticks
+    == if @settings.checks_network and @link is :locked and not sensors.hears_network {
+      old @denied_ticks + 1
+    } else {
+      0
+    }
+
+  claim @denied_ticks < @settings.restart_wait
 
   claim result.rejections == @rejections
 
@@ -480,6 +497,7 @@ fn Driver.take_readings(edit self, sensors: Sensors) {
     }
 
   claim if is_confirmed and @last_sent is some(sent) { @cable.winding == sent.azimuth }
+  claim @denied_ticks == if @is_denied(sensors) { old @denied_ticks + 1 } else { 0 }
 
   // Otherwise it undoes nothing that `follow_signal` claims, except that a trial may be dropped.
   claim is_confirmed or (@aim == heard.aim and @cable == heard.cable)
@@ -542,6 +560,7 @@ fn Driver.take_readings(edit self, sensors: Sensors) {
 
   sight = @follow_signal(sensors)
   if @settings.checks_network { @check_network(sensors) }
+  @denied_ticks = if @is_denied(sensors) { @denied_ticks + 1 } else { 0 }
   @outage_ticks = if @link is :locked { 0 } else { min(@outage_ticks + 1, long_outage_ticks) }
   @update_skyline(sensors, sight)
   if @link.is_looking() { @check_shadow(sight) }
@@ -703,6 +722,11 @@ fn Driver.listen(edit self, sensors: Sensors) {
     dish = @followed_aim().miss_of(sensors.dish).offset
     if @scan.add(sensors.signal, dish, @settings.beam_width) is some(fix) { @apply_fix(fix) }
   }
+}
+
+// The modem doesn't hear our network in the signal that the dish is locked on.
+fn Driver.is_denied(self, sensors: Sensors) -> Bool {
+  @settings.checks_network and @link is :locked and not sensors.hears_network
 }
 
 fn Driver.drop_lock(edit self, link: Link) {
