@@ -18,6 +18,7 @@ None.
 12. A parked dish never transmits. Once it has been sent all the way to its place, or reported to have arrived, its motors are sent nowhere else until the host parks it elsewhere or releases it.
 13. The dish is never reported to have arrived while its counters show it anywhere else.
 14. For a host that never parks, parking changes nothing.
+15. With the check on, the link is never locked once the modem has said no for the whole of the set time.
 
 ## Other rules
 - The hardware is an azimuth and elevation mount, with three rate gyros on the deck, a modem that can say whether it hears our network, and a host whose timer calls the driver 100 times a second.
@@ -42,7 +43,7 @@ None.
 
 With the network check on:
 - A close fix makes the link `identifying`, which is muted, and is lost as a lock would be. The first yes from that tick on locks it, however quick. A yes never gives a lock by itself, steers the dish or reopens a sector.
-- A confirmed signal stays locked however long the modem says no. After any loss of lock, it has to be confirmed again.
+- A confirmed signal stays locked until the tick that completes 5 minutes of unbroken noes (the host can set 10 s to an hour). That's an ordinary loss, and no rejection. After any loss of lock, it has to be confirmed again.
 - After 5 s of identifying without a yes (the host can set 1 s to 2 minutes), the signal is rejected, and the search goes on from where it stopped. For 2 minutes it passes over the last eight rejected signals, however the ship moves.
 - The wait adds up through a brief loss of the signal, and starts again if a fix moves the dish over a quarter of a beam. A yes on the tick after its last still confirms.
 - Passing over means not stopping within a beam of the place. A rejected signal that's heard from further out is scanned, known by a fix within three quarters of a beam of its place, and left without a wait or a count, unless the modem says yes on that tick. Confirming ours forgets any rejection within a beam of it.

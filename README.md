@@ -30,7 +30,7 @@ For a longer voyage, with a funnel, a squall and an unwind, build the demo with 
 | `Sensors` | The gyros (sixteenths of a count per tick), the motors' counters, the signal (hundredths of a dB), whether the modem has traffic, and whether it hears our network. |
 | `Command` | Where to send the motors, the link's state, the estimated pointing error, `may_transmit`, `is_meter_stuck`, the count of `rejections`, and whether a parked dish `has_arrived`. |
 | `Link` | `searching`, `acquiring`, `identifying`, `locked`, `blocked`, `unwinding` or `parked`. |
-| `Settings` | The cable's limit, the motors' speed, the beam's width, the lock level, the error limit, `stuck_run` (the run of equal readings that makes the meter stuck), `checks_network` and `identify_wait`. |
+| `Settings` | The cable's limit, the motors' speed, the beam's width, the lock level, the error limit, `stuck_run` (the run of equal readings that makes the meter stuck), `checks_network`, `identify_wait` and `restart_wait`. |
 | `driver.skyline` | What's known to be blocked. Read it with `height_at(bearing)`. To start from a survey or a saved copy, mark a `Skyline` as below, and pass it to `Driver.new`. |
 | `driver.point_at(pose)` | Starts the search again from a new direction, and forgets the rejections. |
 | `driver.park(pose)`, `driver.release()` | Hold the dish at a place on the deck, and let it go again. |
@@ -91,7 +91,9 @@ fn main() {
 ```
 
 - Where a signal would give a lock, the link is `identifying`, and muted. The first yes locks it, at once if the modem is saying yes already.
-- Transmitting needs a yes on that very tick. A no mutes the ship but keeps the lock, since modems restart. After any loss of lock, the signal has to be confirmed again.
+- Transmitting needs a yes on that very tick. A no mutes the ship but keeps the lock, since modems restart.
+- The lock ends on the tick that completes `restart_wait` ticks of unbroken noes (5 minutes, or from 10 seconds to an hour), since another signal may have carried the dish off. Any yes starts the count again. That's an ordinary loss of lock, and not a rejection, and the times below run from there.
+- After any loss of lock, the signal has to be confirmed again.
 - After `identify_wait` ticks without a yes (5 seconds, or from 1 second to 2 minutes), the signal is rejected. For 2 minutes the search passes over everything within a beam of it. It remembers the last eight.
 - `rejections` counts those since ours was last confirmed, or `point_at` was called. If it's rising, signals are there and the modem accepts none, so suspect the modem, or that ours alone is hidden. If it stays 0, nothing steady is being heard.
 - A signal that's never confirmed doesn't move where ours is expected, end an outage or put off an unwind. If it's lost, the dish waits for it for up to 4 seconds.
@@ -99,6 +101,8 @@ fn main() {
 The check has limits:
 
 - **It trusts the modem's yes.** A wrong yes on a neighbour confirms it, and the ship transmits there for as long as the modem goes on saying so. That includes a stale yes, about where the dish was pointing earlier, so the modem must say no within half a second of losing our network.
+- **A restart that outlasts `restart_wait` costs the lock.** Ours is then rejected like any other signal, so the link can take a little over 2 minutes to follow the modem back.
+- **An unmarked source can pull the dish 1° off while the modem still says yes,** and the ship transmits from there. If it carries the dish further, the link stays `locked` and muted until `restart_wait` is up. It takes a calm sea, and a permanent mark round the source prevents it.
 - **A yes that comes after the wait is too late.** Ours is then rejected like any other, for 2 minutes or until `point_at`, and a modem that's always that slow never gets a link. Set the wait a few seconds over the modem's worst delay. Each neighbour costs the whole wait, so a longer one stretches the times below.
 - **A yes that comes very quickly can be early.** Between ours and a neighbour the signal is nearly level, so a fix there understates the error. A modem that says yes at once, half a beam from ours, can have the ship transmit from there for about a second. So pass a yes on only once it has lasted a second. With that, a few simulated starts in 10,000 still transmitted briefly at up to 0.56° off, and with 2 seconds none passed 0.5°.
 - **Neighbours have to be a beam and a half from ours,** which is 3° by default. Closer signals merge. At 2.5°, up to a tenth of simulated starts transmitted as much as 1° off, or took over 2 minutes. At 2°, a third did, and ours may be passed over along with a neighbour for good. Even at 3°, about one start in a thousand that's aimed between the two rejects that place, and loses 2 minutes.
@@ -163,14 +167,14 @@ These hold on every tick, for any settings and any readings, and none rests on a
 - **Muting.** Transmitting is allowed exactly when the link is `locked`, the estimated error is within its limit, the modem says yes if the check is on, and no known obstruction is on the dish's way from the counters to this tick's command. That goes by the middle of the beam, with no margin for its width or the motors' overshoot.
 - **The estimated error.** It's the counters' distance from the aim, plus the last fix's error, plus 0.1° for each second since. If the motors' speed or a stop holds the command back, its distance from the aim is added too.
 - **Gaining a lock.** A search only stops to scan after ten readings in a row that are 2 dB over the lock level. Then only a fix within a quarter of a beam gives a lock.
-- **Losing a lock.** Just these lose it: a reading below the lock level, a stuck meter, a blocked sector, a gyro at full scale, an unwind, a fix that's over a quarter of a beam out, `point_at` and parking. They end `identifying` too.
+- **Losing a lock.** Just these lose it: a reading below the lock level, a stuck meter, a blocked sector, a gyro at full scale, an unwind, a fix that's over a quarter of a beam out, `point_at` and parking. They end `identifying` too. With the check on, the no that completes `restart_wait` also loses a lock.
 - **Blocked readings.** While the counters put the dish in a known blocked sector, the signal doesn't move the aim, and isn't kept toward a later fix or toward ending a search. A strong signal there may still hold the search still, and reopen the sector.
 - **Marks.** Either kind covers its whole arc, however long. That it covers no other sectors is only tested.
 - **Permanent marks.** No tick, `point_at`, `park` or `release` changes one, and everything under one counts as a known obstruction. A reading from inside one reopens nothing, and doesn't stop the search.
 - **Learning obstructions.** The driver only learns from a reading below the lock level in the 5 minutes after a lock, and `point_at` or a gyro at full scale ends those early. It only blocks a place that it also noted as dark in an earlier outage, which a lock ended. That it notes the place where the satellite is expected, and no other, is only tested.
 - **Forgetting obstructions.** One is only forgotten on a strong reading from behind it. If that's within 10° of its top, everything over 3° below the dish stays blocked.
 - **A stuck meter.** It's reported exactly as "What the hardware has to do" says. Meanwhile there's no lock and no transmitting, its readings don't move the aim or stop the search, and nothing is learned or reopened.
-- **The network check.** With it on, a lock begins just when a signal that would give one gets a yes, and a no never ends it. Until then, no signal moves where ours is expected. With it off, the link is never `identifying`, and the modem's word has no say in locking or muting.
+- **The network check.** With it on, a lock begins just when a signal that would give one gets a yes, and until then, no signal moves where ours is expected. The link is never locked once the modem has said no for the whole of `restart_wait`, and fewer noes never end a lock. With it off, the link is never `identifying`, and the modem's word has no say in locking or muting.
 - **Rejections.** A signal is rejected only after the whole wait, and the link is never `identifying` for longer than that at a stretch. Each rejection adds one to the count, and only a confirmation or `point_at` clears it. Which places the search then passes over, and for how long, is only tested.
 - **Unwinding.** From the start of an unwind, the link is `unwinding` and muted until the command has come round and the azimuth counter is within a beam of it. Parking cuts that short, but `point_at` can't. That an unwind ends is only tested. While there's traffic, one only starts within 1° of the cable's limit, or after 2 seconds without a lock.
 - **Parking.** From `park` until `release`, the link is `parked`, nothing is transmitted, no signal moves the aim, and the skyline doesn't change. The command goes to the place at full speed, the way round that "Parking the dish" gives, and stays there until the host parks the dish elsewhere or releases it. `has_arrived` follows its rule exactly, so it's never true while the command is still on its way.

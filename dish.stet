@@ -498,6 +498,7 @@ fn Driver.take_readings(edit self, sensors: Sensors) {
 
   claim if is_confirmed and @last_sent is some(sent) { @cable.winding == sent.azimuth }
   claim @denied_ticks == if @is_denied(sensors) { old @denied_ticks + 1 } else { 0 }
+  claim @denied_ticks < @settings.restart_wait
 
   // Otherwise it undoes nothing that `follow_signal` claims, except that a trial may be dropped.
   claim is_confirmed or (@aim == heard.aim and @cable == heard.cable)
@@ -591,9 +592,10 @@ fn Driver.follow_signal(edit self, sensors: Sensors) -> Pose {
   }
 
   // Only a close fix gives a lock. It's kept until there's an unwind, a reading that can't be
-  // trusted, or a fix that's over a quarter of a beam out. With the check on, the link is
-  // identifying instead, unless it was locked already, and nothing moves the aim meanwhile.
-  spec is_scanned = (old self).can_scan(sensors)
+  // trusted, the last no of the modem's wait, or a fix that's over a quarter of a beam out. With
+  // the check on, the link is identifying instead, unless it was locked already, and nothing moves
+  // the aim meanwhile.
+  spec is_scanned = (old self).can_scan(sensors) and not (old self).hears_last_no(sensors)
   claim (@link is :identifying | :locked)
     == (is_scanned
       and @link is not :unwinding
@@ -716,6 +718,9 @@ fn Driver.listen(edit self, sensors: Sensors) {
   } else if not @link.is_scanning() {
     @try_capture(sensors)
   } else if sensors.signal < @settings.lock_level {
+    @drop_lock(:searching)
+  } else if @is_denied(sensors) and @denied_ticks >= @settings.restart_wait - 1 {
+    // No restart takes this long, so another signal may have carried the dish off.
     @drop_lock(:searching)
   } else if @is_keeping_up {
     // Like the spiral, the circle waits for the motors. Near the zenith, it takes a wide swing.
@@ -1159,6 +1164,13 @@ spec fn Driver.can_scan(self, sensors: Sensors) -> Bool {
   @link is :acquiring | :identifying | :locked
     and @can_trust(sensors)
     and sensors.signal >= @settings.lock_level
+}
+
+spec fn Driver.hears_last_no(self, sensors: Sensors) -> Bool {
+  @settings.checks_network
+    and @link is :locked
+    and not sensors.hears_network
+    and @denied_ticks + 1 >= @settings.restart_wait
 }
 
 // A search needs 2 dB more than a scan does, and to be a quarter of a beam from any permanent mark.

@@ -142,3 +142,7 @@ pub fn Voyage.sail_through_rain(edit self, seconds: Int) {
   _ = @sail(seconds)
   @ship.conditions.rain_fade = 0.0
 }
+
+pub fn Voyage.has_blocked_a_bearing(self) -> Bool {
+  List.filled_by(360, at => @driver.skyline.height_at(degrees(i16(at)))).any(top => top is not none)
+}

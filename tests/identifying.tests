@@ -27,6 +27,55 @@ test "a modem that restarts mutes the ship, and the lock is kept for its next ye
   expect voyage.tick().may_transmit
 }
 
+fn Voyage.expect_muted_lock(edit self, ticks: Int) {
+  for _ in 0..ticks {
+    command = @tick()
+    expect command.link == :locked and not command.may_transmit
+  }
+}
+
+test "a lock ends on the tick that completes the set time of noes, and that's no rejection" {
+  (settings, noes) = each(
+    (checked, 30_000),
+    (Settings { ..checked, restart_wait: 1000 }, 1000),
+    (Settings { ..checked, restart_wait: 360_000 }, 360_000),
+  )
+
+  var voyage = Voyage.settled(alone, settings)
+  voyage.modem = false
+  voyage.expect_muted_lock(noes - 1)
+  command = voyage.tick()
+  expect command.link == :searching and command.rejections == 0
+}
+
+test "one yes starts the count of noes again" {
+  var voyage = Voyage.settled(alone, checked)
+  for _ in 0..2 {
+    voyage.modem = false
+    voyage.expect_muted_lock(240 * ticks_per_second)
+    voyage.modem = true
+    expect voyage.tick().may_transmit
+  }
+}
+
+test "with the check off, no run of noes ends a lock" {
+  var voyage = Voyage.settled(alone, each(Settings {}, Settings { restart_wait: 1000 }))
+  voyage.modem = false
+  expect voyage.sail(600).muted_ticks == 0
+}
+
+test "the link is back within 3 minutes of a long fault of the modem, and two block no bearing" {
+  var voyage = Voyage.settled(each(alone, flat_calm), checked)
+  seconds = each(310, 425, 600, 900)
+  for _ in 0..2 {
+    voyage.modem = false
+    expect voyage.sail(seconds).rejections > 0
+    voyage.modem = none
+    expect voyage.seconds_to_transmit() <= 180
+    expect not voyage.has_blocked_a_bearing()
+  }
+}
+
 test "after any loss of lock, the signal has to be confirmed again" {
   var voyage = Voyage.checking(alone)
   _ = voyage.sail(60)
@@ -81,11 +130,10 @@ fn Voyage.seconds_after_passing_a_source(edit self, rain_fade: F64) -> Int {
     @ship.conditions.turn_rate = turn_rate
     @ship.conditions.rain_fade = fade
     for tick in 0..seconds * ticks_per_second {
-      command = @driver.tick(@read_sensors())
-      @ship.advance(command.motors)
-
       // As README.md says, the source can pull the dish half a beam off while the modem says yes.
-      if command.may_transmit { expect @ship.pointing_error() <= 1.01 }
+      command = @driver.tick(@read_sensors())
+      if command.may_transmit { expect @ship.pointing_error() <= 1.0 }
+      @ship.advance(command.motors)
       if command.may_transmit and @ship.seconds() > 460.0 {
         expect @ship.pointing_error() <= 0.5
         return tick / ticks_per_second + 1

@@ -3,10 +3,6 @@ import random
 import dish/simulator { Conditions, Direction, Neighbour, Obstruction }
 import ./helpers { Voyage, alone, checked, flanked }
 
-fn Voyage.has_blocked_a_bearing(self) -> Bool {
-  List.filled_by(360, at => @driver.skyline.height_at(degrees(i16(at)))).any(top => top is not none)
-}
-
 test "a neighbour is rejected after just the wait, and then ours is found" {
   (settings, wait) = each(
     (checked, 500),
