@@ -76,6 +76,22 @@ test "the link is back within 3 minutes of a long fault of the modem, and two bl
   }
 }
 
+// Each time that the rejection of ours runs out, the dish is away on its spiral and hears nothing.
+test "long faults of the modem on a turning ship don't make a clear sky look blocked" {
+  var voyage = Voyage.settled(each(alone, flat_calm), checked)
+  rate = each(0.02, 0.05, 0.1, 0.2)
+  for turn_rate in [rate, -rate, rate] {
+    voyage.modem = false
+    _ = voyage.sail(300)
+    voyage.ship.conditions.turn_rate = turn_rate
+    _ = voyage.sail(380)
+    voyage.ship.conditions.turn_rate = 0.0
+    voyage.modem = none
+    expect not voyage.has_blocked_a_bearing()
+    expect voyage.seconds_to_transmit() <= 180
+  }
+}
+
 test "after any loss of lock, the signal has to be confirmed again" {
   var voyage = Voyage.checking(alone)
   _ = voyage.sail(60)
