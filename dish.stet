@@ -142,6 +142,8 @@ pub type Driver {
   given_up: Places = Places(),
   // With the check on, the ticks of this lock since the modem last said yes.
   denied_ticks: Size = 0,
+  // Whether this outage began with the modem's noes.
+  was_lock_denied: Bool = false,
   cable: Cable,
   meter: Meter = Meter(),
   scan: Scan = Scan(),
@@ -722,6 +724,7 @@ fn Driver.listen(edit self, sensors: Sensors) {
   } else if @is_denied(sensors) and @denied_ticks >= @settings.restart_wait - 1 {
     // No restart takes this long, so another signal may have carried the dish off.
     @drop_lock(:searching)
+    @was_lock_denied = true
   } else if @is_keeping_up {
     // Like the spiral, the circle waits for the motors. Near the zenith, it takes a wide swing.
     dish = @followed_aim().miss_of(sensors.dish).offset
@@ -879,6 +882,7 @@ fn Driver.confirm(edit self, found: Aim) {
   @rejected.move_aim(@aim, found, @settings.beam_width)
   @given_up = Places()
   @rejections = 0
+  @was_lock_denied = false
   @aim = found
   @trial = none
   @search = Search()
@@ -932,16 +936,17 @@ fn Driver.update_skyline(edit self, sensors: Sensors, sight: Pose) {
   }
 
   // Silence only says something about the ship if the aim is good and the motors are keeping up.
-  // It says nothing if a signal at the aim is being passed over, since the modem may be at fault.
   is_telling =
     @link.is_looking() and @coast_ticks < max_coast_ticks and @is_keeping_up and not @is_returning
-  if is_telling and sensors.signal < @settings.lock_level and not @is_aim_rejected() {
+  if is_telling and sensors.signal < @settings.lock_level and not @doubts_modem() {
     skyline.note_dark(edit @skyline, sight)
   }
 }
 
-fn Driver.is_aim_rejected(self) -> Bool {
-  @settings.checks_network and @rejected.covers(Offset {}, @settings.beam_width)
+// Ours may be in clear view at the aim, and only be passed over because the modem is at fault.
+fn Driver.doubts_modem(self) -> Bool {
+  @settings.checks_network
+    and (@was_lock_denied or @rejected.covers(Offset {}, @settings.beam_width))
 }
 
 // There's no use in searching behind an obstruction, until the gyros may have drifted.
