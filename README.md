@@ -118,15 +118,19 @@ The driver goes by the middle of the beam, so make the margin at least a beam's 
 **Use `block(from, to, below)` for a saved copy, or for cargo.** A steady signal reopens it, as it does what's learned. After a second of strong readings there, the driver may lock and transmit in that direction. If they come from within 10° of the obstruction's top, it's only lowered, and otherwise that sector of it is forgotten. Any permanent height under it stays. Each sector needs its own second, so on a flat sea, a turn of 1° a second is too quick to reopen one. Heights that you saved from `height_at` don't say what was permanent, so mark the survey again each time.
 
 ## What the hardware has to do
-The transmitter is muted on an estimate, and that's only as good as the sensors, since it has no term for poor hardware. With the default settings, simulated voyages keep the real error within the limit with any one of these at its worst:
+The transmitter is muted on an estimate, and that's only as good as the sensors, since it has no term for poor hardware. With the default settings, simulated voyages keep the real error within the limit, at any elevation, with any one of these at its worst:
 
 - The signal's noise is up to 0.3 dB in a reading.
 - Each motor covers at least 30% of the way to its command in a tick.
-- The gyros drift by up to 0.15° a second. A narrower beam needs less drift in proportion, or it may never lock.
+- The gyros drift by up to 0.15° a second in all, as one at 0.15° or three at 0.085°. A narrower beam needs less drift in proportion, or it may never lock.
 
 **The meter must update at least ten times a second,** and not smooth over longer than that. A slower one can have the ship transmit 2° off, with no warning.
 
-At an obstruction's edge, the shadow can mislead a fix, and the real error can briefly pass the limit. In 45,000 simulated voyages past one, five did, and the worst was 0.64° off.
+The estimate grows faster while a fix is late. So the ship is muted about a second and a half into a signal that's too unsteady for one, and for more of the time near the zenith. These limits remain:
+
+- **At an obstruction's edge, the error can briefly pass the limit,** since the shadow can mislead a fix. It's rare, and the worst of 45,000 simulated voyages was 0.64° off.
+- Rain that sets in at over 1 dB a second can mislead one too. With the worst drift, in the first seconds before it's learned, about one simulated start in 1,000 passed the limit, by up to 0.03°.
+- Above 75°, with the worst noise or the slowest motors, about one start in 3,000 passed it, by up to 0.04°. With the worst drift, one in 25,000 just reached it. Three gyros that each drift by 0.15° a second reached 0.61°.
 
 **The driver can't tell that a gyro has failed,** so check those in the host.
 
@@ -150,7 +154,7 @@ These limits are for the default settings, with no help from the host, however l
 | Within 30° | 15 minutes |
 | Anywhere else that the dish can point, if the gyros aren't drifting | 2 hours |
 
-The 5 minutes can stretch to about 6 if the satellite is expected within 5° of the zenith, or is wrongly expected behind a known obstruction in the first minute of an outage, since the dish waits there until 5 minutes after the last lock. On a flat sea, a long turn can more than double the time of a search from overhead. Like any two-axis mount, this one also drops the link when a roll carries the satellite over the zenith, or swings its bearing from one end of the cable to the other. Within about 0.3° of the zenith the scan can hardly circle, so even a calm ship is muted for much of the time.
+The 5 minutes can stretch to about 6 if the satellite is expected within 5° of the zenith, or is wrongly expected behind a known obstruction in the first minute of an outage, since the dish waits there until 5 minutes after the last lock. On a flat sea, a long turn can more than double the time of a search from overhead. Like any two-axis mount, this one also drops the link when a roll carries the satellite over the zenith, or swings its bearing from one end of the cable to the other. Within about 0.3° of the zenith the scan can hardly circle, so even a calm ship is muted for much of the time. Within about 0.8° its fixes are slow, so each new lock is mostly muted at first, for half a minute at 0.5°.
 
 With permanent marks, the times hold for a satellite that's half a beam or more outside the marked sectors. A closer one is usually found too, but the scan needs room to circle.
 
@@ -165,7 +169,7 @@ These hold on every tick, for any settings and any readings, and none rests on a
 
 - **The cable and the motors.** No command passes the cable's limit or the elevation stops, or is more than `max_step` from the last. The first is within a step of the counters, unless they're past a limit, and then the limit wins.
 - **Muting.** Transmitting is allowed exactly when the link is `locked`, the estimated error is within its limit, the modem says yes if the check is on, and no known obstruction is on the dish's way from the counters to this tick's command. That goes by the middle of the beam, with no margin for its width or the motors' overshoot.
-- **The estimated error.** It's the counters' distance from the aim, plus the last fix's error, plus 0.1° for each second since. If the motors' speed or a stop holds the command back, its distance from the aim is added too.
+- **The estimated error.** It's the counters' distance from the aim, plus the last fix's error, plus an allowance for drift. That's 0.1° a second until the next fix is due, and a third of a degree a second for the time that it's overdue, or that the last one waited for the motors beyond their usual pace. Counting that wait is only tested. If the motors' speed or a stop holds the command back, its distance from the aim is added too.
 - **Gaining a lock.** A search only stops to scan after ten readings in a row that are 2 dB over the lock level. Then only a fix within a quarter of a beam gives a lock.
 - **Losing a lock.** Just these lose it: a reading below the lock level, a stuck meter, a blocked sector, a gyro at full scale, an unwind, a fix that's over a quarter of a beam out, `point_at` and parking. They end `identifying` too. With the check on, the no that completes `restart_wait` also loses a lock.
 - **Blocked readings.** While the counters put the dish in a known blocked sector, the signal doesn't move the aim, and isn't kept toward a later fix or toward ending a search. A strong signal there may still hold the search still, and reopen the sector.
@@ -188,5 +192,5 @@ These hold on every tick, for any settings and any readings, and none rests on a
 - That a funnel is learned after two outages and a shower isn't, and that a sector reopens after a second of signal.
 - Which good meters are taken for stuck, and how near a search comes to a permanent mark before it ignores what it hears.
 - The spiral's coverage, the times in which a lost link comes back, and the rest of the choice of when to unwind.
-- With the network check on: the times among neighbours, the advice on a compass, that eight rejected signals are each passed over for 2 minutes, and that a modem's fault doesn't teach the skyline. That a yes changes nothing unless it leaves the link locked, and that with the check off, a voyage has the commands that it had before there was one.
-- That a host that never parks gets the commands that it did before there was parking.
+- With the network check on: the times among neighbours, the advice on a compass, that eight rejected signals are each passed over for 2 minutes, and that a modem's fault doesn't teach the skyline. That a yes changes nothing unless it leaves the link locked, and that with the check off, a voyage is steered as it was before there was one.
+- That the dish of a host that never parks is steered as it was before there was parking.

@@ -13,6 +13,7 @@ import ./control/scan { Scan }
 import ./control/search { Search }
 import ./control/skyline
 import ./control/trial { Trial }
+import ./control/uncertainty { Uncertainty }
 
 pub const ticks_per_second = 100
 
@@ -31,10 +32,6 @@ pub type StuckRun = meter.StuckRun
 pub type Skyline = skyline.Skyline
 pub type IdentifyWait = Int where ticks_per_second <= it <= 2 * 60 * ticks_per_second
 pub type RestartWait = Int where 10 * ticks_per_second <= it <= 60 * 60 * ticks_per_second
-
-// Until a fix says otherwise, the aim is assumed to wander this far in a tick, which is a tenth of
-// a degree a second.
-const drift_allowance = 3
 
 // A search ends when the signal has been this far over the lock level for this many ticks. The
 // margin lets the scan circle at the beam's edge, and the wait ignores a burst of noise.
@@ -157,8 +154,7 @@ pub type Driver {
   // How long a search has been hearing the satellite.
   heard_ticks: Size = 0,
   pub readonly link: Link = :searching,
-  // How far the aim may be from the satellite: the last fix's error, and the drift since.
-  uncertainty: Size = 0,
+  uncertainty: Uncertainty = Uncertainty(),
   // Where the motors were last sent, or none before the first tick.
   pub readonly last_sent: Pose? = none,
   // Whether that was as near to their target as they can get, and not just a step on the way.
@@ -620,12 +616,16 @@ fn Driver.follow_signal(edit self, sensors: Sensors) -> Pose {
   claim @ticks_identifying() == (old self).ticks_identifying()
     or (@link is :acquiring and @ticks_identifying() == 0)
 
-  // The uncertainty is the last fix's error, and just over 0.1 degrees for each second since.
+  // The uncertainty starts again from each fix, and grows on every other tick.
   claim @uncertainty
     == if is_scanned and @link is not :unwinding and fix is some(off) {
-      angle.hypot(off.right, off.up)
+      (old @uncertainty).after_fix(
+        angle.hypot(off.right, off.up),
+        old @scan.waited,
+        old @link is :acquiring,
+      )
     } else {
-      min(old @uncertainty + millidegrees(100).ceil_div(ticks_per_second), turn / 2)
+      (old @uncertainty).after_tick()
     }
 
   // A search ends on the tenth strong reading in a row, and never sooner.
@@ -667,7 +667,7 @@ fn Driver.follow_signal(edit self, sensors: Sensors) -> Pose {
   @meter.read(sensors.signal, @settings.stuck_run)
   @aim = @aim.carried(sensors.gyros)
   if edit @trial is some(trial) { trial.aim = trial.aim.carried(sensors.gyros) }
-  @uncertainty = min(@uncertainty + drift_allowance, turn / 2)
+  @uncertainty = @uncertainty.after_tick()
   sight = @aim.pose_at(Offset {})
   if @link is :parked { return sight }
   if @cable.follow(sight.azimuth, @unwinding_cost(sensors, sight)) or @link is :unwinding {
@@ -726,9 +726,14 @@ fn Driver.listen(edit self, sensors: Sensors) {
     @drop_lock(:searching)
     @was_lock_denied = true
   } else if @is_keeping_up {
-    // Like the spiral, the circle waits for the motors. Near the zenith, it takes a wide swing.
     dish = @followed_aim().miss_of(sensors.dish).offset
-    if @scan.add(sensors.signal, dish, @settings.beam_width) is some(fix) { @apply_fix(fix) }
+    waited = @scan.waited
+    if @scan.add(sensors.signal, dish, @settings.beam_width) is some(fix) {
+      @apply_fix(fix, waited)
+    }
+  } else {
+    // Like the spiral, the circle waits for the motors. Near the zenith, it takes a wide swing.
+    @scan.wait_for_motors()
   }
 }
 
@@ -993,12 +998,15 @@ fn Driver.try_capture(edit self, sensors: Sensors) {
   if followed.miss_of(sensors.dish).distance > beam / 8 { followed.face(sensors.dish) }
 }
 
-fn Driver.apply_fix(edit self, fix: Offset) {
+// `waited` is how long the motors held the fix up.
+fn Driver.apply_fix(edit self, fix: Offset, waited: Size) {
+  spec size = angle.hypot(fix.right, fix.up)
+
   proved require not @is_returning
   require fix.right.abs() <= @settings.beam_width, fix.up.abs() <= @settings.beam_width
-  claim @uncertainty == angle.hypot(fix.right, fix.up)
+  claim @uncertainty == (old @uncertainty).after_fix(size, waited, old @link is :acquiring)
   claim @link
-    == if 4 * @uncertainty > @settings.beam_width {
+    == if 4 * size > @settings.beam_width {
       :acquiring
     } else if old @trial is none {
       :locked
@@ -1006,8 +1014,9 @@ fn Driver.apply_fix(edit self, fix: Offset) {
       :identifying
     }
 
-  @uncertainty = angle.hypot(fix.right, fix.up)
-  is_close = @uncertainty <= @settings.beam_width / 4
+  error = angle.hypot(fix.right, fix.up)
+  @uncertainty = @uncertainty.after_fix(error, waited, is_homing: @link is :acquiring)
+  is_close = error <= @settings.beam_width / 4
   if @link is :acquiring {
     @followed_aim().nudge(fix)
 
@@ -1031,7 +1040,7 @@ fn Driver.pointing_error(self, sensors: Sensors, next: Pose, wanted: Pose) -> In
   // A command lasts for a tick, in which motors that can't keep up, or are held at a stop, will
   // fall further behind.
   shortfall = if next == wanted { 0 } else { @aim.carried(sensors.gyros).miss_of(next).distance }
-  @aim.miss_of(sensors.dish).distance + @uncertainty + shortfall
+  @aim.miss_of(sensors.dish).distance + @uncertainty.distance + shortfall
 }
 
 // Where the dish should be, from the line of sight that it's following.
@@ -1236,7 +1245,7 @@ spec fn Driver.estimated_error(self, sensors: Sensors, command: Pose) -> Int {
   goal = later.pose_at(@scan.offset(@settings.beam_width))
   is_short = command != Pose { ..goal, azimuth: @cable.azimuth_for(goal.azimuth) }
   @aim.miss_of(sensors.dish).distance
-    + @uncertainty
+    + @uncertainty.distance
     + if is_short { later.miss_of(command).distance } else { 0 }
 }
 

@@ -166,6 +166,29 @@ test "the estimate grows by a tenth of a degree a second between fixes" {
   expect (later - first - millidegrees(50)).abs() <= millidegrees(4)
 }
 
+test "the estimate grows by a third of a degree a second once a fix is overdue" {
+  var driver = centered_driver()
+  _ = driver.hear(3000, 32)
+
+  // The step in the signal spoils that fix.
+  first = driver.hear(2000, 34).pointing_error else panic("no estimate")
+  later = driver.hear(2000, 50).pointing_error else panic("no estimate")
+  expect (later - first - millidegrees(167)).abs() <= millidegrees(7)
+}
+
+test "the time that a fix waited for the motors counts toward the estimate, at the same rate" {
+  var driver = centered_driver()
+  _ = driver.hear(3000, 10)
+  for _ in 0..50 {
+    driver.is_keeping_up = false
+    _ = driver.hear(3000, 1)
+  }
+
+  // Four of those ticks are let off, and the rest of the error is the scan's radius.
+  error = driver.scan_for(0).pointing_error else panic("no estimate")
+  expect (error - millidegrees(153 + 125)).abs() <= millidegrees(15)
+}
+
 test "a signal that's too unsteady for a fix mutes the transmitter within seconds" {
   var driver = locked_driver()
   for second in 0..5 {

@@ -25,6 +25,9 @@ const loss_at_one_width = 1200
 // If the two circles' mean levels differ by more than this, something is crossing the beam.
 const max_level_change = 40
 
+// After waiting this long, which is ten minutes, a fix could be out by anything.
+const max_waited = 60_000
+
 const unit = 1 << 14
 data Point { right: Coordinate, up: Coordinate }
 type Coordinate = Int where -unit <= it <= unit
@@ -65,6 +68,8 @@ pub type Scan {
   dish_right: Swing = Swing {},
   dish_up: Swing = Swing {},
   level_change: Int = 0,
+  // The ticks that it has spent waiting for the motors, since its first reading.
+  pub readonly waited: Size = 0,
 }
   where level.fits(step),
     dish_right.fits(step),
@@ -80,6 +85,11 @@ pub fn Scan.offset(self, beam: BeamWidth) -> Offset {
     right: point.right * beam / (unit * radii_per_beam),
     up: point.up * beam / (unit * radii_per_beam),
   }
+}
+
+// Lets a tick pass without a reading.
+pub fn Scan.wait_for_motors(edit self) {
+  if @step > 0 and @waited < max_waited { @waited += 1 }
 }
 
 // Adds a reading that was taken with the dish at `dish`. If that completes a fix, it returns where
@@ -100,7 +110,7 @@ pub fn Scan.add(edit self, signal: Level, dish: Offset, beam: BeamWidth) -> Offs
   dish_up = @dish_up.plus(dish.up, @step)
   level_change = @level_change + if @step < circle_ticks { -level } else { level }
   if @step + 1 < fix_ticks {
-    self = Scan { step: @step + 1, level: swing, dish_right, dish_up, level_change }
+    self = Scan { ..self, step: @step + 1, level: swing, dish_right, dish_up, level_change }
     return none
   }
 

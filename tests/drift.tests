@@ -100,6 +100,19 @@ test "whatever the sea and however high the satellite, a drifting start does no 
   _ = voyage.sail(30)
 }
 
+// Here every fix waits for the motors, and the driver comes to take that for the usual pace.
+test "a drifting dish that lingers near the zenith of a calm ship does no harm" {
+  var voyage = Voyage(Conditions {
+    satellite_bearing: each(0.0, 45.0, 200.0),
+    satellite_elevation: each(89.0, 89.3, 89.5, 89.7),
+    roll: calm,
+    pitch: each(calm, Swing { degrees: 0.2, seconds: 8.3 }),
+    gyro_bias: only_drift(each(0..6)),
+  })
+
+  _ = voyage.sail(120)
+}
+
 test "whichever gyro drifts, and whenever quick rain sets in, it does no harm" {
   var voyage = Voyage(Conditions { gyro_bias: only_drift(each(0..6)) })
   voyage.sail_into_rain(200 + 4 * each(0..16), each(1.5, 3.0))

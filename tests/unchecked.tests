@@ -1,9 +1,10 @@
 import dish { Driver, Sensors, Settings, ticks_per_second }
 import dish/simulator { Conditions, Direction, Neighbour, Obstruction, Ship }
 
-// A checksum of every command in a voyage with a search, a funnel, a squall, a new direction and
-// an unwind. `modem` is what the modem always says, if it doesn't tell the truth.
-fn checksum_of_voyage(settings: Settings, neighbours: [Neighbour], modem: Bool?) -> Int {
+// The checksums in a voyage with a search, a funnel, a squall, a new direction and an unwind: one
+// of the motors and the link, and one of the whole command. `modem` is what the modem always says,
+// if it doesn't tell the truth.
+fn checksums_of_voyage(settings: Settings, neighbours: [Neighbour], modem: Bool?) -> (Int, Int) {
   var ship = Ship(Conditions {
     satellite_bearing: 150.0,
     obstructions: [Obstruction { bearing: 180.0, width: 20.0, height: 55.0 }],
@@ -11,7 +12,7 @@ fn checksum_of_voyage(settings: Settings, neighbours: [Neighbour], modem: Bool?)
   })
 
   var driver = Driver(settings, Direction { azimuth: 145.0, elevation: 41.0 }.pose())
-  var checksum = 0
+  var steering = 0, whole = 0
   for (seconds, turn_rate, rain_fade) in [
     (90, 0.0, 0.0),
     (110, -0.5, 0.0),
@@ -27,27 +28,28 @@ fn checksum_of_voyage(settings: Settings, neighbours: [Neighbour], modem: Bool?)
       real = ship.read_sensors()
       command = driver.tick(Sensors { ..real, hears_network: modem else real.hears_network })
       ship.advance(command.motors)
-      for part in [
-        command.motors.azimuth,
-        command.motors.elevation,
-        Int(command.link),
-        Int(command.may_transmit),
-      ] {
-        checksum = (checksum * 31 + part).floor_mod(1_000_000_007)
+      for part in [command.motors.azimuth, command.motors.elevation, Int(command.link)] {
+        steering = with_part(steering, part)
+        whole = with_part(whole, part)
       }
+
+      whole = with_part(whole, Int(command.may_transmit))
     }
   }
 
-  checksum
+  (steering, whole)
 }
 
-// The number comes from the driver as it was before it had a network check.
-test "with the check off, a voyage has the commands that it always had, whatever the modem says" {
-  expect checksum_of_voyage(Settings {}, [], each(false, true)) == 959_612_364
+fn with_part(checksum: Int, part: Int) -> Int { (checksum * 31 + part).floor_mod(1_000_000_007) }
+
+// The first number comes from the driver as it was before it had a network check.
+test "with the check off, a voyage is steered as it always was, whatever the modem says" {
+  expect checksums_of_voyage(Settings {}, [], each(false, true)) == (343_576_073, 430_420_773)
 }
 
-// The number comes from the driver as it was before it could park.
-test "with the check on, a voyage among neighbours that never parks has the commands that it had" {
+// The first number comes from the driver as it was before it could park.
+test "with the check on, a voyage among neighbours that never parks is steered as it was" {
   neighbours = [146.3, 153.7].map(bearing => Neighbour { bearing, elevation: 35.0 })
-  expect checksum_of_voyage(Settings { checks_network: true }, neighbours, none) == 749_317_937
+  expect checksums_of_voyage(Settings { checks_network: true }, neighbours, none)
+    == (46_937_571, 354_418_810)
 }
