@@ -49,6 +49,7 @@ With the network check on:
 - The wait adds up through a brief loss of the signal, and starts again if a fix moves the dish over a quarter of a beam. A yes on the tick after its last still confirms.
 - Passing over means not stopping within a beam of the place. A rejected signal that's heard from further out is scanned, known by a fix within three quarters of a beam of its place, and left without a wait or a count, unless the modem says yes on that tick. Confirming ours forgets any rejection within a beam of it.
 - An unconfirmed signal is given up, uncounted, once 4 s have gone on homing in or waiting for it (6 s if it's being heard), or if its scan enters a permanent mark. Time for the motors, an unwind or reopening a sector doesn't count. It's then passed over for 55 s, or 2 s if it's within a beam of where ours is expected. A stuck meter just drops it.
+- If an unconfirmed signal's scan meets a blocked sector, the dish stops there, so that a strong signal reopens it in a second.
 - While a signal within a beam of where ours is expected stands rejected, silence teaches the skyline nothing, since the modem may be at fault. Nor does it in an outage that began with the modem's noes.
 - A confirmed signal is kept on whichever turn of the cable the search found it.
 - A signal that's never confirmed doesn't move where ours is expected, end an outage, bear on what's learned to be blocked, or put off an unwind. It can reopen a sector.

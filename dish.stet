@@ -708,7 +708,18 @@ fn Driver.listen(edit self, sensors: Sensors) {
   claim @ticks_identifying() == (old self).ticks_identifying()
     or (@link is :acquiring and @ticks_identifying() == 0)
 
-  if @skyline.blocks(sensors.dish) {
+  // A trial whose circle meets a blocked sector stops there, so that a strong signal can reopen it.
+  // A few readings on each circle would take longer than the trial has.
+  is_blocked = @skyline.blocks(sensors.dish)
+  if @link.is_scanning() and edit @trial is some(trial) {
+    trial.resting_place = if is_blocked {
+      trial.aim.miss_of(sensors.dish).offset
+    } else {
+      Offset {}
+    }
+  }
+
+  if is_blocked {
     @drop_lock(:blocked)
     if not skyline.blocks_permanently(@skyline, sensors.dish) {
       skyline.recheck(edit @skyline, sensors.dish, @is_strong(sensors.signal))
@@ -1047,7 +1058,7 @@ fn Driver.pointing_error(self, sensors: Sensors, next: Pose, wanted: Pose) -> In
 fn Driver.offset(self) -> Offset {
   beam = @settings.beam_width
   if @link.is_scanning() { return @scan.offset(beam) }
-  if @trial is none { @search.offset(beam) } else { Offset {} }
+  if @trial is some(trial) { trial.resting_place } else { @search.offset(beam) }
 }
 
 // The motor angles that point at an offset from the line of sight. They may be out of reach.
@@ -1253,7 +1264,7 @@ spec fn Driver.estimated_error(self, sensors: Sensors, command: Pose) -> Int {
 // are within a beam of it. It's on the cable's new turn, unless the limit puts that out of reach.
 spec fn Driver.has_come_round(self, sensors: Sensors, command: Pose) -> Bool {
   goal = if @trial is some(trial) {
-    trial.aim.carried(sensors.gyros).pose_at(Offset {})
+    trial.aim.carried(sensors.gyros).pose_at(trial.resting_place)
   } else {
     @aim.carried(sensors.gyros).pose_at(@search.offset(@settings.beam_width))
   }

@@ -1,9 +1,11 @@
 // A signal that the dish is following, but that the modem hasn't confirmed. It has an aim of its
 // own, so that the driver goes on expecting our satellite where it did.
-import ./aim { Aim }
+import ./aim { Aim, Offset }
 
 pub data Trial {
   aim: Aim,
+  // Where the dish waits while it isn't scanning, from that aim.
+  resting_place: Offset = Offset {},
   // How long the modem has had to confirm it.
   identifying_ticks: Size = 0,
   // How long it has taken to home in, or to wait for a signal that was lost.
