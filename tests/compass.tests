@@ -1,6 +1,6 @@
 import math { tau }
 import random
-import dish/simulator { Conditions, Neighbour }
+import dish/simulator { Conditions, Neighbour, Swing }
 import ./helpers { Voyage, alone, calm }
 
 // The host calls `point_at` every half minute, with a compass that always shows 90 degrees, 35 up.
@@ -57,4 +57,39 @@ test "a new direction is looked at first, however far the search has got" {
   _ = voyage.sail(each(1..40))
   voyage.driver.point_at(voyage.ship.satellite().pose())
   expect voyage.seconds_to_transmit() <= 5
+}
+
+// The host calls `point_at` every half minute until there's a link, with a compass that shows one
+// place in the sky. Rain hides ours for the first `rain_seconds` of that. This returns the seconds
+// from its end until the ship transmits.
+fn Voyage.seconds_by_compass_at(
+  edit self,
+  bearing: F64,
+  elevation: F64,
+  rain_seconds: Int = 0,
+) -> Int {
+  for seconds in 0..1200 + rain_seconds {
+    @ship.conditions.rain_fade = if seconds < rain_seconds { 20.0 } else { 0.0 }
+    if seconds % 30 == 0 and @driver.link is not :locked {
+      @driver.point_at(@ship.direction_to(bearing, elevation).pose())
+    }
+
+    if @sail(1).muted_ticks < 100 { return seconds + 1 - rain_seconds }
+  }
+
+  panic("never found")
+}
+
+test "a compass that's 8 degrees out finds a high satellite within 5 minutes" {
+  (satellite_elevation, told) = each((80.0, 88.0), (82.0, 90.0))
+  satellite_bearing = F64(45 * each(0..8))
+  ours = Conditions { satellite_bearing, satellite_elevation }
+  sea = each(
+    Conditions { ..ours, roll: Swing { degrees: 1.0, seconds: 14.0 } },
+    Conditions { ..ours, roll: calm, pitch: calm },
+  )
+
+  var voyage = Voyage(sea, too_high: told - satellite_elevation)
+  voyage.sail_through_rain(300)
+  expect voyage.seconds_by_compass_at(satellite_bearing, told) <= 300
 }
