@@ -1,3 +1,4 @@
+import dish { Driver, Settings }
 import math { tau }
 import random
 import dish/simulator { Conditions, Neighbour, Swing }
@@ -92,4 +93,24 @@ test "a compass that's 8 degrees out finds a high satellite within 5 minutes" {
   var voyage = Voyage(sea, too_high: told - satellite_elevation)
   voyage.sail_through_rain(300)
   expect voyage.seconds_by_compass_at(satellite_bearing, told) <= 300
+}
+
+test "a compass that's up to 10 degrees out finds ours in 5 minutes, at any elevation and in any sea" {
+  set_time_limit(120s)
+  seed = each(0..400)
+  var rng = random.new(seed)
+  (bearing, elevation) = (360.0 * rng.float(), 90.0 - 80.0 * rng.float().powi(5))
+  conditions = Conditions {
+    satellite_bearing: bearing,
+    satellite_elevation: elevation,
+    roll: Swing { degrees: 20.0 * rng.float().powi(4), seconds: 10.0 + 15.0 * rng.float() },
+    pitch: if rng.chance(0.5) { calm } else { Conditions {}.pitch },
+    gyro_bias: if rng.chance(0.3) { [0.0; 3] } else { Conditions {}.gyro_bias },
+  }
+
+  var voyage = Voyage(conditions, seed: seed)
+  voyage.driver =
+    Driver(Settings { checks_network: rng.chance(0.5) }, voyage.ship.satellite().pose())
+  voyage = voyage.with_satellite_moved(min(10.0, 5.0 + 10.0 * rng.float()), edit rng)
+  expect voyage.seconds_by_compass_at(bearing, elevation, rain_seconds: rng.below(300)) <= 300
 }

@@ -2,6 +2,8 @@ import dish {
   Command, Driver, Level, Link, Pose, Sensors, Settings, Skyline, degrees, millidegrees,
   ticks_per_second,
 }
+import math { tau }
+import random
 import dish/simulator { Conditions, Direction, Neighbour, Ship, Swing }
 
 pub fn pose(azimuth: i16, elevation: i16) -> Pose {
@@ -145,4 +147,28 @@ pub fn Voyage.sail_through_rain(edit self, seconds: Int) {
 
 pub fn Voyage.has_blocked_a_bearing(self) -> Bool {
   List.filled_by(360, at => @driver.skyline.height_at(degrees(i16(at)))).any(top => top is not none)
+}
+
+// The satellite is moved this many degrees, in any direction that leaves it within the dish's reach
+// on every roll.
+pub fn Voyage.with_satellite_moved(self, degrees: F64, edit rng: random.Rng) -> Voyage {
+  from = @ship.conditions.satellite_elevation.to_radians()
+  distance = degrees.to_radians()
+  loop {
+    toward = tau * rng.float()
+    ahead = from.cos() * distance.cos() - from.sin() * distance.sin() * toward.cos()
+    right = distance.sin() * toward.sin()
+    up = from.sin() * distance.cos() + from.cos() * distance.sin() * toward.cos()
+    elevation = up.atan2(ahead.hypot(right)).to_degrees()
+    if elevation < @lowest_in_reach() { continue }
+
+    var moved = copy self
+    moved.ship.conditions.satellite_bearing += right.atan2(ahead).to_degrees()
+    moved.ship.conditions.satellite_elevation = elevation
+    return moved
+  }
+}
+
+pub fn Voyage.lowest_in_reach(self) -> F64 {
+  @ship.conditions.roll.degrees + @ship.conditions.pitch.degrees - 25.0
 }

@@ -61,30 +61,6 @@ fn any_voyage(edit rng: random.Rng) -> Voyage {
   })
 }
 
-// The satellite is moved this many degrees, in any direction that leaves it within the dish's reach
-// on every roll.
-fn Voyage.with_satellite_moved(self, degrees: F64, edit rng: random.Rng) -> Voyage {
-  from = @ship.conditions.satellite_elevation.to_radians()
-  distance = degrees.to_radians()
-  loop {
-    toward = tau * rng.float()
-    ahead = from.cos() * distance.cos() - from.sin() * distance.sin() * toward.cos()
-    right = distance.sin() * toward.sin()
-    up = from.sin() * distance.cos() + from.cos() * distance.sin() * toward.cos()
-    elevation = up.atan2(ahead.hypot(right)).to_degrees()
-    if elevation < @lowest_in_reach() { continue }
-
-    var moved = copy self
-    moved.ship.conditions.satellite_bearing += right.atan2(ahead).to_degrees()
-    moved.ship.conditions.satellite_elevation = elevation
-    return moved
-  }
-}
-
-fn Voyage.lowest_in_reach(self) -> F64 {
-  @ship.conditions.roll.degrees + @ship.conditions.pitch.degrees - 25.0
-}
-
 // The sky clears at moments from the first seconds of one outage to its third hour, and a copy of
 // the voyage sails on from each.
 test "whenever the sky clears, a satellite within 15 or 30 degrees is back in 5 or 15 minutes" {
