@@ -31,6 +31,7 @@ None.
 - A dish that's being sent into or across a known obstruction is muted, but keeps its lock until its counters are in one.
 - After a loss the dish waits 3 s before it spirals. Behind a known obstruction it waits until 5 minutes after the last lock.
 - The search goes back to its middle three beams about every 8 s. After its first minute it goes 2.5 times as fast, and needs up to 1 dB more signal to stop for a satellite that's between two loops. It then repeats three sweeps: 4 minutes out to at least 30°, 1 minute out to at least 15°, and 160 s more of the rest of the sky.
+- `point_at` doesn't start a first sweep again if the motors have held it up for 4 s, as they do overhead. It waits 3 s at the new direction and goes on from where it was, or from where it stopped for a signal that hasn't given a lock. It then doesn't go back to the middle three beams until it has reached six.
 - A sector is 1.4° wide. It's blocked once it has been dark in two outages with no lock there in between, up to 3° above where the satellite was in the lower of them. Only the first 5 minutes after a lock count.
 - A marked arc that ends a turn or more after it starts, such as 0° to 360° or -10° to 370°, blocks every bearing. One that ends before it starts goes clockwise for less than a turn, so 360° to 0° blocks one sector.
 - A blocked sector reopens after a second's worth of strong readings in it, with no weak one between. If the last of them is within 10° of the sector's top, it only reopens from 3° below the dish, and stays blocked under that. The readings that reopened it never steer, and only later ones do.

@@ -160,7 +160,7 @@ With permanent marks, the times hold for a satellite that's half a beam or more 
 
 With the network check on, the default wait and a modem that answers within 2 seconds, the times grow by the modem's delay. With up to four steady neighbours, each 3° or more from ours and from one another and at most 3 dB stronger, the 10 seconds may become a minute, and the other times may double. No time is promised among neighbours that flicker. With four that were too fast to give a fix, under 1% of simulated searches were late.
 
-The driver has no compass, so drifting gyros go on moving its aim while it searches. The 15° and 30° limits hold only while that drift leaves the satellite within their angle, though there's usually room for about 0.03° a second with the satellite up to 55° high. So if you have a compass, call `point_at` every half minute once the link has been down for five. Each call starts the search again, so the direction has to be right to about 10°, or the satellite is never found. That works among neighbours too, usually in a minute or two and within ten, though each call forgets the rejections. A search that they've held up looks at the new direction, and then goes on from where it had got to. If you lengthen the modem's wait, leave at least six waits between calls.
+The driver has no compass, so drifting gyros go on moving its aim while it searches. The 15° and 30° limits hold only while that drift leaves the satellite within their angle, though there's usually room for about 0.03° a second with the satellite up to 55° high. So if you have a compass, call `point_at` every half minute once the link has been down for five. Each call starts the search again, so the direction has to be right to about 10°, counting the gyros' drift between calls, or the satellite is never found. If it is, ours is found within 5 minutes at any elevation, though a long turn on a flat sea can stretch that overhead. That works among neighbours too, usually in a minute or two and within ten, though each call forgets the rejections. A search that they've held up, or that the motors have, as they do near the zenith, looks at the new direction, and then goes on from where it had got to. If you lengthen the modem's wait, leave at least six waits between calls.
 
 ## What's proved
 These hold on every tick, for any settings and any readings, and none rests on a check at run time. The *aim* is where the driver expects the satellite. A *fix* is the scan's measurement of how far the aim is out.
@@ -191,6 +191,6 @@ These hold on every tick, for any settings and any readings, and none rests on a
 - The scan's fixes, whatever path the dish takes, how far each one moves the aim, and learning the gyros' bias.
 - That a funnel is learned after two outages and a shower isn't, and that a sector reopens after a second of signal.
 - Which good meters are taken for stuck, and how near a search comes to a permanent mark before it ignores what it hears.
-- The spiral's coverage, the times in which a lost link comes back, and the rest of the choice of when to unwind.
-- With the network check on: the times among neighbours, the advice on a compass, that eight rejected signals are each passed over for 2 minutes, and that a modem's fault doesn't teach the skyline. That a yes changes nothing unless it leaves the link locked, and that with the check off, a voyage is steered as it was before there was one.
+- The spiral's coverage, the times in which a lost link comes back, the advice on a compass, and the rest of the choice of when to unwind.
+- With the network check on: the times among neighbours, that a mark for cargo that has gone is reopened in time, that eight rejected signals are each passed over for 2 minutes, and that a modem's fault doesn't teach the skyline. That a yes changes nothing unless it leaves the link locked, and that with the check off, a voyage is steered as it was before there was one.
 - That the dish of a host that never parks is steered as it was before there was parking.

@@ -145,6 +145,8 @@ pub type Driver {
   meter: Meter = Meter(),
   scan: Scan = Scan(),
   search: Search = Search(),
+  // With the check off, the search as it was when it stopped for a signal, until that gives a lock.
+  stopped_search: Search? = none,
   pub readonly skyline: Skyline,
   // How long the gyros alone have kept the aim, up to `max_coast_ticks`. An aim that's a guess
   // starts there.
@@ -203,8 +205,11 @@ pub fn Driver.point_at(edit self, satellite: Pose) {
 
   @aim.face(satellite)
   @coast_ticks = max_coast_ticks
-  @search.restart()
   if @link is not :unwinding | :parked { @drop_lock(:searching) }
+
+  // If this cuts short the homing in on a signal, the search has to be able to go back there.
+  @search = @stopped_search.take() else @search
+  @search.restart()
   @trial = none
   @rejected = Places()
   @given_up = Places()
@@ -240,6 +245,7 @@ pub fn Driver.release(edit self) {
   if @link is not :parked { return }
   @link = :searching
   @search = Search()
+  @stopped_search = none
   @is_returning = true
 
   // The dish sets out from the turn of the cable that it was parked on, and is free to unwind.
@@ -1001,6 +1007,7 @@ fn Driver.try_capture(edit self, sensors: Sensors) {
   @heard_ticks = if @is_worth_stopping(sensors) { min(@heard_ticks + 1, capture_ticks) } else { 0 }
   if @heard_ticks < capture_ticks { return }
 
+  if not @settings.checks_network and @stopped_search is none { @stopped_search = @search }
   @start_acquiring()
 
   // If it was the spiral that found the satellite, the scan has to circle there.
@@ -1043,6 +1050,7 @@ fn Driver.apply_fix(edit self, fix: Offset, waited: Size) {
   // lock, and only moves the aim if the next fix finds it too.
   if not is_close { return @start_acquiring() }
   @link = if @trial is none { :locked } else { :identifying }
+  @stopped_search = none
 }
 
 fn Driver.pointing_error(self, sensors: Sensors, next: Pose, wanted: Pose) -> Int? {

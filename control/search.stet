@@ -41,8 +41,9 @@ const wide_distance = degrees(30)
 // The inner spiral reaches three beam widths.
 const inner_end = 4 * turn
 
-// A search that's left alone for half a minute reaches six.
+// A search that's left alone for half a minute reaches six, with about 4 seconds to spare.
 const half_minute_end = 8 * turn
+const spare_ticks = 400
 
 // A place on the spiral, as the angle that it has turned through. The narrowest beam takes 960
 // turns to cover the sky.
@@ -60,15 +61,21 @@ pub type Search {
   // Where the last far sweep stopped.
   far: Phase = 0,
   has_paused: Bool = false,
+  // How long it has waited for the motors, up to `spare_ticks`.
+  held_ticks: Size = 0,
+  // Whether the motors had used up that time when it was last given a new direction.
+  is_behind: Bool = false,
 } where stage_ticks < outer_ticks
 
 pub fn Search.new() -> Search { Search {} }
 
 // Starts again for a new direction. A host with a compass does that every half minute, and trying
-// other signals can take all of that time. So a search that they've held up keeps its place, and
-// goes on from there after the wait, until it has got as far as it would have without them.
+// other signals can take all of that time. So can waiting for the motors, since overhead every loop
+// takes a whole turn of the azimuth. A search that either has held up keeps its place, and goes on
+// from there after the wait, until it has got as far as it would have without them.
 pub fn Search.restart(edit self) {
-  if not @has_paused or @sweep is not :first or @outer >= half_minute_end {
+  @is_behind = @held_ticks >= spare_ticks
+  if not (@has_paused or @is_behind) or @sweep is not :first or @outer >= half_minute_end {
     self = Search()
     return
   }
@@ -121,6 +128,7 @@ pub fn Search.advance(edit self, beam: BeamWidth) {
 // counts toward the stage, or the dish would be late back to the middle.
 pub fn Search.wait_for_motors(edit self) {
   @count_sweep_tick()
+  if @held_ticks < spare_ticks { @held_ticks += 1 }
   if @stage_ticks > 0 and @sweep is not :first { @count_stage_tick() }
 }
 
@@ -129,6 +137,8 @@ fn Search.count_sweep_tick(edit self) {
 }
 
 fn Search.count_stage_tick(edit self) {
+  // A search that's behind has no time to go over the inner spiral again before it has caught up.
+  if @is_behind and @stage is :outer and @sweep is :first and @outer < half_minute_end { return }
   if @stage_ticks + 1 < max_stage_ticks(@stage, @sweep) { @stage_ticks += 1 } else { @end_stage() }
 }
 

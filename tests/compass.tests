@@ -1,8 +1,8 @@
 import dish { Driver, Settings }
 import math { tau }
 import random
-import dish/simulator { Conditions, Neighbour, Swing }
-import ./helpers { Voyage, alone, calm }
+import dish/simulator { Conditions, Direction, Neighbour, Swing }
+import ./helpers { Voyage, alone, calm, checked, flat_calm }
 
 // The host calls `point_at` every half minute, with a compass that always shows 90 degrees, 35 up.
 fn Voyage.seconds_by_compass(edit self) -> Int {
@@ -113,4 +113,15 @@ test "a compass that's up to 10 degrees out finds ours in 5 minutes, at any elev
     Driver(Settings { checks_network: rng.chance(0.5) }, voyage.ship.satellite().pose())
   voyage = voyage.with_satellite_moved(min(10.0, 5.0 + 10.0 * rng.float()), edit rng)
   expect voyage.seconds_by_compass_at(bearing, elevation, rain_seconds: rng.below(300)) <= 300
+}
+
+// The search is the same each time round, so such a call could come at that moment for ever.
+test "a call that comes while the dish is homing in doesn't send a slow search back to its start" {
+  satellite_bearing = each(0.0, 90.0, 187.0)
+  var voyage = Voyage(Conditions { ..flat_calm, satellite_bearing, satellite_elevation: 79.0 })
+  told = Direction { ..voyage.ship.satellite(), elevation: 88.0 }.pose()
+  voyage.driver = Driver(each(Settings {}, checked), told)
+  while voyage.tick().link is not :acquiring { expect voyage.ship.seconds() < 300.0 }
+  voyage.driver.point_at(told)
+  expect voyage.seconds_to_transmit() <= 15
 }
