@@ -26,7 +26,7 @@ None.
 - The scan's circle has a radius of a sixteenth of the beam, which counts toward the pointing error. A fix takes 0.64 s, and is thrown away if the signal's level changes by over 0.4 dB between its two circles.
 - The circle waits for the motors, so a fix takes longer near the zenith or with a small `max_step`. A fix goes by the path that the counters show, and is thrown away if that's under two fifths of the circle's width. So a jammed or very sluggish dish can't gain a lock, and one that has a lock is muted as its estimate grows.
 - The estimated error is the dish's distance from the aim, plus the last fix's error, an allowance for drift, and any distance that the motors can't make up in this tick, whether for their speed or a stop.
-- The allowance is 0.1° a second until the next fix is due, 0.64 s after the last. It's a third of a degree for each second after that, and for each that the last fix waited for the motors. If fix after fix has to wait, 0.04 s more of that is taken as usual each time, and isn't counted as late. A quicker fix, or homing in again, takes that back.
+- The allowance is 0.1° a second until the next fix is due, 0.64 s after the last. It's a third of a degree for each second after that, and for each that the last fix waited for the motors. If fix after fix has to wait, a twelfth more of that wait (0.04 s at least) is taken as usual each time, and isn't counted as late. A quicker fix, or homing in again, takes that back.
 - Lock is lost on one reading below the lock level, a stuck meter, a blocked sector, an unwind, parking, a gyro at full scale (70° a second), or a fix that's over a quarter of a beam out. Regaining it takes 0.1 s at 2 dB above the level, and then a close fix.
 - A dish that's being sent into or across a known obstruction is muted, but keeps its lock until its counters are in one.
 - After a loss the dish waits 3 s before it spirals. Behind a known obstruction it waits until 5 minutes after the last lock.

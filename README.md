@@ -154,7 +154,7 @@ These limits are for the default settings, with no help from the host, however l
 | Within 30° | 15 minutes |
 | Anywhere else that the dish can point, if the gyros aren't drifting | 2 hours |
 
-The 5 minutes can stretch to about 6 if the satellite is expected within 5° of the zenith, or is wrongly expected behind a known obstruction in the first minute of an outage, since the dish waits there until 5 minutes after the last lock. On a flat sea, a long turn can more than double the time of a search from overhead. Like any two-axis mount, this one also drops the link when a roll carries the satellite over the zenith, or swings its bearing from one end of the cable to the other. Within about 0.3° of the zenith the scan can hardly circle, so even a calm ship is muted for much of the time. Within about 0.8° its fixes are slow, so each new lock is mostly muted at first, for half a minute at 0.5°.
+The 5 minutes can stretch to about 6 if the satellite is expected within 5° of the zenith, or is wrongly expected behind a known obstruction in the first minute of an outage, since the dish waits there until 5 minutes after the last lock. On a flat sea, a long turn can more than double the time of a search from overhead. Like any two-axis mount, this one also drops the link when a roll carries the satellite over the zenith, or swings its bearing from one end of the cable to the other. Within about 0.3° of the zenith the scan can hardly circle, so even a calm ship is muted for much of the time. Within about 0.8° its fixes are slow, so on a flat sea each new lock is muted at first. That lasts about 10 seconds at 0.5° from the zenith, up to 5 minutes at 0.1°, and up to 20 at the zenith itself.
 
 With permanent marks, the times hold for a satellite that's half a beam or more outside the marked sectors. A closer one is usually found too, but the scan needs room to circle.
 

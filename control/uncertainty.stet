@@ -11,10 +11,6 @@ import ./scan { fix_ticks }
 const drift_allowance = 3
 const late_allowance = 10
 
-// Near the zenith of a calm ship, every fix waits for the motors. That's only taken for the usual
-// pace by this many ticks at each fix, which gives the drift time to show.
-const wait_per_fix = 4
-
 pub type Uncertainty {
   pub readonly distance: Size = 0,
   // How long a fix may wait for the motors without being late.
@@ -44,12 +40,15 @@ pub fn Uncertainty.after_tick(self) -> Uncertainty {
 pub fn Uncertainty.after_fix(self, error: Size, waited: Size, is_homing: Bool) -> Uncertainty {
   spec late_ticks = waited - result.usual_wait
 
-  claim result.usual_wait == if is_homing { 0 } else { min(waited, @usual_wait + 4) }
+  claim result.usual_wait
+    == if is_homing { 0 } else { min(waited, @usual_wait + max(4, waited / 12)) }
   claim result.distance
     == min(error + late_ticks * angle.millidegrees(333).ceil_div(100), half_turn)
   claim result.due_in == 64 + result.usual_wait
 
-  usual_wait = if is_homing { 0 } else { min(waited, @usual_wait + wait_per_fix) }
+  // Near the zenith of a calm ship, every fix waits for the motors. A long wait takes a dozen fixes
+  // to become the usual pace, which gives the drift time to show.
+  usual_wait = if is_homing { 0 } else { min(waited, @usual_wait + max(4, waited / 12)) }
   Uncertainty {
     distance: min(error + (waited - usual_wait) * late_allowance, half_turn),
     usual_wait,

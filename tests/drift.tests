@@ -104,7 +104,7 @@ test "whatever the sea and however high the satellite, a drifting start does no 
 test "a drifting dish that lingers near the zenith of a calm ship does no harm" {
   var voyage = Voyage(Conditions {
     satellite_bearing: each(0.0, 45.0, 200.0),
-    satellite_elevation: each(89.0, 89.3, 89.5, 89.7),
+    satellite_elevation: each(89.0, 89.3, 89.5, 89.7, 89.9),
     roll: calm,
     pitch: each(calm, Swing { degrees: 0.2, seconds: 8.3 }),
     gyro_bias: only_drift(each(0..6)),

@@ -61,6 +61,12 @@ test "a satellite that's half a degree from the zenith of a calm ship is tracked
   expect voyage.sail(120).muted_ticks < 600
 }
 
+test "one that's even closer takes longer to trust, but is reached within 5 minutes" {
+  satellite_elevation = each(89.7, 89.8, 89.9)
+  var voyage = Voyage(Conditions { satellite_elevation, roll: calm, pitch: calm })
+  expect voyage.seconds_to_transmit() <= 300
+}
+
 test "sluggish motors, which trace a small circle late, still home in before transmitting" {
   var voyage = Voyage(Conditions { motor_response: 0.12, roll: calm, pitch: calm }, too_high: 1.0)
   _ = voyage.sail(10)
