@@ -118,19 +118,20 @@ The driver goes by the middle of the beam, so make the margin at least a beam's 
 **Use `block(from, to, below)` for a saved copy, or for cargo.** A steady signal reopens it, as it does what's learned. After a second of strong readings there, the driver may lock and transmit in that direction. If they come from within 10° of the obstruction's top, it's only lowered, and otherwise that sector of it is forgotten. Any permanent height under it stays. Each sector needs its own second, so on a flat sea, a turn of 1° a second is too quick to reopen one. Heights that you saved from `height_at` don't say what was permanent, so mark the survey again each time.
 
 ## What the hardware has to do
-The transmitter is muted on an estimate, and that's only as good as the sensors, since it has no term for poor hardware. With the default settings, simulated voyages keep the real error within the limit, at any elevation, with any one of these at its worst:
+The transmitter is muted on an estimate, and that's only as good as the sensors, since it has no term for poor hardware. With the default settings, simulated voyages keep the real error within the limit, at any elevation and apart from the rare cases below, with any one of these at its worst:
 
 - The signal's noise is up to 0.3 dB in a reading.
 - Each motor covers at least 30% of the way to its command in a tick.
 - The gyros drift by up to 0.15° a second in all, as one at 0.15° or three at 0.085°. A narrower beam needs less drift in proportion, or it may never lock.
 
-**The meter must update at least ten times a second,** and not smooth over longer than that. A slower one can have the ship transmit 2° off, with no warning.
+**The meter must update at least ten times a second.** A slower one, or one that smooths over half a second, can have the ship transmit 2° off, with no warning.
 
 The estimate grows faster while a fix is late. So the ship is muted about a second and a half into a signal that's too unsteady for one, and for more of the time near the zenith. These limits remain:
 
 - **At an obstruction's edge, the error can briefly pass the limit,** since the shadow can mislead a fix. It's rare, and the worst of 45,000 simulated voyages was 0.64° off.
 - Rain that sets in at over 1 dB a second can mislead one too. With the worst drift, in the first seconds before it's learned, about one simulated start in 1,000 passed the limit, by up to 0.03°.
-- Above 75°, with the worst noise or the slowest motors, about one start in 3,000 passed it, by up to 0.04°. With the worst drift, one in 25,000 just reached it. Three gyros that each drift by 0.15° a second reached 0.61°.
+- With the worst noise or the most sluggish motors, about one start in 2,000 passed it, by up to 0.04°, mostly above 75°. With the worst drift, one in 25,000 near the zenith just reached it.
+- Three gyros that each drift by 0.15° a second are past what's allowed, and reached about 0.6°.
 
 **The driver can't tell that a gyro has failed,** so check those in the host.
 
@@ -192,5 +193,5 @@ These hold on every tick, for any settings and any readings, and none rests on a
 - That a funnel is learned after two outages and a shower isn't, and that a sector reopens after a second of signal.
 - Which good meters are taken for stuck, and how near a search comes to a permanent mark before it ignores what it hears.
 - The spiral's coverage, the times in which a lost link comes back, the advice on a compass, and the rest of the choice of when to unwind.
-- With the network check on: the times among neighbours, that a mark for cargo that has gone is reopened in time, that eight rejected signals are each passed over for 2 minutes, and that a modem's fault doesn't teach the skyline. That a yes changes nothing unless it leaves the link locked, and that with the check off, a voyage is steered as it was before there was one.
+- With the network check on: the times among neighbours, that a mark for cargo that has gone is reopened in time, that eight rejected signals are each passed over for 2 minutes, that the link comes back after a source on deck has carried it off, and that a modem's fault doesn't teach the skyline. That a yes changes nothing unless it leaves the link locked, and that with the check off, a voyage is steered as it was before there was one.
 - That the dish of a host that never parks is steered as it was before there was parking.

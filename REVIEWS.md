@@ -1,4 +1,5 @@
 # Reviews
+Each review describes the program as it was then. Since the two below, the owner has settled their questions, and README.md gives each limit. Their bugs are mended, except for two that the owner accepts as limits: the slow search from overhead in a long turn, and the error at an obstruction's edge.
 
 ## 2027-01-09, at f072e4e
 Two bugs, both with the satellite nearly overhead. None was found in parking.
