@@ -1,28 +1,20 @@
 // Each of these voyages has a mark for cargo, and nothing is really there.
-import dish { Driver, Skyline, degrees }
 import random
-import dish/simulator { Conditions, Ship, Swing }
-import ./helpers { Voyage, calm, checked, flat_calm }
-
-// The check is on, and the driver is told just where ours is.
-fn under_a_mark(conditions: Conditions, below: i16, seed: Int = 0) -> Voyage {
-  var known = Skyline()
-  known.block(degrees(40), degrees(100), degrees(below))
-  ship = Ship(conditions, seed)
-  Voyage { ship, driver: Driver(checked, ship.satellite().pose(), known) }
-}
+import dish/simulator { Conditions, Swing }
+import ./helpers { Voyage, calm, checked, flat_calm, marked }
 
 // The sectors meet at 75.94 degrees, so the scan's circle needs two of them.
 test "at a berth, a mark for cargo that has gone doesn't hide ours from the network check" {
-  var voyage = under_a_mark(Conditions { ..flat_calm, satellite_bearing: 76.0 }, 55)
+  var voyage =
+    Voyage(Conditions { ..flat_calm, satellite_bearing: 76.0 }, checked, marked(40, 100, 55))
   expect voyage.seconds_to_transmit() <= 60
 }
 
 test "wherever ours is among the sectors, it's reached within a minute" {
   (satellite_elevation, below) = each((35.0, 55), (70.0, 85))
   satellite_bearing = F64(each(600..=800)) / 10.0
-  var voyage =
-    under_a_mark(Conditions { ..flat_calm, satellite_bearing, satellite_elevation }, i16(below))
+  conditions = Conditions { ..flat_calm, satellite_bearing, satellite_elevation }
+  var voyage = Voyage(conditions, checked, marked(40, 100, i16(below)))
   expect voyage.seconds_to_transmit() <= 60
 }
 
@@ -39,6 +31,7 @@ test "whatever the sea, the drift and the mark's height, ours is reached within 
     modem_delay: 2.0 * rng.float(),
   }
 
-  var voyage = under_a_mark(conditions, i16(elevation + 1 + rng.below(25)), seed)
+  below = i16(elevation + 1 + rng.below(25))
+  var voyage = Voyage(conditions, checked, marked(40, 100, below), seed: seed)
   expect voyage.seconds_to_transmit() <= 60
 }

@@ -1,4 +1,4 @@
-import dish { Driver, Settings }
+import dish { Settings }
 import math { tau }
 import random
 import dish/simulator { Conditions, Direction, Neighbour, Swing }
@@ -108,9 +108,7 @@ test "a compass that's up to 10 degrees out finds ours in 5 minutes, at any elev
     gyro_bias: if rng.chance(0.3) { [0.0; 3] } else { Conditions {}.gyro_bias },
   }
 
-  var voyage = Voyage(conditions, seed: seed)
-  voyage.driver =
-    Driver(Settings { checks_network: rng.chance(0.5) }, voyage.ship.satellite().pose())
+  var voyage = Voyage(conditions, Settings { checks_network: rng.chance(0.5) }, seed: seed)
   voyage = voyage.with_satellite_moved(min(10.0, 5.0 + 10.0 * rng.float()), edit rng)
   expect voyage.seconds_by_compass_at(bearing, elevation, rain_seconds: rng.below(300)) <= 300
 }
@@ -118,10 +116,10 @@ test "a compass that's up to 10 degrees out finds ours in 5 minutes, at any elev
 // The search is the same each time round, so such a call could come at that moment for ever.
 test "a call that comes while the dish is homing in doesn't send a slow search back to its start" {
   satellite_bearing = each(0.0, 90.0, 187.0)
-  var voyage = Voyage(Conditions { ..flat_calm, satellite_bearing, satellite_elevation: 79.0 })
-  told = Direction { ..voyage.ship.satellite(), elevation: 88.0 }.pose()
-  voyage.driver = Driver(each(Settings {}, checked), told)
-  while voyage.tick().link is not :acquiring { expect voyage.ship.seconds() < 300.0 }
-  voyage.driver.point_at(told)
+  conditions = Conditions { ..flat_calm, satellite_bearing, satellite_elevation: 79.0 }
+  told = Direction { azimuth: satellite_bearing, elevation: 88.0 }
+  var voyage = Voyage(conditions, each(Settings {}, checked), told: told)
+  voyage.sail_until(:acquiring, by_second: 300.0)
+  voyage.driver.point_at(told.pose())
   expect voyage.seconds_to_transmit() <= 15
 }

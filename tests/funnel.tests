@@ -1,23 +1,14 @@
-import dish { Driver, Settings, Skyline, degrees }
+import dish { Driver, degrees }
 import dish/simulator { Conditions, Obstruction, Swing }
-import ./helpers { Voyage, calm }
+import ./helpers { Voyage, calm, marked }
 
 const funnel = Obstruction { bearing: 60.0, width: 20.0, height: 60.0 }
 
-fn with_known_sector(conditions: Conditions, too_high: i16 = 0) -> Voyage {
-  var voyage = Voyage(conditions), known = Skyline()
-  known.block(degrees(49), degrees(71), degrees(60))
-  guess = voyage.ship.satellite().pose()
-  voyage.driver = Driver(
-    Settings {},
-    dish.Pose { ..guess, elevation: guess.elevation + degrees(too_high) },
-    known,
-  )
-  voyage
-}
+const funnel_mark = marked(49, 71, 60)
 
 test "the dish coasts through a known funnel, and locks as it comes out" {
-  var voyage = with_known_sector(Conditions { obstructions: [funnel], roll: calm, pitch: calm })
+  var voyage =
+    Voyage(Conditions { obstructions: [funnel], roll: calm, pitch: calm }, known: funnel_mark)
   _ = voyage.sail(60)
   voyage.ship.conditions.turn_rate = 0.5
   leg = voyage.sail(100)
@@ -31,27 +22,29 @@ test "the dish coasts through a known funnel, and locks as it comes out" {
 // The roll takes the satellite in and out at each edge of the sector. `sail` checks the harm.
 test "a rolling ship doesn't transmit on the tick that sends the dish into a known funnel" {
   (bearing, turn_rate) = each((90.0, 0.3), (30.0, -0.3))
-  var voyage =
-    with_known_sector(Conditions { satellite_bearing: bearing, turn_rate, obstructions: [funnel] })
+  conditions = Conditions { satellite_bearing: bearing, turn_rate, obstructions: [funnel] }
+  var voyage = Voyage(conditions, known: funnel_mark)
   leg = voyage.sail(240)
   expect leg.links.count(link => link is :locked) > 2 and leg.links.last() == :locked
 }
 
 test "a sector that's no longer blocked doesn't cut the ship off, even if the aim starts out wrong" {
-  var voyage = with_known_sector(Conditions { satellite_bearing: 60.0 }, each(0, 4))
+  var voyage =
+    Voyage(Conditions { satellite_bearing: 60.0 }, known: funnel_mark, too_high: each(0.0, 4.0))
   _ = voyage.sail(120)
   expect voyage.sail(30).muted_ticks == 0
 }
 
 // The funnel is 4 degrees lower than its survey says, and each roll takes the satellite in between.
 test "a satellite that's heard over the top of a funnel doesn't make the driver forget the rest" {
-  var voyage = with_known_sector(Conditions {
+  conditions = Conditions {
     satellite_bearing: 60.0,
     satellite_elevation: 62.0,
     roll: Swing { degrees: 5.0, seconds: 14.0 },
     obstructions: [Obstruction { ..funnel, height: 56.0 }],
-  })
+  }
 
+  var voyage = Voyage(conditions, known: funnel_mark)
   _ = voyage.sail(300)
   for bearing in i16(50)..=70 {
     expect voyage.driver.skyline.height_at(degrees(bearing)) is some(top) and top >= degrees(50)

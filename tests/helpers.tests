@@ -1,6 +1,5 @@
 import dish {
-  Command, Driver, Level, Link, Pose, Sensors, Settings, Skyline, degrees, millidegrees,
-  ticks_per_second,
+  Command, Driver, Level, Link, Pose, Sensors, Settings, Skyline, degrees, ticks_per_second,
 }
 import math { tau }
 import random
@@ -8,6 +7,20 @@ import dish/simulator { Conditions, Direction, Neighbour, Ship, Swing }
 
 pub fn pose(azimuth: i16, elevation: i16) -> Pose {
   Pose { azimuth: degrees(azimuth), elevation: degrees(elevation) }
+}
+
+// A skyline with one mark, of the kind that a signal can reopen.
+pub fn marked(from: i16, to: i16, below: i16) -> Skyline {
+  var known = Skyline()
+  known.block(degrees(from), degrees(to), degrees(below))
+  known
+}
+
+// A skyline with one permanent mark.
+pub fn surveyed(from: i16, to: i16, below: i16) -> Skyline {
+  var known = Skyline()
+  known.block_permanently(degrees(from), degrees(to), degrees(below))
+  known
 }
 
 pub const stowed = pose(0, 90)
@@ -42,17 +55,19 @@ pub const flanked = Conditions {
   ],
 }
 
-// The driver is told that the satellite is `too_high` degrees above where it is.
-pub fn Voyage.new(conditions: Conditions, too_high: F64 = 0.0, seed: Int = 0) -> Voyage {
+// The driver is told to look `too_high` degrees above `told`, or above where the satellite is.
+pub fn Voyage.new(
+  conditions: Conditions,
+  settings: Settings = Settings {},
+  known: Skyline = Skyline(),
+  told: Direction? = none,
+  too_high: F64 = 0.0,
+  seed: Int = 0,
+) -> Voyage {
   ship = Ship(conditions, seed)
-  guess = Direction { ..ship.satellite(), elevation: ship.satellite().elevation + too_high }
-  Voyage { ship, driver: Driver(Settings {}, guess.pose()) }
-}
-
-// The driver is given a skyline, and told just where the satellite is.
-pub fn Voyage.knowing(known: Skyline, conditions: Conditions) -> Voyage {
-  ship = Ship(conditions)
-  Voyage { ship, driver: Driver(Settings {}, ship.satellite().pose(), known) }
+  place = told else ship.satellite()
+  guess = Direction { ..place, elevation: place.elevation + too_high }
+  Voyage { ship, driver: Driver(settings, guess.pose(), known) }
 }
 
 // The network check is on, and the driver is told to look at this bearing, 35 degrees up.
@@ -61,14 +76,12 @@ pub fn Voyage.checking(
   bearing: F64 = 90.0,
   settings: Settings = checked,
 ) -> Voyage {
-  told = Direction { azimuth: bearing, elevation: 35.0 }
-  Voyage { ship: Ship(conditions), driver: Driver(settings, told.pose()) }
+  Voyage(conditions, settings, told: Direction { azimuth: bearing, elevation: 35.0 })
 }
 
 // The driver is told just where the satellite is, and has had a minute on it.
 pub fn Voyage.settled(conditions: Conditions, settings: Settings = Settings {}) -> Voyage {
-  ship = Ship(conditions)
-  var voyage = Voyage { ship, driver: Driver(settings, ship.satellite().pose()) }
+  var voyage = Voyage(conditions, settings)
   expect voyage.sail(60).links.last() == :locked
   voyage
 }
@@ -130,6 +143,11 @@ pub fn Voyage.sail(edit self, seconds: Int) -> Leg {
   }
 
   leg
+}
+
+// Sails through the first tick with this link, which has to come within some seconds of the start.
+pub fn Voyage.sail_until(edit self, link: Link, by_second: F64) {
+  while @tick().link != link { expect @ship.seconds() < by_second }
 }
 
 // Sails until transmitting is allowed, for three hours at most. The time is rounded up.

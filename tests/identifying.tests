@@ -1,6 +1,6 @@
-import dish { Driver, Link, Settings, Skyline, degrees, ticks_per_second }
-import dish/simulator { Conditions, Direction, Ship }
-import ./helpers { Voyage, alone, calm, checked, flanked, flat_calm }
+import dish { Link, Settings, ticks_per_second }
+import dish/simulator { Conditions, Direction }
+import ./helpers { Voyage, alone, calm, checked, flanked, flat_calm, surveyed }
 
 test "a signal is tracked, muted, until the modem's first yes, and is locked from that tick" {
   var voyage = Voyage.checking(Conditions { ..alone, modem_delay: 3.0 }), links = List<Link>()
@@ -113,18 +113,13 @@ test "after any loss of lock, the signal has to be confirmed again" {
 }
 
 test "a yes gives no lock in rain, with a stuck meter, or inside a permanent mark" {
-  var voyage = Voyage.checking(alone)
-  voyage.modem = true
-  match each(0..3) {
-    0 => voyage.ship.conditions.rain_fade = 20.0
-    1 => voyage.meter = :stuck_at(1500)
-    else => {
-      var known = Skyline()
-      known.block_permanently(degrees(50), degrees(130), degrees(70))
-      voyage.driver = Driver(checked, voyage.ship.satellite().pose(), known)
-    }
-  }
+  var voyage = each(
+    Voyage.checking(Conditions { ..alone, rain_fade: 20.0 }),
+    Voyage { ..Voyage.checking(alone), meter: :stuck_at(1500) },
+    Voyage(alone, checked, surveyed(50, 130, 70)),
+  )
 
+  voyage.modem = true
   leg = voyage.sail(300)
   expect leg.muted_ticks == 30_000 and not leg.links.has(:locked)
 }
@@ -162,8 +157,8 @@ fn Voyage.seconds_after_passing_a_source(edit self, rain_fade: F64) -> Int {
 
 test "a source on deck that carries off the lock doesn't keep the ship off the air" {
   source = Direction { azimuth: 80.0, elevation: 35.5 }
-  ship = Ship(Conditions { roll: calm, pitch: calm, interference: source }, each(0..20))
-  var voyage = Voyage { ship, driver: Driver(checked, ship.satellite().pose()) }
+  conditions = Conditions { roll: calm, pitch: calm, interference: source }
+  var voyage = Voyage(conditions, checked, seed: each(0..20))
   expect voyage.seconds_after_passing_a_source(each(0.0, 3.0)) <= 600
   expect voyage.sail(60).muted_ticks == 0
 }

@@ -1,6 +1,6 @@
-import dish { Driver, Settings, Skyline, degrees }
+import dish { Settings, Skyline, degrees }
 import dish/simulator { Conditions, Obstruction }
-import ./helpers { Voyage, flat_calm }
+import ./helpers { Voyage, flat_calm, marked }
 
 test "a meter that sticks under lock mutes the ship, and the link comes back when it's mended" {
   var voyage = Voyage(flat_calm)
@@ -15,8 +15,7 @@ test "a meter that sticks under lock mutes the ship, and the link comes back whe
 
 test "the host is told from the 50th equal reading, or the one that it chose, until one differs" {
   (settings, first) = each((Settings {}, 50), (Settings { stuck_run: 200 }, 200))
-  var voyage = Voyage(flat_calm)
-  voyage.driver = Driver(settings, voyage.ship.satellite().pose())
+  var voyage = Voyage(flat_calm, settings)
   expect voyage.sail(60).stuck_ticks == 0
   voyage.meter = :stuck_at(1501)
   _ = voyage.tick()
@@ -37,10 +36,9 @@ fn heights(skyline: Skyline) -> List<Int?> {
 }
 
 test "a new driver with a stuck meter never transmits, and leaves the skyline as it was" {
-  var known = Skyline()
-  known.block(degrees(50), degrees(70), degrees(60))
+  known = marked(50, 70, 60)
   var voyage =
-    Voyage.knowing(known, Conditions { ..flat_calm, satellite_bearing: each(60.0, 100.0) })
+    Voyage(Conditions { ..flat_calm, satellite_bearing: each(60.0, 100.0) }, known: known)
   voyage.meter = :stuck_at(1500)
   expect voyage.sail(600).muted_ticks == 60_000
   expect heights(voyage.driver.skyline) == heights(known)

@@ -1,6 +1,6 @@
-import dish { Driver, Skyline, degrees, ticks_per_second }
-import dish/simulator { Conditions, Neighbour, Obstruction }
-import ./helpers { Voyage, alone, checked, flat_calm }
+import dish { ticks_per_second }
+import dish/simulator { Conditions, Direction, Neighbour }
+import ./helpers { Voyage, alone, checked, flat_calm, marked, surveyed }
 
 // Four strong neighbours round the place where ours is expected, one of them right on it.
 const crowd = [(90.0, 35.0), (86.3, 35.0), (93.7, 35.0), (90.0, 31.9)].map(
@@ -42,41 +42,34 @@ test "a neighbour that keeps dropping out for a moment is still rejected" {
 // The mark's first sector starts at 94.22 degrees. The search hears the neighbour from outside, and
 // each scan leads into the mark.
 test "a neighbour that's just inside a permanent mark doesn't hold up the search for long" {
-  var known = Skyline()
-  known.block_permanently(degrees(95), degrees(105), degrees(60))
-  var voyage = Voyage.checking(Conditions {
+  conditions = Conditions {
     ..flat_calm,
     satellite_bearing: 76.0,
     neighbours: [Neighbour { bearing: each(94.3, 94.8, 95.3), elevation: 35.0, stronger_by: 3.0 }],
-  })
+  }
 
-  told = dish.Pose { azimuth: degrees(each(90, 93)), elevation: degrees(35) }
-  voyage.driver = Driver(checked, told, known)
+  told = Direction { azimuth: each(90.0, 93.0), elevation: 35.0 }
+  var voyage = Voyage(conditions, checked, surveyed(95, 105, 60), told)
   expect voyage.seconds_to_transmit() <= 600
 }
 
 test "ours is waited for if it's lost for a moment before it's confirmed" {
   var voyage = Voyage.checking(Conditions { ..alone, satellite_elevation: 55.0, modem_delay: 2.0 })
-  while voyage.tick().link is not :identifying { expect voyage.ship.seconds() < 900.0 }
+  voyage.sail_until(:identifying, by_second: 900.0)
   voyage.sail_through_rain(2)
   expect voyage.seconds_to_transmit() <= 3
 }
 
 test "ours is soon tried again if it's lost for longer, where it's expected" {
   var voyage = Voyage.checking(Conditions { ..alone, modem_delay: 2.0 })
-  while voyage.tick().link is not :identifying { expect voyage.ship.seconds() < 10.0 }
+  voyage.sail_until(:identifying, by_second: 10.0)
   voyage.sail_through_rain(each(3..20))
   expect voyage.seconds_to_transmit() <= 12
 }
 
 test "a signal that isn't confirmed yet reopens the sectors that it rolls through" {
-  var known = Skyline()
-  known.block(degrees(49), degrees(71), degrees(60))
-  var voyage = Voyage(Conditions { satellite_bearing: 60.0, modem_delay: 2.0 })
-  guess = voyage.ship.satellite().pose()
-  too_high = degrees(each(0, 4))
-  voyage.driver =
-    Driver(checked, dish.Pose { ..guess, elevation: guess.elevation + too_high }, known)
+  conditions = Conditions { satellite_bearing: 60.0, modem_delay: 2.0 }
+  var voyage = Voyage(conditions, checked, marked(49, 71, 60), too_high: each(0.0, 4.0))
   _ = voyage.sail(120)
   expect voyage.sail(30).muted_ticks == 0
 }

@@ -1,8 +1,8 @@
-import dish { Driver, Settings, Skyline, millidegrees }
+import dish { Driver, Settings, millidegrees }
 import math { tau }
 import random
 import dish/simulator { Conditions, Neighbour, Obstruction, Ship, Swing }
-import ./helpers { Voyage, checked }
+import ./helpers { Voyage, checked, marked }
 
 const no_bias = [0.0; 3]
 
@@ -51,14 +51,16 @@ test "a satellite that's 160 degrees round in bearing is found within two hours"
 
 // A ship that starts out in the rain. Its gyros have no bias and the driver can learn none, so the
 // driver goes on expecting the satellite just where it is.
-fn any_voyage(edit rng: random.Rng) -> Voyage {
-  Voyage(Conditions {
+fn any_voyage(edit rng: random.Rng, settings: Settings = Settings {}) -> Voyage {
+  conditions = Conditions {
     satellite_bearing: 360.0 * rng.float(),
     satellite_elevation: 5.0 + 75.0 * rng.float(),
     roll: Swing { degrees: 25.0 * rng.float(), seconds: 10.0 + 15.0 * rng.float() },
     turn_rate: if rng.chance(0.3) { rng.float() - 0.5 } else { 0.0 },
     gyro_bias: no_bias,
-  })
+  }
+
+  Voyage(conditions, settings)
 }
 
 // The sky clears at moments from the first seconds of one outage to its third hour, and a copy of
@@ -165,16 +167,14 @@ test "a satellite that's expected overhead is back in time, or at the zenith up 
 }
 
 test "a satellite that's wrongly expected behind a known funnel is found soon after the wait" {
-  var known = Skyline()
-  known.block(dish.degrees(172), dish.degrees(188), dish.degrees(60))
-  var voyage = Voyage(Conditions {
+  conditions = Conditions {
     satellite_bearing: 165.0,
     roll: Swing { degrees: 1.0, seconds: 18.0 },
     gyro_bias: no_bias,
     obstructions: [Obstruction { bearing: 180.0, width: 16.0, height: 60.0 }],
-  })
+  }
 
-  voyage.driver = Driver(Settings {}, voyage.ship.satellite().pose(), known)
+  var voyage = Voyage(conditions, known: marked(172, 188, 60))
   _ = voyage.sail(60)
   voyage.ship.conditions.turn_rate = -3.0
   expect voyage.sail(5).links.last() == :blocked
@@ -207,9 +207,8 @@ test "other beams and slower motors also look again for a satellite that was hid
 }
 
 fn any_checked_voyage(edit rng: random.Rng) -> Voyage {
-  var voyage = any_voyage(edit rng)
+  var voyage = any_voyage(edit rng, checked)
   voyage.ship.conditions.modem_delay = 2.0
-  voyage.driver = Driver(checked, voyage.ship.satellite().pose())
   voyage
 }
 

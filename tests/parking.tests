@@ -1,6 +1,6 @@
-import dish { Command, Driver, Link, Pose, Settings, Skyline, degrees, ticks_per_second }
-import dish/simulator { Conditions, Obstruction, Ship, to_degrees }
-import ./helpers { Voyage, alone, checked, flanked, flat_calm, pose, stowed }
+import dish { Command, Link, Pose, Settings, ticks_per_second }
+import dish/simulator { Conditions, Obstruction, to_degrees }
+import ./helpers { Voyage, alone, checked, flanked, flat_calm, marked, pose, stowed, surveyed }
 
 fn Voyage.tick_parked(edit self) -> Command {
   command = @tick()
@@ -85,9 +85,8 @@ test "a dish that's parked straight at ours doesn't transmit" {
 }
 
 test "a dish that's parked before its first tick doesn't reopen the sector that it hears ours in" {
-  var known = Skyline()
-  known.block(degrees(80), degrees(100), degrees(60))
-  var voyage = Voyage.knowing(known, flat_calm)
+  known = marked(80, 100, 60)
+  var voyage = Voyage(flat_calm, known: known)
   voyage.driver.park(pose(90, 35))
   voyage.expect_arrival(pose(90, 35), 2)
   voyage.expect_to_stay(pose(90, 35), 300)
@@ -108,22 +107,15 @@ test "a dish with a jammed motor doesn't arrive until it's freed" {
 }
 
 // In time, this voyage goes through every other state of the link.
-fn voyage_at(link: Link) -> Voyage {
-  var known = Skyline()
-  known.block_permanently(degrees(140), degrees(160), degrees(70))
-  ship = Ship(Conditions {
+test "the dish parks whatever the link was doing, and a new direction doesn't move it" {
+  conditions = Conditions {
     ..flanked,
     turn_rate: -3.0,
     obstructions: [Obstruction { bearing: 150.0, width: 20.0, height: 70.0 }],
-  })
+  }
 
-  var voyage = Voyage { ship, driver: Driver(checked, ship.satellite().pose(), known) }
-  while voyage.tick().link != link { expect voyage.ship.seconds() < 120.0 }
-  voyage
-}
-
-test "the dish parks whatever the link was doing, and a new direction doesn't move it" {
-  var voyage = voyage_at(each(Link.all.filter(link => link is not :parked)))
+  var voyage = Voyage(conditions, checked, surveyed(140, 160, 70))
+  voyage.sail_until(each(Link.all.filter(link => link is not :parked)), by_second: 120.0)
   voyage.driver.park(pose(120, 90))
   voyage.expect_arrival(pose(120, 90), 3)
   voyage.driver.point_at(pose(-60, 35))

@@ -1,4 +1,4 @@
-import dish { Driver, Settings, degrees, ticks_per_second }
+import dish { Settings, degrees }
 import random
 import dish/simulator { Conditions, Direction, Neighbour, Obstruction }
 import ./helpers { Voyage, alone, checked, flanked }
@@ -29,9 +29,9 @@ test "a neighbour is rejected after just the wait, and then ours is found" {
 test "among neighbours, with drifting gyros, ours is found within two minutes of a start" {
   seed = each(0..20)
   var rng = random.new(seed)
-  var voyage = Voyage(Conditions { neighbours: flanked.neighbours }, seed: seed)
   told = Direction { azimuth: 87.0 + 6.0 * rng.float(), elevation: 32.0 + 6.0 * rng.float() }
-  voyage.driver = Driver(checked, told.pose())
+  var voyage =
+    Voyage(Conditions { neighbours: flanked.neighbours }, checked, told: told, seed: seed)
   expect voyage.seconds_to_transmit() <= 120
 }
 

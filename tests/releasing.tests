@@ -1,5 +1,5 @@
-import dish { Driver, Settings, degrees, millidegrees, ticks_per_second }
-import dish/simulator { Conditions, Neighbour, Ship }
+import dish { Settings, degrees, millidegrees, ticks_per_second }
+import dish/simulator { Conditions, Direction, Neighbour }
 import ./helpers { Voyage, alone, checked, flanked, flat_calm, pose, stowed }
 
 fn Voyage.knows_no_obstruction(self) -> Bool {
@@ -25,7 +25,7 @@ test "a released dish is transmitting within 15 seconds, and parking blocks no b
 }
 
 test "a direction that's given while the dish is parked is where it goes on release" {
-  var voyage = Voyage { ship: Ship(alone), driver: Driver(Settings {}, pose(-60, 35)) }
+  var voyage = Voyage(alone, told: Direction { azimuth: -60.0, elevation: 35.0 })
   voyage.driver.park(stowed)
   _ = voyage.sail(60)
   before = voyage.tick()
@@ -76,7 +76,7 @@ test "a released dish goes back the shorter way, unless the cable is worth unwin
 
 test "an unwind that parking cut short is finished on release" {
   var voyage = Voyage.settled(Conditions { ..flat_calm, turn_rate: -2.0 })
-  while voyage.tick().link is not :unwinding { expect voyage.ship.seconds() < 120.0 }
+  voyage.sail_until(:unwinding, by_second: 120.0)
   voyage.ship.conditions.turn_rate = 1.0
   voyage.driver.park(pose(200, 10))
   _ = voyage.sail(10)

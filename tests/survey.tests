@@ -1,18 +1,12 @@
-import dish { Skyline, degrees }
+import dish { degrees }
 import random
 import dish/simulator { Conditions, Direction, Swing }
-import ./helpers { Voyage, flat_calm }
-
-fn surveyed(from: i16, to: i16, below: i16) -> Skyline {
-  var known = Skyline()
-  known.block_permanently(degrees(from), degrees(to), degrees(below))
-  known
-}
+import ./helpers { Voyage, flat_calm, marked, surveyed }
 
 const mast = Direction { azimuth: 100.0, elevation: 35.0 }
 
 test "the ship doesn't transmit at a surveyed mast that it hears while rain hides the satellite" {
-  var voyage = Voyage.knowing(surveyed(95, 105, 60), Conditions { ..flat_calm, interference: mast })
+  var voyage = Voyage(Conditions { ..flat_calm, interference: mast }, known: surveyed(95, 105, 60))
   expect voyage.sail(60).links.last() == :locked
   voyage.ship.conditions.rain_fade = 20.0
   expect voyage.sail(180).muted_ticks == 18_000
@@ -24,7 +18,7 @@ test "the ship doesn't transmit at a surveyed mast that it hears while rain hide
 const in_the_arc = Conditions { ..flat_calm, satellite_bearing: 60.0 }
 
 test "a satellite that's in clear view inside a permanent arc is left until the ship turns" {
-  var voyage = Voyage.knowing(surveyed(50, 70, 60), in_the_arc)
+  var voyage = Voyage(in_the_arc, known: surveyed(50, 70, 60))
   expect not voyage.sail(600).links.has(:locked)
   expect voyage.driver.skyline.height_at(degrees(60)) == degrees(60)
   voyage.ship.conditions.turn_rate = -1.0
@@ -34,9 +28,7 @@ test "a satellite that's in clear view inside a permanent arc is left until the 
 }
 
 test "the same arc is reopened in seconds if it isn't permanent" {
-  var known = Skyline()
-  known.block(degrees(50), degrees(70), degrees(60))
-  var voyage = Voyage.knowing(known, in_the_arc)
+  var voyage = Voyage(in_the_arc, known: marked(50, 70, 60))
   expect voyage.seconds_to_transmit() <= 10
 }
 
@@ -44,7 +36,7 @@ test "what stands above a permanent height is reopened down to that height" {
   var known = surveyed(50, 70, 30)
   known.block(degrees(50), degrees(70), degrees(60))
   expect known.height_at(degrees(60)) == degrees(60)
-  var voyage = Voyage.knowing(known, Conditions { ..in_the_arc, satellite_elevation: 40.0 })
+  var voyage = Voyage(Conditions { ..in_the_arc, satellite_elevation: 40.0 }, known: known)
   expect voyage.seconds_to_transmit() <= 10
   expect voyage.driver.skyline.height_at(degrees(60)) == degrees(30)
 }
@@ -52,7 +44,7 @@ test "what stands above a permanent height is reopened down to that height" {
 test "a signal from inside a permanent arc doesn't reopen what stands above it" {
   var known = surveyed(50, 70, 40)
   known.block(degrees(50), degrees(70), degrees(60))
-  var voyage = Voyage.knowing(known, in_the_arc)
+  var voyage = Voyage(in_the_arc, known: known)
   expect not voyage.sail(120).links.has(:locked)
   expect voyage.driver.skyline.height_at(degrees(60)) == degrees(60)
 }
@@ -61,7 +53,7 @@ test "a signal from inside a permanent arc doesn't reopen what stands above it" 
 // would circle into the mark.
 test "a search that first hears the satellite at the edge of a permanent arc doesn't stay there" {
   var voyage =
-    Voyage.knowing(surveyed(95, 105, 60), Conditions { ..flat_calm, satellite_bearing: 93.0 })
+    Voyage(Conditions { ..flat_calm, satellite_bearing: 93.0 }, known: surveyed(95, 105, 60))
   voyage.driver.point_at(Direction { azimuth: each(94.1, 94.15, 94.2), elevation: 35.0 }.pose())
   expect voyage.seconds_to_transmit() <= 10
 }
@@ -82,13 +74,14 @@ test "whenever the sky clears, a satellite that's beside a noisy mast is back in
   var rng = random.new(each(0..4))
   for _ in 0..50 {
     satellite = beside_the_mast(0.5 + rng.float(), edit rng)
-    var voyage = Voyage.knowing(surveyed(95, 105, 60), Conditions {
+    conditions = Conditions {
       ..flat_calm,
       satellite_bearing: satellite.azimuth,
       satellite_elevation: satellite.elevation,
       interference: mast,
-    })
+    }
 
+    var voyage = Voyage(conditions, known: surveyed(95, 105, 60))
     off = if rng.chance(0.8) { 2.0 } else { 10.0 }
     guess = Direction {
       azimuth: satellite.azimuth + off * (2.0 * rng.float() - 1.0),
@@ -105,13 +98,14 @@ test "whenever the sky clears, a satellite that's beside a noisy mast is back in
 test "a rolling ship's search is back in time past a noisy mast, however long the rain lasts" {
   set_time_limit(120s)
   var rng = random.new(each(0..8))
-  var voyage = Voyage.knowing(surveyed(95, 105, 60), Conditions {
+  conditions = Conditions {
     satellite_bearing: 80.0 + 10.0 * rng.float(),
     roll: Swing { degrees: 10.0 * rng.float(), seconds: 14.0 },
     gyro_bias: [0.0; 3],
     interference: Direction { ..mast, azimuth: 97.5 },
-  })
+  }
 
+  var voyage = Voyage(conditions, known: surveyed(95, 105, 60))
   for _ in 0..10 {
     voyage.sail_through_rain(rng.below(200))
     var cleared = copy voyage

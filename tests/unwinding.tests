@@ -1,20 +1,20 @@
-import dish { Driver, Settings, Skyline, degrees }
+import dish { Skyline }
 import dish/simulator { Conditions, Obstruction, Swing }
-import ./helpers { Voyage }
+import ./helpers { Voyage, marked }
 
 const gentle = Swing { degrees: 2.0, seconds: 14.0 }
 
 // The satellite starts astern, and the turn winds the cable by half a degree a second.
 fn winding_up(obstructions: [Obstruction], known: Skyline = Skyline()) -> Voyage {
-  var voyage = Voyage(Conditions {
+  conditions = Conditions {
     satellite_bearing: 170.0,
     turn_rate: -0.5,
     roll: gentle,
     pitch: gentle,
     obstructions: copy obstructions,
-  })
+  }
 
-  voyage.driver = Driver(Settings {}, voyage.ship.satellite().pose(), known)
+  var voyage = Voyage(conditions, known: known)
   _ = voyage.sail(10)
   voyage
 }
@@ -41,8 +41,7 @@ test "the cable is unwound for free behind a funnel, known or not" {
 }
 
 test "an idle link waits for a known funnel that's still ahead" {
-  var known = Skyline()
-  known.block(degrees(247), degrees(263), degrees(60))
+  known = marked(247, 263, 60)
   var voyage = winding_up([Obstruction { bearing: 255.0, width: 16.0, height: 60.0 }], known)
   voyage.has_traffic = false
   leg = voyage.sail(220)
@@ -66,11 +65,7 @@ fn starting_to_unwind() -> Voyage {
   var voyage =
     Voyage(Conditions { satellite_bearing: 170.0, turn_rate: -3.0, roll: gentle, pitch: gentle })
 
-  while voyage.driver.link is not :unwinding {
-    expect voyage.ship.seconds() < 40.0
-    voyage.ship.advance(voyage.driver.tick(voyage.ship.read_sensors()).motors)
-  }
-
+  voyage.sail_until(:unwinding, by_second: 40.0)
   voyage.ship.conditions.turn_rate = 0.0
   voyage
 }
