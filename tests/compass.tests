@@ -2,68 +2,12 @@ import dish { Settings }
 import math { tau }
 import random
 import dish/simulator { Conditions, Direction, Neighbour, Swing }
-import ./helpers { Voyage, alone, calm, checked, flat_calm }
-
-// The host calls `point_at` every half minute, with a compass that always shows 90 degrees, 35 up.
-fn Voyage.seconds_by_compass(edit self) -> Int {
-  for seconds in 0..1200 {
-    if seconds % 30 == 0 { @driver.point_at(@ship.direction_to(90.0, 35.0).pose()) }
-    if @sail(1).links.has(:locked) { return seconds + 1 }
-  }
-
-  panic("never found")
-}
-
-// Ours is this far across the sky from where the compass shows it.
-fn off_by(degrees: F64, toward: F64, conditions: Conditions) -> Conditions {
-  Conditions {
-    ..conditions,
-    satellite_bearing: 90.0 + degrees * toward.cos() / F64(35).to_radians().cos(),
-    satellite_elevation: 35.0 + degrees * toward.sin(),
-    modem_delay: 2.0,
-  }
-}
-
-// Trying these four takes all of the time between two calls.
-test "a compass that's up to 10 degrees out finds ours from among four neighbours" {
-  neighbours = [(90.0, 35.0), (86.3, 35.0), (93.7, 35.0), (90.0, 31.9)].map(
-    ((bearing, elevation)) => Neighbour { bearing, elevation, stronger_by: 3.0 }
-  )
-
-  sea = each(Conditions { neighbours }, Conditions { ..alone, neighbours, roll: calm, pitch: calm })
-
-  var voyage = Voyage.checking(off_by(each(7.0, 10.0), tau * F64(each(0..8)) / 8.0, sea))
-  voyage.ship.conditions.own_fade = 30.0
-  for _ in 0..each(0, 5, 11) {
-    voyage.driver.point_at(voyage.ship.direction_to(90.0, 35.0).pose())
-    _ = voyage.sail(30)
-  }
-
-  voyage.ship.conditions.own_fade = 0.0
-  expect voyage.seconds_by_compass() <= 600
-}
-
-test "without neighbours, it finds ours before its second call" {
-  var voyage = Voyage.checking(off_by(each(3.0, 9.0), tau * F64(each(0..8)) / 8.0, alone))
-  expect voyage.seconds_by_compass() <= 30
-}
-
-test "a new direction is looked at first, however far the search has got" {
-  var voyage = Voyage.checking(Conditions {
-    ..alone,
-    satellite_bearing: 150.0,
-    neighbours: [Neighbour { bearing: 93.7, elevation: 35.0 }],
-  })
-
-  _ = voyage.sail(each(1..40))
-  voyage.driver.point_at(voyage.ship.satellite().pose())
-  expect voyage.seconds_to_transmit() <= 5
-}
+import ./helpers { Voyage, alone, calm, checked, crowd, flat_calm }
 
 // The host calls `point_at` every half minute until there's a link, with a compass that shows one
 // place in the sky. Rain hides ours for the first `rain_seconds` of that. This returns the seconds
 // from its end until the ship transmits.
-fn Voyage.seconds_by_compass_at(
+fn Voyage.seconds_by_compass(
   edit self,
   bearing: F64,
   elevation: F64,
@@ -81,6 +25,47 @@ fn Voyage.seconds_by_compass_at(
   panic("never found")
 }
 
+// Ours is this far across the sky from 90 degrees, 35 up, where the compass shows it.
+fn off_by(degrees: F64, toward: F64, conditions: Conditions) -> Conditions {
+  Conditions {
+    ..conditions,
+    satellite_bearing: 90.0 + degrees * toward.cos() / F64(35).to_radians().cos(),
+    satellite_elevation: 35.0 + degrees * toward.sin(),
+    modem_delay: 2.0,
+  }
+}
+
+// Trying these four takes all of the time between two calls.
+test "a compass that's up to 10 degrees out finds ours from among four neighbours" {
+  sea = each(Conditions { neighbours: crowd }, Conditions { ..flat_calm, neighbours: crowd })
+  var voyage = Voyage.checking(off_by(each(7.0, 10.0), tau * F64(each(0..8)) / 8.0, sea))
+  voyage.ship.conditions.own_fade = 30.0
+  for _ in 0..each(0, 5, 11) {
+    voyage.driver.point_at(voyage.ship.direction_to(90.0, 35.0).pose())
+    _ = voyage.sail(30)
+  }
+
+  voyage.ship.conditions.own_fade = 0.0
+  expect voyage.seconds_by_compass(90.0, 35.0) <= 600
+}
+
+test "without neighbours, it finds ours before its second call" {
+  var voyage = Voyage.checking(off_by(each(3.0, 9.0), tau * F64(each(0..8)) / 8.0, alone))
+  expect voyage.seconds_by_compass(90.0, 35.0) <= 30
+}
+
+test "a new direction is looked at first, however far the search has got" {
+  var voyage = Voyage.checking(Conditions {
+    ..alone,
+    satellite_bearing: 150.0,
+    neighbours: [Neighbour { bearing: 93.7, elevation: 35.0 }],
+  })
+
+  _ = voyage.sail(each(1..40))
+  voyage.driver.point_at(voyage.ship.satellite().pose())
+  expect voyage.seconds_to_transmit() <= 5
+}
+
 test "a compass that's 8 degrees out finds a high satellite within 5 minutes" {
   (satellite_elevation, told) = each((80.0, 88.0), (82.0, 90.0))
   satellite_bearing = F64(45 * each(0..8))
@@ -92,7 +77,7 @@ test "a compass that's 8 degrees out finds a high satellite within 5 minutes" {
 
   var voyage = Voyage(sea, too_high: told - satellite_elevation)
   voyage.sail_through_rain(300)
-  expect voyage.seconds_by_compass_at(satellite_bearing, told) <= 300
+  expect voyage.seconds_by_compass(satellite_bearing, told) <= 300
 }
 
 test "a compass that's up to 10 degrees out finds ours in 5 minutes, at any elevation and in any sea" {
@@ -110,7 +95,7 @@ test "a compass that's up to 10 degrees out finds ours in 5 minutes, at any elev
 
   var voyage = Voyage(conditions, Settings { checks_network: rng.chance(0.5) }, seed: seed)
   voyage = voyage.with_satellite_moved(min(10.0, 5.0 + 10.0 * rng.float()), edit rng)
-  expect voyage.seconds_by_compass_at(bearing, elevation, rain_seconds: rng.below(300)) <= 300
+  expect voyage.seconds_by_compass(bearing, elevation, rain_seconds: rng.below(300)) <= 300
 }
 
 // The search is the same each time round, so such a call could come at that moment for ever.

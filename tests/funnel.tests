@@ -1,8 +1,6 @@
-import dish { Driver, degrees }
+import dish { degrees }
 import dish/simulator { Conditions, Obstruction, Swing }
-import ./helpers { Voyage, calm, marked }
-
-const funnel = Obstruction { bearing: 60.0, width: 20.0, height: 60.0 }
+import ./helpers { Voyage, calm, funnel, marked }
 
 const funnel_mark = marked(49, 71, 60)
 
@@ -53,23 +51,11 @@ test "a satellite that's heard over the top of a funnel doesn't make the driver 
   expect voyage.sail(60).muted_ticks < 1200
 }
 
-fn blocked_bearings(driver: Driver) -> List<Int> {
-  List
-    .filled_by(360, bearing => bearing)
-    .filter(bearing => driver.skyline.height_at(degrees(i16(bearing))) is not none)
-}
-
 test "the funnel's bearings are learned from passing it, and no others" {
   var voyage = Voyage(Conditions { obstructions: [funnel] })
   _ = voyage.sail(60)
-  for rate in [0.5, -0.5, 0.5, -0.5] {
-    voyage.ship.conditions.turn_rate = rate
-    _ = voyage.sail(130)
-  }
-
-  learned = blocked_bearings(voyage.driver)
-  expect learned.count(bearing => 52 <= bearing <= 68) == 17
-  expect learned.all(bearing => 48 <= bearing <= 72)
+  voyage.weave_past_funnel()
+  voyage.expect_funnel_learned()
 }
 
 test "showers aren't taken for a funnel" {
@@ -82,7 +68,7 @@ test "showers aren't taken for a funnel" {
   }
 
   _ = voyage.sail(60)
-  expect blocked_bearings(voyage.driver) == []
+  expect voyage.blocked_bearings() == []
 }
 
 // The ship learns a low stack of containers, and then changes to a satellite that's well above it.

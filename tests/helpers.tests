@@ -3,7 +3,7 @@ import dish {
 }
 import math { tau }
 import random
-import dish/simulator { Conditions, Direction, Neighbour, Ship, Swing }
+import dish/simulator { Conditions, Direction, Neighbour, Obstruction, Ship, Swing }
 
 pub fn pose(azimuth: i16, elevation: i16) -> Pose {
   Pose { azimuth: degrees(azimuth), elevation: degrees(elevation) }
@@ -54,6 +54,13 @@ pub const flanked = Conditions {
     Neighbour { bearing: 93.7, elevation: 35.0 },
   ],
 }
+
+// Four strong neighbours round the place where ours is expected, one of them right on it.
+pub const crowd = [(90.0, 35.0), (86.3, 35.0), (93.7, 35.0), (90.0, 31.9)].map(
+  ((bearing, elevation)) => Neighbour { bearing, elevation, stronger_by: 3.0 }
+)
+
+pub const funnel = Obstruction { bearing: 60.0, width: 20.0, height: 60.0 }
 
 // The driver is told to look `too_high` degrees above `told`, or above where the satellite is.
 pub fn Voyage.new(
@@ -163,8 +170,29 @@ pub fn Voyage.sail_through_rain(edit self, seconds: Int) {
   @ship.conditions.rain_fade = 0.0
 }
 
-pub fn Voyage.has_blocked_a_bearing(self) -> Bool {
-  List.filled_by(360, at => @driver.skyline.height_at(degrees(i16(at)))).any(top => top is not none)
+// The skyline's height at each whole degree of bearing.
+pub fn heights(skyline: Skyline) -> List<Int?> {
+  List.filled_by(360, bearing => skyline.height_at(degrees(i16(bearing))))
+}
+
+pub fn Voyage.blocked_bearings(self) -> List<Int> {
+  tops = heights(@driver.skyline)
+  List.filled_by(360, bearing => bearing).filter(bearing => tops[bearing] is not none)
+}
+
+// Takes a satellite that's at 90 degrees behind the funnel and out of its other side, four times.
+pub fn Voyage.weave_past_funnel(edit self) {
+  for rate in [0.5, -0.5, 0.5, -0.5] {
+    @ship.conditions.turn_rate = rate
+    _ = @sail(130)
+  }
+}
+
+// The funnel's bearings are blocked and no others are, give or take 2 degrees at each edge.
+pub fn Voyage.expect_funnel_learned(self) {
+  learned = @blocked_bearings()
+  for bearing in 52..=68 { expect learned.has(bearing) }
+  expect learned.all(bearing => 48 <= bearing <= 72)
 }
 
 // The satellite is moved this many degrees, in any direction that leaves it within the dish's reach

@@ -72,7 +72,7 @@ test "the link is back within 3 minutes of a long fault of the modem, and two bl
     expect voyage.sail(seconds).rejections > 0
     voyage.modem = none
     expect voyage.seconds_to_transmit() <= 180
-    expect not voyage.has_blocked_a_bearing()
+    expect voyage.blocked_bearings() == []
   }
 }
 
@@ -87,7 +87,7 @@ test "long faults of the modem on a turning ship don't make a clear sky look blo
     _ = voyage.sail(380)
     voyage.ship.conditions.turn_rate = 0.0
     voyage.modem = none
-    expect not voyage.has_blocked_a_bearing()
+    expect voyage.blocked_bearings() == []
     expect voyage.seconds_to_transmit() <= 180
   }
 }

@@ -1,6 +1,6 @@
-import dish { Settings, Skyline, degrees }
-import dish/simulator { Conditions, Obstruction }
-import ./helpers { Voyage, flat_calm, marked }
+import dish { Settings }
+import dish/simulator { Conditions }
+import ./helpers { Voyage, flat_calm, funnel, heights, marked }
 
 test "a meter that sticks under lock mutes the ship, and the link comes back when it's mended" {
   var voyage = Voyage(flat_calm)
@@ -31,10 +31,6 @@ test "the host is told from the 50th equal reading, or the one that it chose, un
   expect not voyage.tick().is_meter_stuck
 }
 
-fn heights(skyline: Skyline) -> List<Int?> {
-  List.filled_by(360, bearing => skyline.height_at(degrees(i16(bearing))))
-}
-
 test "a new driver with a stuck meter never transmits, and leaves the skyline as it was" {
   known = marked(50, 70, 60)
   var voyage =
@@ -45,7 +41,6 @@ test "a new driver with a stuck meter never transmits, and leaves the skyline as
 }
 
 test "a meter that reads exactly 0 in silence isn't stuck, and the funnel is still learned" {
-  funnel = Obstruction { bearing: 60.0, width: 20.0, height: 60.0 }
   var voyage = Voyage(Conditions { ..flat_calm, obstructions: [funnel] })
   voyage.meter = :silent_under(700)
   for rate in [0.0, 0.5, -0.5] {
@@ -53,10 +48,7 @@ test "a meter that reads exactly 0 in silence isn't stuck, and the funnel is sti
     expect voyage.sail(130).stuck_ticks == 0
   }
 
-  for bearing, height in heights(voyage.driver.skyline) {
-    if 52 <= bearing <= 68 { expect height is not none }
-    if not (48 <= bearing <= 72) { expect height is none }
-  }
+  voyage.expect_funnel_learned()
 }
 
 // These are the limits in README.md. The signal's level is tried at several places within a step.

@@ -1,11 +1,6 @@
 import dish { ticks_per_second }
 import dish/simulator { Conditions, Direction, Neighbour }
-import ./helpers { Voyage, alone, checked, flat_calm, marked, surveyed }
-
-// Four strong neighbours round the place where ours is expected, one of them right on it.
-const crowd = [(90.0, 35.0), (86.3, 35.0), (93.7, 35.0), (90.0, 31.9)].map(
-  ((bearing, elevation)) => Neighbour { bearing, elevation, stronger_by: 3.0 }
-)
+import ./helpers { Voyage, alone, checked, crowd, flat_calm, marked, surveyed }
 
 // These are ways in which a signal can be heard, and never be identified for long.
 type Trouble = dropouts | brief_glimpses | unsteady

@@ -95,11 +95,9 @@ test "a dish that's parked before its first tick doesn't reopen the sector that 
 
 test "a dish with a jammed motor doesn't arrive until it's freed" {
   var voyage = Voyage.settled(alone)
-  jammed = voyage.ship.dish.pose().azimuth
   voyage.driver.park(stowed)
   for _ in 0..60 * ticks_per_second {
-    command = voyage.driver.tick(voyage.read_sensors())
-    voyage.ship.advance(Pose { ..command.motors, azimuth: jammed })
+    command = voyage.tick_with_azimuth(is_jammed: true)
     expect command.link == :parked and not command.has_arrived
   }
 

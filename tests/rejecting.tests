@@ -1,7 +1,7 @@
-import dish { Settings, degrees }
+import dish { Settings }
 import random
-import dish/simulator { Conditions, Direction, Neighbour, Obstruction }
-import ./helpers { Voyage, alone, checked, flanked }
+import dish/simulator { Conditions, Direction, Neighbour }
+import ./helpers { Voyage, alone, checked, flanked, funnel }
 
 test "a neighbour is rejected after just the wait, and then ours is found" {
   (settings, wait) = each(
@@ -51,7 +51,7 @@ test "while ours alone is hidden, each neighbour is tried every two minutes, and
   voyage.ship.conditions.turn_rate = 0.1
   leg = voyage.sail(600)
   expect leg.muted_ticks == 60_000 and 8 <= leg.rejections <= 12
-  expect not voyage.has_blocked_a_bearing()
+  expect voyage.blocked_bearings() == []
   voyage.ship.conditions.own_fade = 0.0
   expect voyage.seconds_to_transmit() <= 60
 }
@@ -89,7 +89,7 @@ test "a modem that's down through two outages doesn't make a clear sky look bloc
     voyage.ship.conditions.turn_rate = rate
     voyage.sail_through_rain(1)
     expect voyage.sail(100).rejections == 1
-    expect not voyage.has_blocked_a_bearing()
+    expect voyage.blocked_bearings() == []
     voyage.modem = none
   }
 }
@@ -139,17 +139,8 @@ test "a neighbour that's heard from over a beam away is rejected once, and doesn
 }
 
 test "the funnel is learned among neighbours, and no other bearings are" {
-  funnel = Obstruction { bearing: 60.0, width: 20.0, height: 60.0 }
   var voyage = Voyage.checking(Conditions { ..flanked, obstructions: [funnel] })
   _ = voyage.sail(60)
-  for rate in [0.5, -0.5, 0.5, -0.5] {
-    voyage.ship.conditions.turn_rate = rate
-    _ = voyage.sail(130)
-  }
-
-  for bearing in i16(0)..360 {
-    is_blocked = voyage.driver.skyline.height_at(degrees(bearing)) is not none
-    if 52 <= bearing <= 68 { expect is_blocked }
-    if not (48 <= bearing <= 72) { expect not is_blocked }
-  }
+  voyage.weave_past_funnel()
+  voyage.expect_funnel_learned()
 }

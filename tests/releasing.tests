@@ -1,26 +1,18 @@
-import dish { Settings, degrees, millidegrees, ticks_per_second }
+import dish { Settings, millidegrees, ticks_per_second }
 import dish/simulator { Conditions, Direction, Neighbour }
 import ./helpers { Voyage, alone, checked, flanked, flat_calm, pose, stowed }
-
-fn Voyage.knows_no_obstruction(self) -> Bool {
-  for bearing in i16(0)..360 {
-    if @driver.skyline.height_at(degrees(bearing)) is not none { return false }
-  }
-
-  true
-}
 
 test "a released dish is transmitting within 15 seconds, and parking blocks no bearing" {
   var voyage = each(Voyage.settled(alone), Voyage.settled(flanked, checked))
   for _ in 0..3 {
     voyage.driver.park(stowed)
-    expect voyage.sail(120).links == [:parked] and voyage.knows_no_obstruction()
+    expect voyage.sail(120).links == [:parked] and voyage.blocked_bearings() == []
     voyage.driver.release()
-    expect not voyage.tick().has_arrived and voyage.knows_no_obstruction()
+    expect not voyage.tick().has_arrived and voyage.blocked_bearings() == []
     seconds = voyage.seconds_to_transmit()
     expect seconds < 15
     _ = voyage.sail(60 - seconds)
-    expect voyage.knows_no_obstruction()
+    expect voyage.blocked_bearings() == []
   }
 }
 
@@ -136,7 +128,7 @@ test "silence on the way back blocks no bearing, even if a motor is slow or jamm
     _ = voyage.sail(1)
     voyage.ship.conditions.turn_rate = 0.0
     voyage.driver.release()
-    expect voyage.seconds_to_transmit() <= 15 and voyage.knows_no_obstruction()
+    expect voyage.seconds_to_transmit() <= 15 and voyage.blocked_bearings() == []
   }
 }
 
