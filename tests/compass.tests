@@ -1,8 +1,8 @@
-import dish { Settings }
+import dish { Settings, ticks_per_second }
 import math { tau }
 import random
 import dish/simulator { Conditions, Direction, Neighbour, Swing }
-import ./helpers { Voyage, alone, calm, checked, crowd, flat_calm }
+import ./helpers { Voyage, alone, calm, checked, crowd, degrees_between, flat_calm, stowed }
 
 // The host calls `point_at` every half minute until there's a link, with a compass that shows one
 // place in the sky. Rain hides ours for the first `rain_seconds` of that. This returns the seconds
@@ -107,4 +107,69 @@ test "a call that comes while the dish is homing in doesn't send a slow search b
   voyage.sail_until(:acquiring, by_second: 300.0)
   voyage.driver.point_at(told.pose())
   expect voyage.seconds_to_transmit() <= 15
+}
+
+// The driver is told a direction that's 9 degrees from ours, and searches until it hears that.
+fn homing_in(satellite_elevation: F64, told: Direction, settings: Settings) -> Voyage {
+  var voyage = Voyage(Conditions { ..flat_calm, satellite_elevation }, settings, told: told)
+  voyage.sail_until(:acquiring, by_second: 300.0)
+  voyage
+}
+
+// Rain hides ours, and the host gives a direction. This is the furthest that the dish gets from
+// there, in the 2 seconds after its wait of 3.
+fn Voyage.reach_after_call(edit self, told: Direction) -> F64 {
+  @ship.conditions.rain_fade = 20.0
+  @driver.point_at(told.pose())
+  _ = @sail(3)
+  var furthest = 0.0
+  for _ in 0..2 * ticks_per_second {
+    _ = @tick()
+    furthest = max(furthest, degrees_between(@ship.dish, told))
+  }
+
+  furthest
+}
+
+const low = Direction { azimuth: 90.0, elevation: 35.0 }
+const high = Direction { azimuth: 90.0, elevation: 88.0 }
+
+test "a search that has stopped for a signal only keeps its place through a call with the check on" {
+  var afresh = homing_in(44.0, low, Settings {}), kept = homing_in(44.0, low, checked)
+  expect afresh.reach_after_call(low) < 5.0
+  expect kept.reach_after_call(low) > 8.0
+}
+
+test "a search that the motors have held up keeps its place through a call, with the check off or on" {
+  var voyage = homing_in(79.0, high, each(Settings {}, checked))
+  expect voyage.reach_after_call(high) > 8.0
+}
+
+test "a lock makes a search forget its place" {
+  var voyage = homing_in(79.0, high, each(Settings {}, checked))
+  voyage.sail_until(:locked, by_second: 300.0)
+  expect voyage.reach_after_call(high) < 3.0
+}
+
+test "a release makes a search forget its place" {
+  var voyage = homing_in(79.0, high, each(Settings {}, checked))
+  voyage.driver.park(stowed)
+  _ = voyage.sail(5)
+  voyage.driver.release()
+  expect voyage.reach_after_call(high) < 3.0
+}
+
+test "after a call, a search that the motors have held up catches up before it goes back to the middle" {
+  var voyage = Voyage(Conditions { ..flat_calm, satellite_elevation: 88.0 }, told: high)
+  voyage.ship.conditions.rain_fade = 20.0
+  _ = voyage.sail(30)
+  voyage.driver.point_at(high.pose())
+  var furthest = voyage.sail(6).worst_error
+  while voyage.ship.pointing_error() > 1.0 {
+    _ = voyage.tick()
+    furthest = max(furthest, voyage.ship.pointing_error())
+    expect voyage.ship.seconds() <= 30.0 + 55.0
+  }
+
+  expect voyage.ship.seconds() >= 30.0 + 45.0 and 12.0 <= furthest <= 14.0
 }

@@ -9,6 +9,14 @@ pub fn pose(azimuth: i16, elevation: i16) -> Pose {
   Pose { azimuth: degrees(azimuth), elevation: degrees(elevation) }
 }
 
+pub fn degrees_between(a: Direction, b: Direction) -> F64 {
+  (from, to) = (a.elevation.to_radians(), b.elevation.to_radians())
+  across = (a.azimuth - b.azimuth).to_radians()
+
+  // Rounding can take the cosine of a tiny angle just over 1.
+  min(from.sin() * to.sin() + from.cos() * to.cos() * across.cos(), 1.0).acos().to_degrees()
+}
+
 // A skyline with one mark, of the kind that a signal can reopen.
 pub fn marked(from: i16, to: i16, below: i16) -> Skyline {
   var known = Skyline()

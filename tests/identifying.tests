@@ -1,6 +1,6 @@
 import dish { Link, Settings, ticks_per_second }
 import dish/simulator { Conditions, Direction }
-import ./helpers { Voyage, alone, calm, checked, flanked, flat_calm, surveyed }
+import ./helpers { Voyage, alone, calm, checked, flanked, flat_calm, funnel, surveyed }
 
 test "a signal is tracked, muted, until the modem's first yes, and is locked from that tick" {
   var voyage = Voyage.checking(Conditions { ..alone, modem_delay: 3.0 }), links = List<Link>()
@@ -90,6 +90,17 @@ test "long faults of the modem on a turning ship don't make a clear sky look blo
     expect voyage.blocked_bearings() == []
     expect voyage.seconds_to_transmit() <= 180
   }
+}
+
+test "once a lock that the noes ended is back, a funnel is learned as usual" {
+  settings = Settings { ..checked, restart_wait: 10 * ticks_per_second }
+  var voyage = Voyage.settled(Conditions { ..alone, obstructions: [funnel] }, settings)
+  voyage.modem = false
+  expect voyage.sail(11).links.has(:searching)
+  voyage.modem = none
+  _ = voyage.sail(60)
+  voyage.weave_past_funnel()
+  voyage.expect_funnel_learned()
 }
 
 test "after any loss of lock, the signal has to be confirmed again" {

@@ -68,3 +68,28 @@ test "a signal that isn't confirmed yet reopens the sectors that it rolls throug
   _ = voyage.sail(120)
   expect voyage.sail(30).muted_ticks == 0
 }
+
+// Ours is hidden, and rain takes away a neighbour before the modem's wait for it is over.
+fn after_giving_up_a_neighbour() -> Voyage {
+  neighbour = Neighbour { bearing: 90.0, elevation: 39.0 }
+  var voyage = Voyage(Conditions { ..flat_calm, own_fade: 30.0, neighbours: [neighbour] }, checked)
+  voyage.sail_until(:identifying, by_second: 60.0)
+  voyage.sail_through_rain(5)
+  voyage
+}
+
+test "a neighbour that's given up is passed over for nearly a minute, and isn't counted" {
+  var voyage = after_giving_up_a_neighbour()
+  leg = voyage.sail(50)
+  expect leg.links == [:searching] and leg.rejections == 0
+  voyage.sail_until(:acquiring, by_second: voyage.ship.seconds() + 10.0)
+  expect voyage.tick().rejections == 0
+}
+
+test "confirming ours forgets a neighbour that was given up" {
+  var voyage = after_giving_up_a_neighbour()
+  voyage.ship.conditions.own_fade = 0.0
+  voyage.sail_until(:locked, by_second: voyage.ship.seconds() + 20.0)
+  voyage.ship.conditions.own_fade = 30.0
+  expect voyage.sail(10).links.has(:acquiring)
+}

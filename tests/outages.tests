@@ -1,8 +1,8 @@
 import dish { Driver, Settings, millidegrees }
 import math { tau }
 import random
-import dish/simulator { Conditions, Neighbour, Obstruction, Ship, Swing }
-import ./helpers { Voyage, checked, marked }
+import dish/simulator { Conditions, Direction, Neighbour, Obstruction, Ship, Swing }
+import ./helpers { Voyage, checked, degrees_between, marked }
 
 const no_bias = [0.0; 3]
 
@@ -225,10 +225,9 @@ test "with the network check on and no neighbours, the times only grow by the mo
   }
 }
 
-fn degrees_between(a: Neighbour, b: Neighbour) -> F64 {
-  (from, to) = (a.elevation.to_radians(), b.elevation.to_radians())
-  across = (a.bearing - b.bearing).to_radians()
-  (from.sin() * to.sin() + from.cos() * to.cos() * across.cos()).acos().to_degrees()
+fn are_well_apart(a: Neighbour, b: Neighbour) -> Bool {
+  from = Direction { azimuth: a.bearing, elevation: a.elevation }
+  degrees_between(from, Direction { azimuth: b.bearing, elevation: b.elevation }) >= 3.0
 }
 
 // Four neighbours, each 3 to 4 degrees from ours and 3 or more from the others. Half of them are as
@@ -242,7 +241,7 @@ fn Voyage.add_neighbours(edit self, edit rng: random.Rng) {
       stronger_by: min(3.0, 12.0 * rng.float() - 3.0),
     }
 
-    if @ship.conditions.neighbours.all(other => degrees_between(drawn, other) >= 3.0) {
+    if @ship.conditions.neighbours.all(other => are_well_apart(drawn, other)) {
       @ship.conditions.neighbours.push(drawn)
     } else {
       @ship.conditions.neighbours.clear()

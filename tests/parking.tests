@@ -1,4 +1,4 @@
-import dish { Command, Link, Pose, Settings, ticks_per_second }
+import dish { Command, Link, Pose, Settings, degrees, ticks_per_second }
 import dish/simulator { Conditions, Obstruction, to_degrees }
 import ./helpers { Voyage, alone, checked, flanked, flat_calm, marked, pose, stowed, surveyed }
 
@@ -180,4 +180,20 @@ test "a swinging dish that's parked where it stands stays there from the first r
   voyage.driver.park(pose(250, 35))
   for _ in 0..ticks_per_second / 2 { _ = voyage.tick_parked() }
   expect voyage.ticks_to_stop_here(is_jammed: false) <= 200
+}
+
+test "a dish that jams in an unwind, and is parked where it stands, arrives a whole turn back" {
+  var voyage = Voyage(Conditions { ..flat_calm, satellite_bearing: 170.0, turn_rate: -2.0 })
+  voyage.sail_until(:unwinding, by_second: 60.0)
+  voyage.ship.conditions.turn_rate = 0.0
+  for _ in 0..10 * ticks_per_second { _ = voyage.tick_with_azimuth(is_jammed: true) }
+  expect voyage.ship.dish.azimuth.is_near(268.0, 1.0)
+  place = voyage.ship.dish.pose()
+  voyage.driver.park(place)
+  for _ in 0..60 * ticks_per_second {
+    expect not voyage.tick_with_azimuth(is_jammed: true).has_arrived
+  }
+
+  voyage.expect_arrival(Pose { ..place, azimuth: place.azimuth - degrees(360) }, 5)
+  expect voyage.ship.dish.azimuth.is_near(-92.0, 1.0)
 }

@@ -1,7 +1,7 @@
 import dish { Settings }
 import random
 import dish/simulator { Conditions, Direction, Neighbour }
-import ./helpers { Voyage, alone, checked, flanked, funnel }
+import ./helpers { Voyage, alone, checked, flanked, flat_calm, funnel }
 
 test "a neighbour is rejected after just the wait, and then ours is found" {
   (settings, wait) = each(
@@ -24,6 +24,29 @@ test "a neighbour is rejected after just the wait, and then ours is found" {
 
   expect voyage.seconds_to_transmit() <= 50
   expect voyage.tick().rejections == 0
+}
+
+test "the wait starts again if a fix finds the signal over a quarter of a beam away" {
+  (higher, is_far, ticks_left) = each((0.7, true, 500), (0.3, false, 300))
+  var voyage = Voyage { ..Voyage(flat_calm, checked), modem: false }
+  voyage.sail_until(:identifying, by_second: 10.0)
+  for _ in 1..200 { expect voyage.tick().link == :identifying }
+  voyage.ship.conditions.satellite_elevation += higher
+  if is_far {
+    voyage.sail_until(:acquiring, by_second: 10.0)
+    while voyage.driver.link is :acquiring { _ = voyage.tick() }
+  } else {
+    _ = voyage.tick()
+  }
+
+  // That was the first of the ticks that are left.
+  expect voyage.driver.link == :identifying
+  for _ in 1..ticks_left {
+    command = voyage.tick()
+    expect command.link == :identifying and command.rejections == 0
+  }
+
+  expect voyage.tick().rejections == 1
 }
 
 test "among neighbours, with drifting gyros, ours is found within two minutes of a start" {

@@ -1,6 +1,6 @@
-import dish { Skyline }
+import dish { Skyline, ticks_per_second }
 import dish/simulator { Conditions, Obstruction, Swing }
-import ./helpers { Voyage, marked }
+import ./helpers { Voyage, flat_calm, marked, pose }
 
 const gentle = Swing { degrees: 2.0, seconds: 14.0 }
 
@@ -94,4 +94,12 @@ test "pointing the driver somewhere doesn't cut an unwind short" {
   voyage.driver.point_at(voyage.ship.satellite().pose())
   expect voyage.sail(2).links == [:unwinding]
   expect voyage.sail(3).links == [:unwinding, :searching, :acquiring, :locked]
+}
+
+test "a new driver swings a dish that was left wound a whole turn back, and that's no unwind" {
+  var voyage = Voyage(Conditions { ..flat_calm, satellite_bearing: 250.0 })
+  for _ in 0..5 * ticks_per_second { voyage.ship.advance(pose(250, 35)) }
+  expect voyage.ship.dish.azimuth.is_near(250.0, 0.01)
+  expect voyage.sail(6).links == [:searching, :acquiring, :locked]
+  expect voyage.ship.dish.azimuth.is_near(-110.0, 0.5)
 }
