@@ -124,8 +124,6 @@ pub type Driver {
   meter: Meter = Meter(),
   scan: Scan = Scan(),
   search: Search = Search(),
-  // With the check off, the search as it was when it stopped for a signal, until that gives a lock.
-  stopped_search: Search? = none,
   pub readonly skyline: Skyline,
   // How long the gyros alone have kept the aim, up to `max_coast_ticks`. An aim that's a guess
   // starts there.
@@ -154,7 +152,7 @@ pub type Driver {
   }
   claim if @link is :parked { @scan == Scan() and @heard_ticks == 0 }
   claim if @is_returning {
-    @link is :searching | :blocked | :unwinding and @trial is none
+    @link is :searching | :blocked | :unwinding and @trial is none and @search == Search()
   }
 
 // `satellite` is roughly where to look, from the deck as it lies now. `known` has any
@@ -185,10 +183,7 @@ pub fn Driver.point_at(edit self, satellite: Pose) {
   @aim.face(satellite)
   @coast_ticks = max_coast_ticks
   if @link is not :unwinding | :parked { @drop_lock(:searching) }
-
-  // If this cuts short the homing in on a signal, the search has to be able to go back there.
-  @search = @stopped_search.take() else @search
-  @search.restart()
+  @search.take_new_direction()
   @trial = none
   @rejected = Places()
   @given_up = Places()
@@ -224,7 +219,6 @@ pub fn Driver.release(edit self) {
   if @link is not :parked { return }
   @link = :searching
   @search = Search()
-  @stopped_search = none
   @is_returning = true
 
   // The dish sets out from the turn of the cable that it was parked on, and is free to unwind.
@@ -372,7 +366,7 @@ pub fn Driver.tick(edit self, sensors: Sensors) -> Command {
   claim if old @is_returning {
     not result.may_transmit
       and @aim == (old @aim).carried(sensors.gyros)
-      and (@search == old @search or @search == Search())
+      and @search == Search()
       and skyline.has_learned_nothing(@skyline, old @skyline)
   }
 

@@ -1,191 +1,78 @@
-// The search after a loss: a wait on the line of sight, and then a spiral round it.
+// A search is a spiral, and a bookmark that keeps its place when the host gives a new direction.
 //
-// The satellite may come into view at any moment, so no place can be crossed off, and the likelier
-// a place is, the more often it's tried again. The satellite is nearly always where the gyros say,
-// so the dish goes back to a small inner spiral every few seconds. In between, an outer spiral
-// carries on with a longer sweep.
+// A host with a compass does that every half minute, and the search usually starts afresh. But
+// trying other signals can take all of that time. So can waiting for the motors, since overhead
+// every loop takes a whole turn of the azimuth. A search that either has held up would never get
+// any further, so it goes on from its bookmark.
 import ./aim { Offset }
-import ./angle { Angle, cos, degrees, half_turn, one, radian, sin, turn }
 import ./scan { BeamWidth }
+import ./spiral { Spiral }
 
-type Stage = waiting | inner | outer
-
-// The first sweep is made once. Most losses are over by its end, so it can go slowly, and stop for
-// a fainter signal. Then the others take turns. The wide and narrow ones start from the middle. The
-// far one carries on from where it stopped, until it has covered the sky, since gyros that drift
-// for hours could be wrong by anything.
-//
-// A sweep ends once it has had its time and reached its distance, so motors that are held up make
-// it longer and not smaller. Spare time takes it further out, which allows for the gyros' drift.
-table Sweep | ticks_per_beam: Size | min_ticks: Size | min_distance: Angle {
-  first     | 10                   | 6000            | 0
-  wide      | 4                    | 24_000          | wide_distance
-  narrow    | 4                    | 6000            | narrow_distance
-  far       | 4                    | 16_000          | 0
-}
-
-// Most losses are brief shadows, and a dish that stays put sees the end of one soonest. After that
-// wait, the inner spiral starts about every eight seconds, at either speed.
-table max_stage_ticks(stage: Stage, sweep: Sweep) -> Size {
-  :waiting | _      => 300
-  _        | :first => 400
-  :inner   | _      => 230
-  :outer   | _      => outer_ticks
-}
-
-const outer_ticks = 550
-
-const narrow_distance = degrees(15)
-const wide_distance = degrees(30)
-
-// The inner spiral reaches three beam widths.
-const inner_end = 4 * turn
-
-// A search that's left alone for half a minute reaches six, with about 4 seconds to spare.
-const half_minute_end = 8 * turn
+// Half a minute is about this much more than the spiral needs.
 const spare_ticks = 400
 
-// A place on the spiral, as the angle that it has turned through. The narrowest beam takes 960
-// turns to cover the sky.
-type Phase = Int where 0 <= it <= 1024 * turn
+type Bookmark =
+  | unset           // Nothing has held the search up.
+  | moving          // Something has, so it goes on from wherever it has got to.
+  | fixed(Spiral?)  // It was set aside, and this is what it would have gone on with then.
 
 pub type Search {
-  stage: Stage = :waiting,
-  after_wait: Stage = :inner,
-  // These are counted from when the dish gets to the stage's start.
-  stage_ticks: Size = 0,
-  sweep: Sweep = :first,
-  sweep_ticks: Size = 0,
-  inner: Phase = 0,
-  outer: Phase = inner_end,
-  // Where the last far sweep stopped.
-  far: Phase = 0,
-  has_paused: Bool = false,
-  // How long it has waited for the motors, up to `spare_ticks`.
+  spiral: Spiral = Spiral(),
+  bookmark: Bookmark = :unset,
+  // How long this spiral has waited for the motors, up to `spare_ticks`.
   held_ticks: Size = 0,
-  // Whether the motors had used up that time when it was last given a new direction.
-  is_behind: Bool = false,
-} where stage_ticks < outer_ticks
+}
 
 pub fn Search.new() -> Search { Search {} }
 
-// Starts again for a new direction. A host with a compass does that every half minute, and trying
-// other signals can take all of that time. So can waiting for the motors, since overhead every loop
-// takes a whole turn of the azimuth. A search that either has held up keeps its place, and goes on
-// from there after the wait, until it has got as far as it would have without them.
-pub fn Search.restart(edit self) {
-  @is_behind = @held_ticks >= spare_ticks
-  if not (@has_paused or @is_behind) or @sweep is not :first or @outer >= half_minute_end {
-    self = Search()
-    return
-  }
+// Where to send the dish, from the line of sight.
+pub fn Search.offset(self, beam: BeamWidth) -> Offset { @spiral.offset(beam) }
 
-  if @stage is not :waiting { @after_wait = @stage }
-  @stage = :waiting
-  @stage_ticks = 0
-  @sweep_ticks = 0
-}
+pub fn Search.advance(edit self, beam: BeamWidth) { @spiral.advance(beam) }
 
-pub fn Search.offset(self, beam: BeamWidth) -> Offset {
-  phase = match @stage {
-    :waiting => 0
-    :inner => @inner
-    :outer => @outer
-  }
-
-  distance = distance_at(phase, beam)
-  radius = radian * sin(distance) / one
-  Offset {
-    right: radius * cos(phase) / one,
-    up: radius * sin(phase) / one,
-    ahead: radian * cos(distance) / one,
-  }
-}
-
-// Notes that the dish has left the search to try a signal. That takes the place of any wait.
-pub fn Search.pause(edit self) {
-  if @stage is :waiting { @end_stage() }
-  @has_paused = true
-}
-
-// Takes a step along the spiral.
-pub fn Search.advance(edit self, beam: BeamWidth) {
-  @count_sweep_tick()
-  match @stage {
-    :waiting => {}
-    :inner => {
-      next = after(@inner, beam, @sweep)
-      if next >= inner_end { return @end_stage() }
-      @inner = next
-    }
-    :outer => @advance_outer(beam)
-  }
-
-  @count_stage_tick()
-}
-
-// Lets a tick pass while the motors catch up. The fast sweeps often outrun them, so there the time
-// counts toward the stage, or the dish would be late back to the middle.
 pub fn Search.wait_for_motors(edit self) {
-  @count_sweep_tick()
+  @spiral.wait_for_motors()
   if @held_ticks < spare_ticks { @held_ticks += 1 }
-  if @stage_ticks > 0 and @sweep is not :first { @count_stage_tick() }
+  if @is_behind() { @keep_place() }
 }
 
-fn Search.count_sweep_tick(edit self) {
-  if @sweep_ticks < @sweep.min_ticks { @sweep_ticks += 1 }
+// Stops for a signal that's on trial, and will go on from here if that isn't ours. The trial takes
+// the place of any wait.
+pub fn Search.pause(edit self) {
+  @spiral.skip_wait()
+  @keep_place()
 }
 
-fn Search.count_stage_tick(edit self) {
-  // A search that's behind has no time to go over the inner spiral again before it has caught up.
-  if @is_behind and @stage is :outer and @sweep is :first and @outer < half_minute_end { return }
-  if @stage_ticks + 1 < max_stage_ticks(@stage, @sweep) { @stage_ticks += 1 } else { @end_stage() }
+// Stops for a signal that's taken for ours, so a new spiral starts from there if it's lost. But a
+// new direction takes the aim off that signal, and the old spiral has to be able to reach it again.
+pub fn Search.set_aside(edit self) { self = Search { bookmark: :fixed(@kept_place()) } }
+
+// Starts the spiral again round the same direction. A place that was set aside is kept.
+pub fn Search.rewind(edit self) {
+  self = Search { bookmark: if @bookmark is :moving { :unset } else { @bookmark } }
 }
 
-fn Search.end_stage(edit self) {
-  if @stage is :inner { @inner = 0 }
-  @stage = match @stage {
-    :waiting => @after_wait
-    :inner => :outer
-    :outer => :inner
+// Goes on from the bookmark if that keeps a place, and otherwise starts afresh.
+pub fn Search.take_new_direction(edit self) {
+  if @kept_place() is some(spiral) {
+    @spiral = spiral
+    @bookmark = :moving
+  } else {
+    self = Search()
   }
-
-  @stage_ticks = 0
 }
 
-fn Search.advance_outer(edit self, beam: BeamWidth) {
-  next = after(@outer, beam, @sweep)
-  distance = distance_at(next, beam)
-  @outer = if distance <= half_turn { next } else { start_of(@sweep, beam) }
-
-  // This much past a distance, the spiral has been within half a beam of it on every side.
-  if @sweep_ticks < @sweep.min_ticks or distance < @sweep.min_distance + beam / 4 { return }
-
-  if @sweep is :far { @far = @outer }
-  @sweep = next_sweep(@sweep)
-  @sweep_ticks = 0
-  @outer = if @sweep is :far { max(@far, start_of(:far, beam)) } else { 0 }
+// The spiral that a new direction would go on with.
+fn Search.kept_place(self) -> Spiral? {
+  match @bookmark {
+    :unset => none
+    :moving => @spiral.resumed(must_catch_up: @is_behind())
+    :fixed(place) => place
+  }
 }
 
-table next_sweep(sweep: Sweep) -> Sweep {
-  :wide          => :narrow
-  :narrow        => :far
-  :first or :far => :wide
+fn Search.keep_place(edit self) {
+  if @bookmark is :unset { @bookmark = :moving }
 }
 
-fn start_of(sweep: Sweep, beam: BeamWidth) -> Phase {
-  if sweep is :far { wide_distance * 4 * turn / (3 * beam) } else { 0 }
-}
-
-// The angle from the line of sight. Loops are three quarters of a beam apart, so that they overlap.
-fn distance_at(phase: Int, beam: BeamWidth) -> Int {
-  require 0 <= phase <= 1025 * turn
-
-  phase * beam * 3 / (4 * turn)
-}
-
-// The dish keeps one speed along the spiral, so it turns through less as the radius grows.
-fn after(phase: Phase, beam: BeamWidth, sweep: Sweep) -> Int {
-  radius = radian * sin(distance_at(phase, beam)) / one
-  phase + beam * radian / (sweep.ticks_per_beam * max(radius, beam / 2))
-}
+fn Search.is_behind(self) -> Bool { @held_ticks >= spare_ticks }

@@ -1,44 +1,43 @@
-import ./angle { degrees, hypot, millidegrees }
+import ./angle { degrees }
 
-fn path(beam: BeamWidth, ticks: Size) -> List<Offset> {
-  var search = Search(), places = List<Offset>()
-  for _ in 0..ticks {
-    places.push(search.offset(beam))
-    search.advance(beam)
-  }
+const beam = degrees(2)
 
-  places
+// A search that has gone on for some seconds, after the motors took some ticks.
+fn search_after(held_ticks: Int, seconds: Int = 20) -> Search {
+  var search = Search()
+  for _ in 0..held_ticks { search.wait_for_motors() }
+  for _ in 0..100 * seconds { search.advance(beam) }
+  search
 }
 
-fn passes(places: [Offset], spot: Offset, within: Int) -> Bool {
-  places.any(
-    place => hypot(hypot(place.right - spot.right, place.up - spot.up), place.ahead - spot.ahead)
-      <= within
-  )
+fn Search.keeps_its_place(self) -> Bool {
+  var next = copy self
+  next.take_new_direction()
+  next != Search()
 }
 
-test "the search waits on the line of sight for three seconds" {
-  expect path(degrees(2), 300).all(place => place == Offset {})
+test "a search keeps its place once the motors have held it up for 4 seconds, or it has paused" {
+  var search = search_after(399)
+  expect not search.keeps_its_place()
+  if each(true, false) { search.wait_for_motors() } else { search.pause() }
+  expect search.keeps_its_place()
 }
 
-test "any eight seconds of the spiral cover everything within two beams" {
-  beam = each(millidegrees(250), degrees(2), degrees(5))
-  places = path(beam, 3000)[each(300, 1234, 2200)..].first_items(800)
-  for right in -2 * beam..=2 * beam by beam / 4 {
-    for up in -2 * beam..=2 * beam by beam / 4 {
-      expect hypot(right, up) > 2 * beam or passes(places, Offset { right, up }, beam / 2)
-    }
-  }
+test "a search that has had its half minute starts afresh" {
+  expect not search_after(400, seconds: 40).keeps_its_place()
 }
 
-test "the whole spiral covers the sky in 50 minutes" {
-  places = path(degrees(2), 300_000)
-  for distance in 0..=half_turn by 8192 {
-    radius = radian * sin(distance) / one
-    (right, up) = (
-      radius * cos(distance * 97 + distance / 7) / one,
-      radius * sin(distance * 97 + distance / 7) / one,
-    )
-    expect passes(places, Offset { right, up, ahead: radian * cos(distance) / one }, degrees(1))
-  }
+test "a search that's set aside is judged as it was then, whatever its next spiral does" {
+  (held_before, held_after, is_kept) = each((400, 0, true), (0, 400, false))
+  var search = search_after(held_before)
+  search.set_aside()
+  for _ in 0..held_after { search.wait_for_motors() }
+  if each(true, false) { search.set_aside() } else { search.rewind() }
+  expect search.keeps_its_place() == is_kept
+}
+
+test "rewinding forgets a place that wasn't set aside" {
+  var search = search_after(400)
+  search.rewind()
+  expect search == Search()
 }

@@ -62,7 +62,7 @@ fn Driver.update_skyline(edit self, sensors: Sensors, sight: Pose) {
 // There's no use in searching behind an obstruction, until the gyros may have drifted.
 fn Driver.check_shadow(edit self, sight: Pose) {
   @link = if @skyline.blocks(sight) { :blocked } else { :searching }
-  if @link is :blocked and @coast_ticks < max_coast_ticks { @search = Search() }
+  if @link is :blocked and @coast_ticks < max_coast_ticks { @search.rewind() }
 }
 
 fn Driver.unwinding_cost(self, sensors: Sensors, sight: Pose) -> Cost {

@@ -14,7 +14,6 @@ fn Driver.take_readings(edit self, sensors: Sensors) {
   claim (@link is :parked) == (old @link is :parked)
   claim if @link is :parked { @skyline == old @skyline }
   claim if @link is :parked or @is_returning { @aim == (old @aim).carried(sensors.gyros) }
-  claim if @is_returning { @search == heard.search or @search == Search() }
 
   // The modem has its say only on a signal that's being identified. A yes locks it, on the turn of
   // the cable that the dish is on. It's rejected just when the wait is over. Only one that's been

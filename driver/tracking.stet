@@ -57,11 +57,11 @@ fn Driver.listen(edit self, sensors: Sensors) {
   }
 }
 
+// This leaves the search alone. One that's under way has to carry on, or repeated unwinds could
+// keep it from ever finishing.
 fn Driver.drop_lock(edit self, link: Link) {
   proved require link is :searching | :blocked | :unwinding
 
-  // A search that's under way carries on, or repeated unwinds could keep it from ever finishing.
-  if @link.is_scanning() and @trial is none { @search = Search() }
   @link = link
   @scan = Scan()
   @heard_ticks = 0
@@ -90,7 +90,7 @@ fn Driver.try_capture(edit self, sensors: Sensors) {
   @heard_ticks = if @is_worth_stopping(sensors) { min(@heard_ticks + 1, capture_ticks) } else { 0 }
   if @heard_ticks < capture_ticks { return }
 
-  if not @settings.checks_network and @stopped_search is none { @stopped_search = @search }
+  if not @settings.checks_network { @search.set_aside() }
   @start_acquiring()
 
   // If it was the spiral that found the satellite, the scan has to circle there.
@@ -146,9 +146,14 @@ fn Driver.apply_fix(edit self, fix: Offset, waited: Size) {
 
   // A large error under lock is likelier to be a passing shadow than a real jump. So it costs the
   // lock, and only moves the aim if the next fix finds it too.
-  if not is_close { return @start_acquiring() }
-  @link = if @trial is none { :locked } else { :identifying }
-  @stopped_search = none
+  if not is_close {
+    @start_acquiring()
+  } else if @trial is not none {
+    @link = :identifying
+  } else {
+    @link = :locked
+    @search = Search()
+  }
 }
 
 fn Driver.pointing_error(self, sensors: Sensors, next: Pose, wanted: Pose) -> Int? {
