@@ -6,7 +6,7 @@
 
 pub module
 
-part driver/readings, driver/tracking, driver/checking, driver/outages
+part driver/readings, driver/tracking, driver/identifying, driver/outages
 part driver/steering, driver/parking, driver/specs
 
 import ./control/aim { Aim, Offset }
@@ -14,11 +14,11 @@ import ./control/angle
 import ./control/cable { Cable, Cost }
 import ./control/meter { Meter }
 import ./control/motors
+import ./control/network { NetworkCheck, Verdict }
 import ./control/places { Places }
 import ./control/scan { Scan }
 import ./control/search { Search }
 import ./control/skyline
-import ./control/trial { Trial }
 import ./control/uncertainty { Uncertainty }
 
 pub const ticks_per_second = 100
@@ -110,16 +110,8 @@ pub type Driver {
   pub readonly settings: Settings,
   // Where our satellite is expected.
   aim: Aim,
-  // With the network check on, any signal that's being followed until the modem confirms it. The
-  // search stands still meanwhile.
-  trial: Trial? = none,
-  rejected: Places = Places(),
-  rejections: Int = 0,
-  given_up: Places = Places(),
-  // With the check on, the ticks of this lock since the modem last said yes.
-  denied_ticks: Size = 0,
-  // Whether this outage began with the modem's noes.
-  was_lock_denied: Bool = false,
+  // This is only used if `checks_network` is set. The search stands still during its trials.
+  network: NetworkCheck = NetworkCheck(),
   cable: Cable,
   meter: Meter = Meter(),
   scan: Scan = Scan(),
@@ -146,13 +138,15 @@ pub type Driver {
 }
   claim @cable.limit == @settings.cable_limit
   claim if @last_sent is some(pose) { is_within_travel(pose, @settings) }
-  claim if @trial is not none { @settings.checks_network and @link is not :locked | :parked }
+  claim if @network.trial is not none {
+    @settings.checks_network and @link is not :locked | :parked
+  }
   claim if @link is :identifying or (@link is :acquiring and @settings.checks_network) {
-    @trial is not none
+    @network.trial is not none
   }
   claim if @link is :parked { @scan == Scan() and @heard_ticks == 0 }
   claim if @is_returning {
-    @link is :searching | :blocked | :unwinding and @trial is none and @search == Search()
+    @link is :searching | :blocked | :unwinding and @network.trial is none and @search == Search()
   }
 
 // `satellite` is roughly where to look, from the deck as it lies now. `known` has any
@@ -161,7 +155,7 @@ pub fn Driver.new(settings: Settings, satellite: Pose, known: Skyline = Skyline(
   claim result.settings == settings and result.skyline == known
   claim result.link is :searching and result.coast_ticks == max_coast_ticks
   claim result.last_sent is none and result.heard_ticks == 0 and result.meter.run == 0
-  claim result.trial is none and result.rejections == 0 and not result.is_returning
+  claim result.network == NetworkCheck() and not result.is_returning
   claim never panics
 
   Driver { settings, aim: Aim(satellite), cable: Cable(settings.cable_limit), skyline: known }
@@ -177,17 +171,17 @@ pub fn Driver.point_at(edit self, satellite: Pose) {
   claim @link == if old @link is :unwinding | :parked { old @link } else { :searching }
   claim @parking_place == old @parking_place and @is_returning == old @is_returning
   claim if @link is :searching { @heard_ticks == 0 and @scan == Scan() }
-  claim @trial is none and @rejected == Places() and @given_up == Places() and @rejections == 0
+  claim @network.trial is none
+    and @network.rejected == Places()
+    and @network.given_up == Places()
+    and @network.rejections == 0
   claim never panics
 
   @aim.face(satellite)
   @coast_ticks = max_coast_ticks
   if @link is not :unwinding | :parked { @drop_lock(:searching) }
   @search.take_new_direction()
-  @trial = none
-  @rejected = Places()
-  @given_up = Places()
-  @rejections = 0
+  @network.forget_signals()
 }
 
 // Drops any lock, and sends the dish to a place on the deck, where it stays until it's released.
@@ -198,7 +192,7 @@ pub fn Driver.park(edit self, place: Pose) {
   claim never panics
 
   @drop_lock(:searching)
-  @trial = none
+  @network.drop_trial()
   @is_returning = false
   @link = :parked
   @parking_place = place
@@ -258,21 +252,21 @@ pub fn Driver.tick(edit self, sensors: Sensors) -> Command {
       and (sensors.hears_network or old @link is :locked or @link is not :locked)
       and (@link is :locked or @aim == (old @aim).carried(sensors.gyros))
   } else {
-    @link is not :identifying and @rejections == old @rejections
+    @link is not :identifying and @network.rejections == old @network.rejections
   }
 
   // Nor is the link ever locked once the modem has said no for the whole of `restart_wait`. A lock
   // begins with a yes, so this count misses none of the noes.
-  claim @denied_ticks
+  claim @network.denied_ticks
     == if @settings.checks_network and @link is :locked and not sensors.hears_network {
-      old @denied_ticks + 1
+      old @network.denied_ticks + 1
     } else {
       0
     }
 
-  claim @denied_ticks < @settings.restart_wait
+  claim @network.denied_ticks < @settings.restart_wait
 
-  claim result.rejections == @rejections
+  claim result.rejections == @network.rejections
 
   // Whatever the sensors say, a permanent obstruction stays, and nothing is transmitted into it.
   claim skyline.has_same_permanent_marks(@skyline, old @skyline)
@@ -397,7 +391,7 @@ pub fn Driver.tick(edit self, sensors: Sensors) -> Command {
 
   if @is_returning {
     @is_returning = not (@is_keeping_up and motors.is_near(sensors.dish, next, beam / 2))
-  } else if @link.is_looking() and @trial is none and not @is_worth_stopping(sensors) {
+  } else if @link.is_looking() and @network.trial is none and not @is_worth_stopping(sensors) {
     // The spiral waits for the motors, and stands still while it hears something.
     if @is_keeping_up { @search.advance(beam) } else { @search.wait_for_motors() }
   }
@@ -420,7 +414,7 @@ pub fn Driver.tick(edit self, sensors: Sensors) -> Command {
     pointing_error,
     may_transmit,
     is_meter_stuck: @is_meter_stuck(),
-    rejections: @rejections,
+    rejections: @network.rejections,
     has_arrived: @link is :parked
       and next == wanted
       and motors.is_near(sensors.dish, wanted, arrival_tolerance),

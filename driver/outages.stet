@@ -54,9 +54,9 @@ fn Driver.update_skyline(edit self, sensors: Sensors, sight: Pose) {
   // Silence only says something about the ship if the aim is good and the motors are keeping up.
   is_telling =
     @link.is_looking() and @coast_ticks < max_coast_ticks and @is_keeping_up and not @is_returning
-  if is_telling and sensors.signal < @settings.lock_level and not @doubts_modem() {
-    skyline.note_dark(edit @skyline, sight)
-  }
+  if not is_telling or sensors.signal >= @settings.lock_level { return }
+  if @settings.checks_network and @network.doubts_modem(@settings.beam_width) { return }
+  skyline.note_dark(edit @skyline, sight)
 }
 
 // There's no use in searching behind an obstruction, until the gyros may have drifted.
@@ -77,7 +77,7 @@ fn Driver.unwinding_cost(self, sensors: Sensors, sight: Pose) -> Cost {
     result is :nothing
   }
 
-  is_down = @link.is_looking() or @trial is not none
+  is_down = @link.is_looking() or @network.trial is not none
   if is_down and @outage_ticks >= long_outage_ticks { return :nothing }
   if sensors.has_traffic or @cable.winding.abs() <= cable.worth_unwinding { return :high }
 

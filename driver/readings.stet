@@ -32,28 +32,28 @@ fn Driver.take_readings(edit self, sensors: Sensors) {
   claim if @link is :identifying {
     is_unconfirmed and not is_rejected and @ticks_identifying() == waited + 1
   } else if is_unconfirmed {
-    @trial is none and @link is :searching | :blocked and (is_rejected or waited == 0)
+    @network.trial is none and @link is :searching | :blocked and (is_rejected or waited == 0)
   } else {
-    @trial is none or @ticks_identifying() == waited
+    @network.trial is none or @ticks_identifying() == waited
   }
 
-  claim @rejections
+  claim @network.rejections
     == if is_confirmed {
       0
     } else if is_rejected {
-      (old @rejections).saturating_add(1)
+      (old @network.rejections).saturating_add(1)
     } else {
-      old @rejections
+      old @network.rejections
     }
 
   claim if is_confirmed and @last_sent is some(sent) { @cable.winding == sent.azimuth }
-  claim @denied_ticks == if @is_denied(sensors) { old @denied_ticks + 1 } else { 0 }
-  claim @denied_ticks < @settings.restart_wait
+  claim @network.denied_ticks == if @is_denied(sensors) { old @network.denied_ticks + 1 } else { 0 }
+  claim @network.denied_ticks < @settings.restart_wait
 
   // Otherwise it undoes nothing that `follow_signal` claims, except that a trial may be dropped.
   claim is_confirmed or (@aim == heard.aim and @cable == heard.cable)
   claim @uncertainty == heard.uncertainty and @meter == (old self).meter_after(sensors)
-  claim if heard.trial is not none and @trial is none and not is_confirmed {
+  claim if heard.network.trial is not none and @network.trial is none and not is_confirmed {
     @link is :searching | :blocked and (@heard_ticks == 0 or @heard_ticks == heard.heard_ticks)
   } else {
     (@link is :acquiring) == (heard.link is :acquiring)
@@ -71,7 +71,7 @@ fn Driver.take_readings(edit self, sensors: Sensors) {
   // A trial can't hold the search on a stuck meter, or inside a permanent obstruction.
   claim if (old self).finds_meter_stuck(sensors)
       or skyline.blocks_permanently(old @skyline, sensors.dish) {
-    @trial is none or @link is :unwinding
+    @network.trial is none or @link is :unwinding
   }
 
   // Only silence in the first 5 minutes after a lock teaches the skyline anything, and a gyro at
@@ -111,7 +111,7 @@ fn Driver.take_readings(edit self, sensors: Sensors) {
 
   sight = @follow_signal(sensors)
   if @settings.checks_network { @check_network(sensors) }
-  @denied_ticks = if @is_denied(sensors) { @denied_ticks + 1 } else { 0 }
+  @network.count_denial(@is_denied(sensors))
   @outage_ticks = if @link is :locked { 0 } else { min(@outage_ticks + 1, long_outage_ticks) }
   @update_skyline(sensors, sight)
   if @link.is_looking() { @check_shadow(sight) }
@@ -218,7 +218,7 @@ fn Driver.follow_signal(edit self, sensors: Sensors) -> Pose {
 
   @meter.read(sensors.signal, @settings.stuck_run)
   @aim = @aim.carried(sensors.gyros)
-  if edit @trial is some(trial) { trial.aim = trial.aim.carried(sensors.gyros) }
+  @network.carry_trial(sensors.gyros)
   @uncertainty = @uncertainty.after_tick()
   sight = @aim.pose_at(Offset {})
   if @link is :parked { return sight }

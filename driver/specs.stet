@@ -49,8 +49,8 @@ spec fn Driver.has_kept_what_it_knows_since(self, before: Driver) -> Bool {
     and @aim == before.aim
     and @skyline == before.skyline
     and @meter == before.meter
-    and @rejected == before.rejected
-    and @rejections == before.rejections
+    and @network.rejected == before.network.rejected
+    and @network.rejections == before.network.rejections
     and @coast_ticks == before.coast_ticks
     and @outage_ticks == before.outage_ticks
 }
@@ -84,7 +84,7 @@ spec fn Driver.hears_last_no(self, sensors: Sensors) -> Bool {
   @settings.checks_network
     and @link is :locked
     and not sensors.hears_network
-    and @denied_ticks + 1 >= @settings.restart_wait
+    and @network.denied_ticks + 1 >= @settings.restart_wait
 }
 
 // A search needs 2 dB more than a scan does, and to be a quarter of a beam from any permanent mark.
@@ -96,17 +96,17 @@ spec fn Driver.hears_satellite(self, sensors: Sensors) -> Bool {
     and @can_trust(sensors)
     and sensors.signal >= Int(@settings.lock_level) + 200
     and not skyline.is_near_permanent(@skyline, sensors.dish, @settings.beam_width / 4)
-    and not (@settings.checks_network and @trial is none and @is_passed_over(sensors))
+    and not (@settings.checks_network and @network.trial is none and @is_passed_over(sensors))
 }
 
 spec fn Driver.is_passed_over(self, sensors: Sensors) -> Bool {
   direction = @aim.carried(sensors.gyros).miss_of(sensors.dish).offset
-  @rejected.covers(direction, @settings.beam_width)
-    or @given_up.covers(direction, @settings.beam_width)
+  @network.rejected.covers(direction, @settings.beam_width)
+    or @network.given_up.covers(direction, @settings.beam_width)
 }
 
 spec fn Driver.ticks_identifying(self) -> Int {
-  if @trial is some(trial) { trial.identifying_ticks } else { 0 }
+  if @network.trial is some(trial) { trial.identifying_ticks } else { 0 }
 }
 
 spec fn Driver.has_confirmed_since(self, before: Driver) -> Bool {
@@ -121,8 +121,8 @@ spec fn Driver.has_unwound_since(self, before: Driver) -> Bool {
 // Only the gyros have moved the aim, and that of any trial.
 spec fn Driver.has_only_coasted_since(self, before: Driver, gyros: Gyros) -> Bool {
   @aim == before.aim.carried(gyros)
-    and if @trial is some(trial) {
-      before.trial is some(earlier) and trial.aim == earlier.aim.carried(gyros)
+    and if @network.trial is some(trial) {
+      before.network.trial is some(earlier) and trial.aim == earlier.aim.carried(gyros)
     } else {
       true
     }
@@ -152,7 +152,7 @@ spec fn Driver.estimated_error(self, sensors: Sensors, command: Pose) -> Int {
 // The command has reached the bearing that the search or trial will go on from, and the counters
 // are within a beam of it. It's on the cable's new turn, unless the limit puts that out of reach.
 spec fn Driver.has_come_round(self, sensors: Sensors, command: Pose) -> Bool {
-  goal = if @trial is some(trial) {
+  goal = if @network.trial is some(trial) {
     trial.aim.carried(sensors.gyros).pose_at(trial.resting_place)
   } else {
     @aim.carried(sensors.gyros).pose_at(@search.offset(@settings.beam_width))
@@ -184,10 +184,7 @@ spec fn Driver.after_readings(self, sensors: Sensors) -> Driver {
 
 spec fn Driver.has_only_steered_since(self, before: Driver) -> Bool {
   @has_same_correction_as(before)
-    and @trial == before.trial
-    and @rejected == before.rejected
-    and @given_up == before.given_up
-    and @rejections == before.rejections
+    and @network == before.network
     and @cable == before.cable
     and @meter == before.meter
     and @skyline == before.skyline
@@ -209,7 +206,9 @@ spec fn Driver.has_searched_on_since(self, before: Driver) -> Bool {
 // may drop it, but its aim counts while it lasts.
 pub spec fn Driver.has_same_correction_as(self, other: Driver) -> Bool {
   @aim == other.aim
-    and (@trial is none or other.trial is none or @followed_aim() == other.followed_aim())
+    and (@network.trial is none
+      or other.network.trial is none
+      or @followed_aim() == other.followed_aim())
     and @uncertainty == other.uncertainty
     and @scan == other.scan
     and @heard_ticks == other.heard_ticks

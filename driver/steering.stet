@@ -5,7 +5,7 @@ part of dish
 fn Driver.offset(self) -> Offset {
   beam = @settings.beam_width
   if @link.is_scanning() { return @scan.offset(beam) }
-  if @trial is some(trial) { trial.resting_place } else { @search.offset(beam) }
+  if @network.trial is some(trial) { trial.resting_place } else { @search.offset(beam) }
 }
 
 // The motor angles that point at an offset from the line of sight. They may be out of reach.
@@ -27,9 +27,9 @@ fn Driver.wanted_pose(self, gyros: Gyros, offset: Offset, from: Pose) -> Pose {
 
   // A search has the whole sky to reach, but a scan would rather be cut short than swing round.
   // The cable doesn't follow a trial, so that counts as part of the search.
-  azimuth = if @link.is_scanning() and @trial is none {
+  azimuth = if @link.is_scanning() and @network.trial is none {
     @cable.azimuth_for(ahead.azimuth)
-  } else if @link is :unwinding or (offset == Offset {} and @trial is none) {
+  } else if @link is :unwinding or (offset == Offset {} and @network.trial is none) {
     @cable.reachable_azimuth_for(ahead.azimuth, @cable.winding)
   } else {
     // Away from the line of sight, the dish goes whichever way is shorter from where it is. If the

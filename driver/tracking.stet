@@ -17,17 +17,8 @@ fn Driver.listen(edit self, sensors: Sensors) {
   claim @ticks_identifying() == (old self).ticks_identifying()
     or (@link is :acquiring and @ticks_identifying() == 0)
 
-  // A trial whose circle meets a blocked sector stops there, so that a strong signal can reopen it.
-  // A few readings on each circle would take longer than the trial has.
   is_blocked = @skyline.blocks(sensors.dish)
-  if @link.is_scanning() and edit @trial is some(trial) {
-    trial.resting_place = if is_blocked {
-      trial.aim.miss_of(sensors.dish).offset
-    } else {
-      Offset {}
-    }
-  }
-
+  if @link.is_scanning() { @network.choose_resting_place(sensors.dish, is_blocked) }
   if is_blocked {
     @drop_lock(:blocked)
     if not skyline.blocks_permanently(@skyline, sensors.dish) {
@@ -41,10 +32,10 @@ fn Driver.listen(edit self, sensors: Sensors) {
     @try_capture(sensors)
   } else if sensors.signal < @settings.lock_level {
     @drop_lock(:searching)
-  } else if @is_denied(sensors) and @denied_ticks >= @settings.restart_wait - 1 {
+  } else if @is_denied(sensors) and @network.denied_ticks >= @settings.restart_wait - 1 {
     // No restart takes this long, so another signal may have carried the dish off.
     @drop_lock(:searching)
-    @was_lock_denied = true
+    @network.note_denied_lock()
   } else if @is_keeping_up {
     dish = @followed_aim().miss_of(sensors.dish).offset
     waited = @scan.waited
@@ -81,7 +72,8 @@ fn Driver.is_worth_stopping(self, sensors: Sensors) -> Bool {
   @is_strong(sensors.signal)
     and not @is_returning
     and not skyline.is_near_permanent(@skyline, sensors.dish, @settings.beam_width / 4)
-    and not @passes_over(sensors.dish)
+    and not (@settings.checks_network
+      and @network.passes_over(sensors.dish, @aim, @settings.beam_width))
 }
 
 fn Driver.try_capture(edit self, sensors: Sensors) {
@@ -104,14 +96,14 @@ fn Driver.start_acquiring(edit self) {
   proved require not @is_returning
 
   @link = :acquiring
-  if not @settings.checks_network or @trial is not none { return }
-  @trial = Trial { aim: @aim }
+  if not @settings.checks_network or @network.trial is not none { return }
+  @network.start_trial(@aim)
   @search.pause()
 }
 
 // The aim that the dish is steered by, and that fixes move.
 fn Driver.followed_aim(self) -> edit Aim {
-  if edit @trial is some(trial) { trial.aim } else { @aim }
+  if edit @network.trial_aim() is some(tried) { tried } else { @aim }
 }
 
 // `waited` is how long the motors held the fix up.
@@ -124,7 +116,7 @@ fn Driver.apply_fix(edit self, fix: Offset, waited: Size) {
   claim @link
     == if 4 * size > @settings.beam_width {
       :acquiring
-    } else if old @trial is none {
+    } else if old @network.trial is none {
       :locked
     } else {
       :identifying
@@ -135,9 +127,7 @@ fn Driver.apply_fix(edit self, fix: Offset, waited: Size) {
   is_close = error <= @settings.beam_width / 4
   if @link is :acquiring {
     @followed_aim().nudge(fix)
-
-    // Between two satellites the signal is level, and the modem's wait may have begun there.
-    if not is_close and edit @trial is some(trial) { trial.identifying_ticks = 0 }
+    if not is_close { @network.wait_for_modem_afresh() }
   } else if is_close {
     // Taking half of each fix averages out the noise.
     @followed_aim().nudge(Offset { right: fix.right / 2, up: fix.up / 2 })
@@ -148,7 +138,7 @@ fn Driver.apply_fix(edit self, fix: Offset, waited: Size) {
   // lock, and only moves the aim if the next fix finds it too.
   if not is_close {
     @start_acquiring()
-  } else if @trial is not none {
+  } else if @network.trial is not none {
     @link = :identifying
   } else {
     @link = :locked
