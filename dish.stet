@@ -16,7 +16,7 @@ import ./control/meter { Meter }
 import ./control/motors
 import ./control/network { NetworkCheck, Verdict }
 import ./control/places { Places }
-import ./control/scan { Scan }
+import ./control/scan { Fix, Scan }
 import ./control/search { Search }
 import ./control/skyline
 import ./control/uncertainty { Uncertainty }

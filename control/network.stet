@@ -66,12 +66,15 @@ pub fn NetworkCheck.carry_trial(edit self, gyros: Gyros) {
   if edit @trial is some(trial) { trial.aim = trial.aim.carried(gyros) }
 }
 
-// Notes where a trial's scan has the dish. If it's cut short, the dish waits in the middle, unless
-// it has met a blocked sector. Then it stops there, so that a strong signal can reopen that. A few
-// readings on each circle would take longer than the trial has.
-pub fn NetworkCheck.choose_resting_place(edit self, dish: Pose, is_blocked: Bool) {
-  edit trial = @trial else return
-  trial.resting_place = if is_blocked { trial.aim.miss_of(dish).offset } else { Offset {} }
+// A trial whose scan meets a blocked sector waits just there, so that a strong signal can reopen
+// it. A few readings on each circle would take longer than the trial has.
+pub fn NetworkCheck.rest_at(edit self, dish: Pose) {
+  if edit @trial is some(trial) { trial.resting_place = trial.aim.miss_of(dish).offset }
+}
+
+// One whose scan is cut short anywhere else waits on its aim.
+pub fn NetworkCheck.rest_in_middle(edit self) {
+  if edit @trial is some(trial) { trial.resting_place = Offset {} }
 }
 
 // Spends a tick of a trial on homing in, or on waiting for its signal. One in which it's held up
@@ -155,11 +158,17 @@ pub fn NetworkCheck.passes_over(self, dish: Pose, aim: Aim, beam: BeamWidth) -> 
   @rejected.covers(direction, beam) or @given_up.covers(direction, beam)
 }
 
-pub fn NetworkCheck.count_denial(edit self, is_denied: Bool) {
-  @denied_ticks = if is_denied { @denied_ticks + 1 } else { 0 }
+// Counts the modem's noes to a lock, and returns true if this one completes the wait and so ends
+// it. No restart takes that long, so another signal may have carried the dish off.
+pub fn NetworkCheck.count_denial(edit self, is_denied: Bool, restart_wait: Size) -> Bool {
+  @denied_ticks = if is_denied { min(@denied_ticks + 1, restart_wait) } else { 0 }
+  if @denied_ticks < restart_wait { return false }
+  @was_lock_denied = true
+  true
 }
 
-pub fn NetworkCheck.note_denied_lock(edit self) { @was_lock_denied = true }
+// The count belongs to one lock.
+pub fn NetworkCheck.forget_denials(edit self) { @denied_ticks = 0 }
 
 // Ours may be in clear view at the aim, and only be passed over because the modem is at fault.
 pub fn NetworkCheck.doubts_modem(self, beam: BeamWidth) -> Bool {

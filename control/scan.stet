@@ -61,6 +61,10 @@ fn Swing.plus(self, reading: Int, step: Step) -> Swing {
 
 type Step = Int where 0 <= it < fix_ticks
 
+// Where the satellite is from the line of sight, up to a beam's width each way, and how many ticks
+// the motors held that up.
+pub data Fix { offset: Offset, waited: Size }
+
 // A fix in progress. It has `step` readings, and the dish was last sent to that step's point.
 pub type Scan {
   step: Step = 0,
@@ -92,10 +96,11 @@ pub fn Scan.wait_for_motors(edit self) {
   if @step > 0 and @waited < max_waited { @waited += 1 }
 }
 
-// Adds a reading that was taken with the dish at `dish`. If that completes a fix, it returns where
-// the satellite is from the line of sight, up to a beam's width each way.
-pub fn Scan.add(edit self, signal: Level, dish: Offset, beam: BeamWidth) -> Offset? {
-  claim if result is some(fix) { fix.right.abs() <= beam and fix.up.abs() <= beam }
+// Adds a reading that was taken with the dish at `dish`, and returns any fix that this completes.
+pub fn Scan.add(edit self, signal: Level, dish: Offset, beam: BeamWidth) -> Fix? {
+  claim if result is some(fix) {
+    fix.offset.right.abs() <= beam and fix.offset.up.abs() <= beam and fix.waited == old @waited
+  }
 
   // The motors are too far from the circle for the reading to be of use.
   if max(dish.right.abs(), dish.up.abs()) > beam / 4 {
@@ -114,9 +119,9 @@ pub fn Scan.add(edit self, signal: Level, dish: Offset, beam: BeamWidth) -> Offs
     return none
   }
 
-  self = Scan()
+  finished = replace(edit self, Scan())
   if level_change.abs() > max_level_change * circle_ticks { return none }
-  solve(swing, dish_right, dish_up, beam)
+  Fix { offset: try solve(swing, dish_right, dish_up, beam), waited: finished.waited }
 }
 
 fn loss_at(offset: Int, beam: BeamWidth) -> Int {

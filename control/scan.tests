@@ -12,7 +12,7 @@ fn fix_along(satellite: Offset, path: fn(Int, Offset) -> Offset, extra: fn(Int) 
     dish = path(tick, scan.offset(test_beam))
     error = F64(dish.right - satellite.right).hypot(F64(dish.up - satellite.up)) / F64(test_beam)
     loss = (1200.0 * error * error).round().to_int_clamped(0, 10_000)
-    fix = scan.add(i16(extra(tick) - loss), dish, test_beam)
+    fix = scan.add(i16(extra(tick) - loss), dish, test_beam)?.offset
   }
 
   fix

@@ -111,7 +111,7 @@ fn Driver.take_readings(edit self, sensors: Sensors) {
 
   sight = @follow_signal(sensors)
   if @settings.checks_network { @check_network(sensors) }
-  @network.count_denial(@is_denied(sensors))
+  if @link is not :locked { @network.forget_denials() }
   @outage_ticks = if @link is :locked { 0 } else { min(@outage_ticks + 1, long_outage_ticks) }
   @update_skyline(sensors, sight)
   if @link.is_looking() { @check_shadow(sight) }

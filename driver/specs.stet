@@ -128,15 +128,13 @@ spec fn Driver.has_only_coasted_since(self, before: Driver, gyros: Gyros) -> Boo
     }
 }
 
-// The fix that this tick's readings would complete, if any.
+// Where the fix that this tick's readings would complete puts the satellite, if there is one.
 spec fn Driver.fix_from(self, sensors: Sensors) -> Offset? {
   if not @is_keeping_up { return none }
   var rest = copy @scan
-  rest.add(
-    sensors.signal,
-    @followed_aim().carried(sensors.gyros).miss_of(sensors.dish).offset,
-    @settings.beam_width,
-  )
+  dish = @followed_aim().carried(sensors.gyros).miss_of(sensors.dish).offset
+  fix = rest.add(sensors.signal, dish, @settings.beam_width)
+  fix?.offset
 }
 
 // A command falls short unless it's just where the scan needs the dish a tick from now.

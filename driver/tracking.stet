@@ -10,6 +10,7 @@ fn Link.is_scanning(self) -> Bool { self is :acquiring | :identifying | :locked 
 
 fn Link.is_looking(self) -> Bool { self is :searching | :blocked }
 
+// Passes the reading to whatever can use it: a blocked sector, the scan or the search.
 fn Driver.listen(edit self, sensors: Sensors) {
   proved require @link is not :parked
   claim skyline.has_learned_nothing(@skyline, old @skyline)
@@ -17,35 +18,46 @@ fn Driver.listen(edit self, sensors: Sensors) {
   claim @ticks_identifying() == (old self).ticks_identifying()
     or (@link is :acquiring and @ticks_identifying() == 0)
 
-  is_blocked = @skyline.blocks(sensors.dish)
-  if @link.is_scanning() { @network.choose_resting_place(sensors.dish, is_blocked) }
-  if is_blocked {
-    @drop_lock(:blocked)
-    if not skyline.blocks_permanently(@skyline, sensors.dish) {
-      skyline.recheck(edit @skyline, sensors.dish, @is_strong(sensors.signal))
-    }
-  } else if sensors.gyros.is_saturated() or @is_meter_stuck() {
-    // A gyro at full scale has missed some of the ship's motion, so the aim can't be trusted. A
-    // stuck meter would confirm any aim.
-    @drop_lock(:searching)
-  } else if not @link.is_scanning() {
-    @try_capture(sensors)
-  } else if sensors.signal < @settings.lock_level {
-    @drop_lock(:searching)
-  } else if @is_denied(sensors) and @network.denied_ticks >= @settings.restart_wait - 1 {
-    // No restart takes this long, so another signal may have carried the dish off.
-    @drop_lock(:searching)
-    @network.note_denied_lock()
-  } else if @is_keeping_up {
-    dish = @followed_aim().miss_of(sensors.dish).offset
-    waited = @scan.waited
-    if @scan.add(sensors.signal, dish, @settings.beam_width) is some(fix) {
-      @apply_fix(fix, waited)
-    }
+  if @skyline.blocks(sensors.dish) {
+    @stop_in_blocked_sector(sensors)
+  } else if @link.is_scanning() {
+    @continue_scan(sensors)
   } else {
-    // Like the spiral, the circle waits for the motors. Near the zenith, it takes a wide swing.
-    @scan.wait_for_motors()
+    @try_capture(sensors)
   }
+}
+
+// The reading steers nothing, but it may help to reopen the sector.
+fn Driver.stop_in_blocked_sector(edit self, sensors: Sensors) {
+  proved require @link is not :parked
+
+  if @link.is_scanning() { @network.rest_at(sensors.dish) }
+  @drop_lock(:blocked)
+  if not skyline.blocks_permanently(@skyline, sensors.dish) {
+    skyline.recheck(edit @skyline, sensors.dish, @is_strong(sensors.signal))
+  }
+}
+
+fn Driver.continue_scan(edit self, sensors: Sensors) {
+  proved require @link.is_scanning()
+
+  @network.rest_in_middle()
+  if @is_faulty(sensors) or sensors.signal < @settings.lock_level {
+    @drop_lock(:searching)
+  } else if @network.count_denial(@is_denied(sensors), @settings.restart_wait) {
+    @drop_lock(:searching)
+  } else {
+    @feed_scan(sensors)
+  }
+}
+
+fn Driver.feed_scan(edit self, sensors: Sensors) {
+  proved require @link.is_scanning()
+
+  // Like the spiral, the circle waits for the motors. Near the zenith, it takes a wide swing.
+  if not @is_keeping_up { return @scan.wait_for_motors() }
+  dish = @followed_aim().miss_of(sensors.dish).offset
+  if @scan.add(sensors.signal, dish, @settings.beam_width) is some(fix) { @apply_fix(fix) }
 }
 
 // This leaves the search alone. One that's under way has to carry on, or repeated unwinds could
@@ -56,6 +68,12 @@ fn Driver.drop_lock(edit self, link: Link) {
   @link = link
   @scan = Scan()
   @heard_ticks = 0
+}
+
+// A gyro at full scale has missed some of the ship's motion, so the aim can't be trusted. A stuck
+// meter would confirm any aim.
+fn Driver.is_faulty(self, sensors: Sensors) -> Bool {
+  sensors.gyros.is_saturated() or @is_meter_stuck()
 }
 
 fn Driver.is_meter_stuck(self) -> Bool {
@@ -79,6 +97,7 @@ fn Driver.is_worth_stopping(self, sensors: Sensors) -> Bool {
 fn Driver.try_capture(edit self, sensors: Sensors) {
   proved require @link is not :parked
 
+  if @is_faulty(sensors) { return @drop_lock(:searching) }
   @heard_ticks = if @is_worth_stopping(sensors) { min(@heard_ticks + 1, capture_ticks) } else { 0 }
   if @heard_ticks < capture_ticks { return }
 
@@ -106,13 +125,13 @@ fn Driver.followed_aim(self) -> edit Aim {
   if edit @network.trial_aim() is some(tried) { tried } else { @aim }
 }
 
-// `waited` is how long the motors held the fix up.
-fn Driver.apply_fix(edit self, fix: Offset, waited: Size) {
-  spec size = angle.hypot(fix.right, fix.up)
+fn Driver.apply_fix(edit self, fix: Fix) {
+  spec size = angle.hypot(fix.offset.right, fix.offset.up)
 
   proved require not @is_returning
-  require fix.right.abs() <= @settings.beam_width, fix.up.abs() <= @settings.beam_width
-  claim @uncertainty == (old @uncertainty).after_fix(size, waited, old @link is :acquiring)
+  require fix.offset.right.abs() <= @settings.beam_width,
+    fix.offset.up.abs() <= @settings.beam_width
+  claim @uncertainty == (old @uncertainty).after_fix(size, fix.waited, old @link is :acquiring)
   claim @link
     == if 4 * size > @settings.beam_width {
       :acquiring
@@ -122,16 +141,17 @@ fn Driver.apply_fix(edit self, fix: Offset, waited: Size) {
       :identifying
     }
 
-  error = angle.hypot(fix.right, fix.up)
-  @uncertainty = @uncertainty.after_fix(error, waited, is_homing: @link is :acquiring)
+  off = fix.offset
+  error = angle.hypot(off.right, off.up)
+  @uncertainty = @uncertainty.after_fix(error, fix.waited, is_homing: @link is :acquiring)
   is_close = error <= @settings.beam_width / 4
   if @link is :acquiring {
-    @followed_aim().nudge(fix)
+    @followed_aim().nudge(off)
     if not is_close { @network.wait_for_modem_afresh() }
   } else if is_close {
     // Taking half of each fix averages out the noise.
-    @followed_aim().nudge(Offset { right: fix.right / 2, up: fix.up / 2 })
-    if @link is :locked { @aim.learn_bias(fix) }
+    @followed_aim().nudge(Offset { right: off.right / 2, up: off.up / 2 })
+    if @link is :locked { @aim.learn_bias(off) }
   }
 
   // A large error under lock is likelier to be a passing shadow than a real jump. So it costs the
