@@ -191,11 +191,7 @@ pub fn Driver.park(edit self, place: Pose) {
   claim @has_kept_what_it_knows_since(old self)
   claim never panics
 
-  @drop_lock(:searching)
-  @network.drop_trial()
-  @is_returning = false
-  @link = :parked
-  @parking_place = place
+  @hold_at(place)
 }
 
 // Sends a parked dish back to where our satellite is expected, to start a fresh search. It does
@@ -210,14 +206,7 @@ pub fn Driver.release(edit self) {
   claim @has_kept_what_it_knows_since(old self)
   claim never panics
 
-  if @link is not :parked { return }
-  @link = :searching
-  @search = Search()
-  @is_returning = true
-
-  // The dish sets out from the turn of the cable that it was parked on, and is free to unwind.
-  @cable = Cable(@settings.cable_limit)
-  if @last_sent is some(sent) { @cable.take_up(sent.azimuth) }
+  if @link is :parked { @start_returning() }
 }
 
 pub fn Driver.tick(edit self, sensors: Sensors) -> Command {
@@ -378,31 +367,7 @@ pub fn Driver.tick(edit self, sensors: Sensors) -> Command {
   claim terminates
 
   @take_readings(sensors)
-
-  beam = @settings.beam_width
-  from = @last_sent else motors.within_travel(sensors.dish, @settings.cable_limit)
-  wanted = if @link is :parked {
-    @parked_pose(from)
-  } else {
-    @wanted_pose(sensors.gyros, @offset(), from)
-  }
-
-  next = @steer(from, wanted)
-
-  if @is_returning {
-    @is_returning = not (@is_keeping_up and motors.is_near(sensors.dish, next, beam / 2))
-  } else if @link.is_looking() and @network.trial is none and not @is_worth_stopping(sensors) {
-    // The spiral waits for the motors, and stands still while it hears something.
-    if @is_keeping_up { @search.advance(beam) } else { @search.wait_for_motors() }
-  }
-
-  // A motor that's slow or jammed can still have far to go when its command has come round.
-  if @link is :unwinding
-      and @is_keeping_up
-      and (sensors.dish.azimuth - next.azimuth).abs() <= beam {
-    @link = :searching
-  }
-
+  (next, wanted) = @steer(sensors)
   pointing_error = @pointing_error(sensors, next, wanted)
   may_transmit = pointing_error is some(error)
     and error <= @settings.error_limit
@@ -415,8 +380,6 @@ pub fn Driver.tick(edit self, sensors: Sensors) -> Command {
     may_transmit,
     is_meter_stuck: @is_meter_stuck(),
     rejections: @network.rejections,
-    has_arrived: @link is :parked
-      and next == wanted
-      and motors.is_near(sensors.dish, wanted, arrival_tolerance),
+    has_arrived: @has_arrived(sensors.dish, next, wanted),
   }
 }

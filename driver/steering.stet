@@ -1,6 +1,42 @@
 // The second half of a tick, which decides where to send the motors.
 part of dish
 
+// Sends the motors as far toward where they're wanted as their speed and travel allow. Returns
+// their command, and where they're wanted.
+fn Driver.steer(edit self, sensors: Sensors) -> (Pose, Pose) {
+  from = @last_sent else motors.within_travel(sensors.dish, @settings.cable_limit)
+  wanted = if @link is :parked {
+    @parked_pose(from)
+  } else {
+    @wanted_pose(sensors.gyros, @offset(), from)
+  }
+
+  target = motors.within_travel(wanted, @settings.cable_limit)
+  next = motors.step_toward(from, target, @settings.max_step)
+  @last_sent = next
+  @is_keeping_up = next == target
+  @note_progress(sensors, next)
+  (next, wanted)
+}
+
+// A return from parking, a search and an unwind each go on only as the motors get there.
+fn Driver.note_progress(edit self, sensors: Sensors, command: Pose) {
+  beam = @settings.beam_width
+  if @is_returning {
+    @is_returning = not @is_back(sensors.dish, command)
+  } else if @link.is_looking() and @network.trial is none and not @is_worth_stopping(sensors) {
+    // The spiral waits for the motors, and stands still while it hears something.
+    if @is_keeping_up { @search.advance(beam) } else { @search.wait_for_motors() }
+  }
+
+  // A motor that's slow or jammed can still have far to go when its command has come round.
+  if @link is :unwinding
+      and @is_keeping_up
+      and (sensors.dish.azimuth - command.azimuth).abs() <= beam {
+    @link = :searching
+  }
+}
+
 // Where the dish should be, from the line of sight that it's following.
 fn Driver.offset(self) -> Offset {
   beam = @settings.beam_width
@@ -38,15 +74,4 @@ fn Driver.wanted_pose(self, gyros: Gyros, offset: Offset, from: Pose) -> Pose {
   }
 
   Pose { azimuth, elevation: ahead.elevation }
-}
-
-// Moves the motors as far toward a pose as their speed and travel allow, and returns their command.
-fn Driver.steer(edit self, from: Pose, wanted: Pose) -> Pose {
-  proved require is_within_travel(from, @settings)
-
-  target = motors.within_travel(wanted, @settings.cable_limit)
-  next = motors.step_toward(from, target, @settings.max_step)
-  @last_sent = next
-  @is_keeping_up = next == target
-  next
 }

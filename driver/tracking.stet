@@ -66,6 +66,11 @@ fn Driver.drop_lock(edit self, link: Link) {
   proved require link is :searching | :blocked | :unwinding
 
   @link = link
+  @discard_readings()
+}
+
+// Throws away the readings that were kept toward a fix, or toward ending a search.
+fn Driver.discard_readings(edit self) {
   @scan = Scan()
   @heard_ticks = 0
 }
