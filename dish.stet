@@ -82,10 +82,10 @@ pub data Sensors {
 }
 
 pub type Link =
-  | searching  // Nothing is heard, so the dish waits and then spirals.
-  | acquiring  // The satellite is heard, and the scan is homing in on it.
+  | searching  // No signal is being followed. The dish waits, spirals, or comes back from parking.
+  | acquiring  // A signal is heard, and the scan is homing in on it.
   | locked
-  | blocked      // The satellite is behind a known obstruction.
+  | blocked      // The satellite is expected behind a known obstruction.
   | unwinding    // The dish is swinging a whole turn back.
   | identifying  // The dish is tracking a signal, and the modem has yet to confirm it.
   | parked       // The host has sent the dish to a fixed place on the deck.

@@ -6,7 +6,7 @@ fn pose(azimuth: i16, elevation: i16) -> Pose {
 
 fn still(dish: Pose, signal: Level) -> Sensors { Sensors { gyros: Gyros {}, dish, signal } }
 
-test "the motors set out from where they're parked, at full speed" {
+test "the motors set out from where their counters show them, at full speed" {
   var driver = Driver(Settings { max_step: 1000 }, pose(90, 40))
   command = driver.tick(still(Pose { azimuth: -5000, elevation: 300 }, 0))
   expect command.motors == Pose { azimuth: -4000, elevation: 1300 }

@@ -11,6 +11,12 @@ import ./scan { fix_ticks }
 const drift_allowance = 3
 const late_allowance = 10
 
+// Near the zenith of a calm ship, every fix waits for the motors. A long wait takes this many fixes
+// to become the usual pace, which gives the drift time to show. A short one takes fewer, since each
+// fix can add at least a few ticks.
+const fixes_to_settle = 12
+const min_settling_ticks = 4
+
 pub type Uncertainty {
   pub readonly distance: Size = 0,
   // How long a fix may wait for the motors without being late.
@@ -46,9 +52,8 @@ pub fn Uncertainty.after_fix(self, error: Size, waited: Size, is_homing: Bool) -
     == min(error + late_ticks * angle.millidegrees(333).ceil_div(100), half_turn)
   claim result.due_in == 64 + result.usual_wait
 
-  // Near the zenith of a calm ship, every fix waits for the motors. A long wait takes a dozen fixes
-  // to become the usual pace, which gives the drift time to show.
-  usual_wait = if is_homing { 0 } else { min(waited, @usual_wait + max(4, waited / 12)) }
+  growth = max(min_settling_ticks, waited / fixes_to_settle)
+  usual_wait = if is_homing { 0 } else { min(waited, @usual_wait + growth) }
   Uncertainty {
     distance: min(error + (waited - usual_wait) * late_allowance, half_turn),
     usual_wait,

@@ -7,7 +7,8 @@ const max_coast_ticks = 5 * 60 * ticks_per_second
 // An outage that has lasted this long is likely to outlast an unwind.
 const long_outage_ticks = 2 * ticks_per_second
 
-fn Driver.update_skyline(edit self, sensors: Sensors, sight: Pose) {
+// Times each outage, and tells the skyline where it's dark and when it ends.
+fn Driver.track_outage(edit self, sensors: Sensors, sight: Pose) {
   require sight.elevation.abs() <= turn / 4
 
   // Silence says nothing about the ship while the dish is on its way somewhere.
@@ -41,26 +42,37 @@ fn Driver.update_skyline(edit self, sensors: Sensors, sight: Pose) {
   if @link is :locked {
     if @coast_ticks > 0 { skyline.end_outage(edit @skyline) }
     skyline.note_lock(edit @skyline, sensors.dish)
+    @outage_ticks = 0
     @coast_ticks = 0
-    return
+  } else {
+    @count_outage_tick(sensors.gyros)
+    if @suspects_obstruction(sensors.signal) { skyline.note_dark(edit @skyline, sight) }
   }
+}
 
-  @coast_ticks = if sensors.gyros.is_saturated() {
+fn Driver.count_outage_tick(edit self, gyros: Gyros) {
+  @outage_ticks = min(@outage_ticks + 1, long_outage_ticks)
+  @coast_ticks = if gyros.is_saturated() {
     max_coast_ticks
   } else {
     min(@coast_ticks + 1, max_coast_ticks)
   }
-
-  // Silence only says something about the ship if the aim is good and the motors are keeping up.
-  is_telling =
-    @link.is_looking() and @coast_ticks < max_coast_ticks and @is_keeping_up and not @is_returning
-  if not is_telling or sensors.signal >= @settings.lock_level { return }
-  if @settings.checks_network and @network.doubts_modem(@settings.beam_width) { return }
-  skyline.note_dark(edit @skyline, sight)
 }
 
-// There's no use in searching behind an obstruction, until the gyros may have drifted.
-fn Driver.check_shadow(edit self, sight: Pose) {
+// Silence only says something about the ship if the aim is good and the motors are keeping up.
+fn Driver.suspects_obstruction(self, signal: Level) -> Bool {
+  signal < @settings.lock_level
+    and @link.is_looking()
+    and @coast_ticks < max_coast_ticks
+    and @is_keeping_up
+    and not @is_returning
+    and not (@settings.checks_network and @network.doubts_modem(@settings.beam_width))
+}
+
+// Chooses between `searching` and `blocked`, by where our satellite is expected. There's no use in
+// searching behind an obstruction, so the spiral is held at its start until the gyros may have
+// drifted.
+fn Driver.search_or_wait(edit self, sight: Pose) {
   @link = if @skyline.blocks(sight) { :blocked } else { :searching }
   if @link is :blocked and @coast_ticks < max_coast_ticks { @search.rewind() }
 }

@@ -1,7 +1,7 @@
 // The first half of a tick, which brings all that the driver knows up to date.
 part of dish
 
-// Brings the meter, the aim, the cable, the link and the skyline up to date.
+// Brings the meter, the aim, the cable, the link, the network check and the skyline up to date.
 fn Driver.take_readings(edit self, sensors: Sensors) {
   spec heard = (old self).after_following(sensors)
   spec five_minutes = 5 * 60 * ticks_per_second
@@ -15,9 +15,9 @@ fn Driver.take_readings(edit self, sensors: Sensors) {
   claim if @link is :parked { @skyline == old @skyline }
   claim if @link is :parked or @is_returning { @aim == (old @aim).carried(sensors.gyros) }
 
-  // The modem has its say only on a signal that's being identified. A yes locks it, on the turn of
-  // the cable that the dish is on. It's rejected just when the wait is over. Only one that's been
-  // rejected already is left sooner, and that's before its wait begins.
+  // The modem's yes locks a signal that's being identified, on the turn of the cable that the dish
+  // is on. That's rejected just when the wait is over. Only one that's been rejected already is
+  // left sooner, and that's before its wait begins.
   spec is_confirmed = heard.link is :identifying and sensors.hears_network
   spec is_unconfirmed = heard.link is :identifying and not sensors.hears_network
   spec waited = heard.ticks_identifying()
@@ -47,6 +47,8 @@ fn Driver.take_readings(edit self, sensors: Sensors) {
     }
 
   claim if is_confirmed and @last_sent is some(sent) { @cable.winding == sent.azimuth }
+
+  // Its noes to a lock are counted, and `follow_signal` ends the lock on the last.
   claim @network.denied_ticks == if @is_denied(sensors) { old @network.denied_ticks + 1 } else { 0 }
   claim @network.denied_ticks < @settings.restart_wait
 
@@ -112,13 +114,13 @@ fn Driver.take_readings(edit self, sensors: Sensors) {
   sight = @follow_signal(sensors)
   if @settings.checks_network { @check_network(sensors) }
   if @link is not :locked { @network.forget_denials() }
-  @outage_ticks = if @link is :locked { 0 } else { min(@outage_ticks + 1, long_outage_ticks) }
-  @update_skyline(sensors, sight)
-  if @link.is_looking() { @check_shadow(sight) }
+  @track_outage(sensors, sight)
+  if @link.is_looking() { @search_or_wait(sight) }
 }
 
-// Does all that the gyros, the counters and the signal call for, before the modem is asked. Returns
-// where our satellite is expected.
+// Does all that the gyros, the counters and the signal call for, and ends a lock that the modem has
+// denied for too long. A trial's outcome is left to `check_network`. Returns where our satellite is
+// expected.
 fn Driver.follow_signal(edit self, sensors: Sensors) -> Pose {
   spec fix = (old self).fix_from(sensors)
 

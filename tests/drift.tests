@@ -64,7 +64,7 @@ fn ticks_transmitting(satellite_elevation: F64, gyro_bias: [F64; 3]) -> Int {
   ticks
 }
 
-// The numbers come from the driver as it was before it allowed for late fixes.
+// The numbers are the ticks of transmitting with no allowance for late fixes.
 test "up to 80 degrees, no gyro's drift does harm, and caution costs under 2% of the time" {
   set_time_limit(120s)
   (elevation, with_worst, with_usual) = each(

@@ -1,3 +1,4 @@
+// Two whole voyages are pinned, so that a change in how the dish is steered can't go unnoticed.
 import dish { Driver, Sensors, Settings, ticks_per_second }
 import dish/simulator { Conditions, Direction, Neighbour, Obstruction, Ship }
 
@@ -42,13 +43,11 @@ fn checksums_of_voyage(settings: Settings, neighbours: [Neighbour], modem: Bool?
 
 fn with_part(checksum: Int, part: Int) -> Int { (checksum * 31 + part).floor_mod(1_000_000_007) }
 
-// The first number comes from the driver as it was before it had a network check.
-test "with the check off, a voyage is steered as it always was, whatever the modem says" {
+test "with the check off, a voyage has its pinned commands, whatever the modem says" {
   expect checksums_of_voyage(Settings {}, [], each(false, true)) == (343_576_073, 430_420_773)
 }
 
-// The first number comes from the driver as it was before it could park.
-test "with the check on, a voyage among neighbours that never parks is steered as it was" {
+test "with the check on, a voyage among neighbours has its pinned commands" {
   neighbours = [146.3, 153.7].map(bearing => Neighbour { bearing, elevation: 35.0 })
   expect checksums_of_voyage(Settings { checks_network: true }, neighbours, none)
     == (46_937_571, 354_418_810)
