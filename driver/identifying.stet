@@ -11,13 +11,11 @@ fn Driver.check_network(edit self, sensors: Sensors) {
   claim @link
     == if is_confirmed {
       :locked
-    } else if @network.trial is none
-        and old @network.trial is not none
-        and (old @link).is_scanning() {
-          :searching
-        } else {
-          old @link
-        }
+    } else if @has_ended_trial_since(old self) and (old @link).is_scanning() {
+      :searching
+    } else {
+      old @link
+    }
 
   claim @network.rejections
     == if is_confirmed {
@@ -49,6 +47,7 @@ fn Driver.check_network(edit self, sensors: Sensors) {
     @scan == Scan() and @heard_ticks == 0
   }
 
+  claim @network.denied_ticks == old @network.denied_ticks
   claim if old @network.trial is none { @search == old @search }
   claim if (old @link).is_looking()
       and (@is_meter_stuck() or skyline.blocks_permanently(@skyline, sensors.dish)) {

@@ -30,6 +30,8 @@ fn Driver.track_outage(edit self, sensors: Sensors, sight: Pose) {
       or skyline.was_dark_before(@skyline, pose) == skyline.was_dark_before(old @skyline, pose)
   }
 
+  claim @outage_ticks
+    == if @link is :locked { 0 } else { min(old @outage_ticks + 1, long_outage_ticks) }
   claim @coast_ticks
     == if @link is :locked {
       0
@@ -73,6 +75,9 @@ fn Driver.suspects_obstruction(self, signal: Level) -> Bool {
 // searching behind an obstruction, so the spiral is held at its start until the gyros may have
 // drifted.
 fn Driver.search_or_wait(edit self, sight: Pose) {
+  proved require @link.is_looking()
+  claim @link is :searching | :blocked
+
   @link = if @skyline.blocks(sight) { :blocked } else { :searching }
   if @link is :blocked and @coast_ticks < max_coast_ticks { @search.rewind() }
 }

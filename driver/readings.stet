@@ -55,7 +55,7 @@ fn Driver.take_readings(edit self, sensors: Sensors) {
   // Otherwise it undoes nothing that `follow_signal` claims, except that a trial may be dropped.
   claim is_confirmed or (@aim == heard.aim and @cable == heard.cable)
   claim @uncertainty == heard.uncertainty and @meter == (old self).meter_after(sensors)
-  claim if heard.network.trial is not none and @network.trial is none and not is_confirmed {
+  claim if @has_ended_trial_since(heard) and not is_confirmed {
     @link is :searching | :blocked and (@heard_ticks == 0 or @heard_ticks == heard.heard_ticks)
   } else {
     (@link is :acquiring) == (heard.link is :acquiring)
@@ -112,8 +112,15 @@ fn Driver.take_readings(edit self, sensors: Sensors) {
   }
 
   sight = @follow_signal(sensors)
+  prove self == heard
+  prove @coast_ticks == old @coast_ticks and @outage_ticks == old @outage_ticks
   if @settings.checks_network { @check_network(sensors) }
   if @link is not :locked { @network.forget_denials() }
+  prove @coast_ticks == old @coast_ticks and @outage_ticks == old @outage_ticks
+  prove (@link is :locked) == (heard.link is :locked or is_confirmed)
+  prove (@link is :parked) == (old @link is :parked)
+  prove (@link is :unwinding) == (heard.link is :unwinding)
+  prove @network.denied_ticks == if @is_denied(sensors) { old @network.denied_ticks + 1 } else { 0 }
   @track_outage(sensors, sight)
   if @link.is_looking() { @search_or_wait(sight) }
 }
@@ -169,6 +176,12 @@ fn Driver.follow_signal(edit self, sensors: Sensors) -> Pose {
 
   claim @ticks_identifying() == (old self).ticks_identifying()
     or (@link is :acquiring and @ticks_identifying() == 0)
+
+  // A scan that goes on has counted the modem's no to a lock, or started the count again.
+  claim if @link is :identifying | :locked {
+    @network.denied_ticks == (if @is_denied(sensors) { old @network.denied_ticks + 1 } else { 0 })
+      and @network.denied_ticks < @settings.restart_wait
+  }
 
   // The uncertainty starts again from each fix, and grows on every other tick.
   claim @uncertainty

@@ -109,6 +109,10 @@ spec fn Driver.ticks_identifying(self) -> Int {
   if @network.trial is some(trial) { trial.identifying_ticks } else { 0 }
 }
 
+spec fn Driver.has_ended_trial_since(self, before: Driver) -> Bool {
+  before.network.trial is not none and @network.trial is none
+}
+
 spec fn Driver.has_confirmed_since(self, before: Driver) -> Bool {
   @settings.checks_network and @link is :locked and before.link is not :locked
 }
