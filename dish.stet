@@ -209,155 +209,130 @@ pub fn Driver.release(edit self) {
   if @link is :parked { @start_returning() }
 }
 
+// Takes one tick's readings, and says where to send the motors and whether the ship may transmit.
 pub fn Driver.tick(edit self, sensors: Sensors) -> Command {
-  claim @settings == old @settings
+  spec is_checked = old @settings.checks_network
+  spec was_blocked = (old @skyline).blocks(sensors.dish)
 
-  // The cable's limit holds whatever the sensors say, and so does the motors' speed.
-  claim is_within_travel(result.motors, @settings)
+  claim @settings == old @settings
+  claim result.link == @link and result.rejections == @network.rejections
   claim @last_sent == result.motors
+
+  // The motors. The cable's limit holds whatever the sensors say, and so does their speed.
+  claim is_within_travel(result.motors, @settings)
   claim if old @last_sent is some(last) { is_within_a_step(last, result.motors, @settings) }
   claim if old @last_sent is none and is_within_travel(sensors.dish, @settings) {
     is_within_a_step(sensors.dish, result.motors, @settings)
   }
 
-  // The transmitter is on exactly when there's a lock, its error is within the limit, the modem
-  // hears our network if that's checked, and no known obstruction is on the dish's way to this
-  // command.
-  claim result.link == @link
-  claim (result.pointing_error is not none) == (@link is :locked)
+  // Muting. The transmitter is on exactly when there's a lock, its error is within the limit, the
+  // modem hears our network if that's checked, and no known obstruction is on the dish's way to
+  // this command. The second claim lists the moments at which transmitting would do harm.
   claim result.may_transmit
-    == (result.pointing_error is some(e)
-      and e <= @settings.error_limit
-      and (sensors.hears_network or not @settings.checks_network)
+    == (result.pointing_error is some(error)
+      and error <= @settings.error_limit
+      and (sensors.hears_network or not is_checked)
       and skyline.is_open_between(@skyline, sensors.dish, result.motors))
-  claim if @skyline.blocks(sensors.dish) or @skyline.blocks(result.motors) {
+  claim if was_blocked
+      or @skyline.blocks(sensors.dish)
+      or @skyline.blocks(result.motors)
+      or skyline.blocks_permanently(old @skyline, result.motors)
+      or result.is_meter_stuck
+      or old @link is :unwinding | :parked
+      or @has_unwound_since(old self)
+      or old @is_returning {
     not result.may_transmit
   }
 
-  // With the check on, nothing is transmitted without a yes, each lock begins with one, and no
-  // signal moves the aim until then.
-  claim if @settings.checks_network {
-    (sensors.hears_network or not result.may_transmit)
-      and (sensors.hears_network or old @link is :locked or @link is not :locked)
-      and (@link is :locked or @aim == (old @aim).carried(sensors.gyros))
+  // The estimate. There's one just when there's a lock, which needs a signal. It adds up what the
+  // counters show, the aim's uncertainty, and how far the command falls short.
+  claim (result.pointing_error is not none) == (@link is :locked)
+  claim if result.pointing_error is some(error) {
+    sensors.signal >= @settings.lock_level and error == @estimated_error(sensors, result.motors)
+  }
+
+  // The aim. No reading from a blocked sector or a stuck meter is used or kept. Nor does one move
+  // the aim while the dish is parked or on its way back, or before the modem has confirmed it.
+  claim if was_blocked or result.is_meter_stuck {
+    @has_ignored_signal_since(old self, sensors.gyros)
+  }
+
+  claim if @link is :parked or old @is_returning or (is_checked and @link is not :locked) {
+    @aim == (old @aim).carried(sensors.gyros)
+  }
+
+  // The skyline. A permanent obstruction stays. Nothing is learned on the way back from parking,
+  // and nothing is learned or reopened with a stuck meter or while the dish is parked.
+  claim skyline.has_same_permanent_marks(@skyline, old @skyline)
+  claim if result.is_meter_stuck or old @is_returning {
+    skyline.has_learned_nothing(@skyline, old @skyline)
+  }
+
+  claim if result.is_meter_stuck {
+    every pose: Pose { @skyline.blocks(pose) == (old @skyline).blocks(pose) }
+  }
+
+  claim if @link is :parked { @skyline == old @skyline }
+
+  // The search. It waits until a released dish is back. Then neither a stuck meter nor a signal
+  // from inside a permanent obstruction holds it up.
+  claim if old @is_returning {
+    @search == Search()
+  } else if result.is_meter_stuck or skyline.blocks_permanently(old @skyline, sensors.dish) {
+    @has_searched_on_since((old self).after_readings(sensors))
+  }
+
+  // The meter. Every reading counts toward a run of equal ones, and the host is told when that's
+  // too long.
+  claim @meter.level == sensors.signal and @meter.run == (old self).equal_readings(sensors)
+  claim result.is_meter_stuck == (old self).finds_meter_stuck(sensors)
+
+  // The network check. With it on, each lock begins with a yes, so the count misses none of its
+  // noes. The link is never locked once they've lasted for the whole of `restart_wait`.
+  claim if is_checked {
+    sensors.hears_network or old @link is :locked or @link is not :locked
   } else {
     @link is not :identifying and @network.rejections == old @network.rejections
   }
 
-  // Nor is the link ever locked once the modem has said no for the whole of `restart_wait`. A lock
-  // begins with a yes, so this count misses none of the noes.
+  claim @network.denied_ticks < @settings.restart_wait
   claim @network.denied_ticks
-    == if @settings.checks_network and @link is :locked and not sensors.hears_network {
+    == if is_checked and @link is :locked and not sensors.hears_network {
       old @network.denied_ticks + 1
     } else {
       0
     }
 
-  claim @network.denied_ticks < @settings.restart_wait
-
-  claim result.rejections == @network.rejections
-
-  // Whatever the sensors say, a permanent obstruction stays, and nothing is transmitted into it.
-  claim skyline.has_same_permanent_marks(@skyline, old @skyline)
-  claim if skyline.blocks_permanently(old @skyline, sensors.dish)
-      or skyline.blocks_permanently(old @skyline, result.motors) {
-    not result.may_transmit
-  }
-
-  // Every reading counts toward a run of equal ones, and the host is told when that's too long.
-  claim @meter.level == sensors.signal
-  claim @meter.run
-    == if sensors.signal == old @meter.level {
-      min(old @meter.run + 1, @settings.stuck_run)
-    } else {
-      1
-    }
-
-  claim result.is_meter_stuck == (old self).finds_meter_stuck(sensors)
-
-  // A stuck meter gives no lock, steers nothing, and neither teaches nor reopens anything.
-  claim if result.is_meter_stuck {
-    not result.may_transmit
-      and @link is not :acquiring | :identifying | :locked
-      and @has_only_coasted_since(old self, sensors.gyros)
-      and @scan == Scan()
-      and @heard_ticks == 0
-      and skyline.has_learned_nothing(@skyline, old @skyline)
-      and every pose: Pose { @skyline.blocks(pose) == (old @skyline).blocks(pose) }
-  }
-
-  // Neither a stuck meter nor a signal from inside a permanent obstruction holds up a search that
-  // has begun.
-  claim if (result.is_meter_stuck or skyline.blocks_permanently(old @skyline, sensors.dish))
-      and not old @is_returning {
-    @has_searched_on_since((old self).after_readings(sensors))
-  }
-
-  // A lock needs a signal. Its estimate adds up what the counters show, the aim's uncertainty, and
-  // how far the command falls short.
-  claim if @link is :locked { sensors.signal >= @settings.lock_level }
-  claim if result.pointing_error is some(error) { error >= @aim.miss_of(sensors.dish).distance }
-  claim if result.pointing_error is some(error) {
-    error == @estimated_error(sensors, result.motors)
-  }
-
-  // From the tick that takes a turn off the cable until the swing is over, the link is `unwinding`
-  // and muted. It's never `unwinding` otherwise.
+  // Unwinding. The link is `unwinding` just from the tick that takes a turn off the cable until the
+  // swing is over.
   claim if old @link is :unwinding or @has_unwound_since(old self) {
-    not result.may_transmit
-      and (@link is :unwinding or (@link is :searching and @has_come_round(sensors, result.motors)))
+    @link is :unwinding or (@link is :searching and @has_come_round(sensors, result.motors))
   } else {
     @link is not :unwinding
   }
 
-  // In a blocked sector, only the gyros move the aim, no reading is kept for a later fix or counts
-  // toward ending a search, and nothing is transmitted.
-  claim if (old @skyline).blocks(sensors.dish) {
-    @has_only_coasted_since(old self, sensors.gyros)
-      and @scan == Scan()
-      and @heard_ticks == 0
-      and not result.may_transmit
-  }
-
-  // Only the host parks or releases the dish. While it's parked, it's muted, it goes to its place
-  // at full speed, only the gyros move the aim, and nothing is learned or reopened.
+  // Parking. Only the host parks or releases the dish, and it goes to its place at full speed.
   spec start = (old self).starting_pose(sensors)
   spec end = parking_pose(old @parking_place, start, old @settings)
   claim (@link is :parked) == (old @link is :parked) and @parking_place == old @parking_place
-  claim if @link is :parked {
-    not result.may_transmit
-      and is_a_full_step(start, result.motors, end, @settings)
-      and @aim == (old @aim).carried(sensors.gyros)
-      and @skyline == old @skyline
-  }
-
+  claim if @link is :parked { is_a_full_step(start, result.motors, end, @settings) }
   claim result.has_arrived
-    == (@link is :parked
-      and result.motors == end
-      and 3600 * (sensors.dish.azimuth - end.azimuth).abs() <= turn
-      and 3600 * (sensors.dish.elevation - end.elevation).abs() <= turn)
+    == (@link is :parked and result.motors == end and 3600 * gap(sensors.dish, end) <= turn)
 
   // The crew may have their hands on a dish that's said to have arrived. So it's at its place, it
   // has been sent just there, and no later tick sends it anywhere else.
-  claim if result.has_arrived { is_at(sensors.dish, @parking_place, turn / 3600) }
-  claim if result.has_arrived { is_at(result.motors, @parking_place, 0) }
+  claim if result.has_arrived {
+    is_at(sensors.dish, @parking_place, turn / 3600) and is_at(result.motors, @parking_place, 0)
+  }
+
   claim if @link is :parked and old @last_sent is some(last) and is_at(last, @parking_place, 0) {
     result.motors == last
   }
 
-  // On its way back, a released dish is muted, its search waits, and it learns nothing.
-  claim if old @is_returning {
-    not result.may_transmit
-      and @aim == (old @aim).carried(sensors.gyros)
-      and @search == Search()
-      and skyline.has_learned_nothing(@skyline, old @skyline)
-  }
-
+  // Releasing. The dish is back once the motors keep up, with both counters within half a beam.
   claim @is_returning
     == (old @is_returning
-      and not (@is_keeping_up
-        and 2 * (sensors.dish.azimuth - result.motors.azimuth).abs() <= @settings.beam_width
-        and 2 * (sensors.dish.elevation - result.motors.elevation).abs() <= @settings.beam_width))
+      and not (@is_keeping_up and 2 * gap(sensors.dish, result.motors) <= @settings.beam_width))
 
   // Steering undoes nothing that `take_readings` claims.
   claim @has_only_steered_since((old self).after_readings(sensors))

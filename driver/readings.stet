@@ -64,10 +64,7 @@ fn Driver.take_readings(edit self, sensors: Sensors) {
   }
 
   claim if (old @skyline).blocks(sensors.dish) or (old self).finds_meter_stuck(sensors) {
-    @link is not :acquiring | :identifying | :locked
-      and @has_only_coasted_since(old self, sensors.gyros)
-      and @scan == Scan()
-      and @heard_ticks == 0
+    @has_ignored_signal_since(old self, sensors.gyros)
   }
 
   // A trial can't hold the search on a stuck meter, or inside a permanent obstruction.

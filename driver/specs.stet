@@ -37,6 +37,11 @@ spec fn parking_pose(place: Pose, from: Pose, settings: Settings) -> Pose {
   }
 }
 
+// The further of the two motors' distances. A whole turn of the cable counts.
+spec fn gap(from: Pose, to: Pose) -> Int {
+  max((from.azimuth - to.azimuth).abs(), (from.elevation - to.elevation).abs())
+}
+
 // The pose is this close to a place's bearing, on some turn, and to its elevation or the stop.
 spec fn is_at(pose: Pose, place: Pose, distance: Int) -> Bool {
   (pose.azimuth - place.azimuth + distance).floor_mod(turn) <= 2 * distance
@@ -59,6 +64,11 @@ spec fn is_at_full_scale(gyros: Gyros) -> Bool {
   not (-32_767 < gyros.roll < 32_767
     and -32_767 < gyros.pitch < 32_767
     and -32_767 < gyros.yaw < 32_767)
+}
+
+// The run of equal readings that ends with this one, up to the length that makes the meter stuck.
+spec fn Driver.equal_readings(self, sensors: Sensors) -> Int {
+  if sensors.signal == @meter.level { min(@meter.run + 1, @settings.stuck_run) } else { 1 }
 }
 
 // This reading is at or above the lock level, and makes a long enough run of equal ones.
@@ -130,6 +140,15 @@ spec fn Driver.has_only_coasted_since(self, before: Driver, gyros: Gyros) -> Boo
     } else {
       true
     }
+}
+
+// There's no scan, only the gyros have moved the aim, and no reading is kept for a later fix or
+// counts toward ending a search.
+spec fn Driver.has_ignored_signal_since(self, before: Driver, gyros: Gyros) -> Bool {
+  @link is not :acquiring | :identifying | :locked
+    and @has_only_coasted_since(before, gyros)
+    and @scan == Scan()
+    and @heard_ticks == 0
 }
 
 // Where the fix that this tick's readings would complete puts the satellite, if there is one.
