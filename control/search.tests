@@ -41,3 +41,12 @@ test "rewinding forgets a place that wasn't set aside" {
   search.rewind()
   expect search == Search()
 }
+
+test "a search that was set aside behind time is still catching up after a second new direction" {
+  var search = search_after(400)
+  search.set_aside()
+  search.take_new_direction()
+  once = copy search
+  search.take_new_direction()
+  expect search == once
+}
