@@ -113,11 +113,14 @@ fn Driver.take_readings(edit self, sensors: Sensors) {
   prove @coast_ticks == old @coast_ticks and @outage_ticks == old @outage_ticks
   if @settings.checks_network { @check_network(sensors) }
   if @link is not :locked { @network.forget_denials() }
+
+  // These sum up the tick so far, so that the prover needn't follow each path through it again.
   prove @coast_ticks == old @coast_ticks and @outage_ticks == old @outage_ticks
   prove (@link is :locked) == (heard.link is :locked or is_confirmed)
   prove (@link is :parked) == (old @link is :parked)
   prove (@link is :unwinding) == (heard.link is :unwinding)
   prove @network.denied_ticks == if @is_denied(sensors) { old @network.denied_ticks + 1 } else { 0 }
+
   @track_outage(sensors, sight)
   if @link.is_looking() { @search_or_wait(sight) }
 }
